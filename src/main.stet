@@ -1,0 +1,45 @@
+// A drop box that fits a guest's uploads to the checklist of documents that an office asked for.
+// NOTES.md lists the rules that must always hold, and README.md says what checks each of them.
+
+import cores
+import settings
+import system
+import server/auth
+import server/config
+import server/http
+import server/saved_state
+import ./requests
+import ./state { database, staff_role }
+
+fn add_routes(edit router: http.Router<Text>) {
+  requests.add_routes(edit router)
+  router.health("/healthz", () => true)
+}
+
+fn sign_in(staff_tokens: config.Tokens, call: http.SignInRequest) -> auth.SignIn<Text> {
+  auth.by_proof(auth.verify_token(call.bearer(), staff_tokens), staff_role)
+}
+
+fn main() {
+  system.private_file_modes()  // so that this machine's other users can't read what it saves
+  host = settings.host("HOST") else "127.0.0.1"
+  port = settings.port("PORT") else 8080
+  staff_tokens = config.tokens_from_env("STAFF_TOKENS")
+  http_config = http.Config { max_body: 65_536, staff_role, logged_params: ["id"] }
+
+  // Check the settings first, since opening the data may upgrade it, and that can't be undone.
+  http_config.validate(host)
+  with saved_state.Store = database.open() {
+    cores.each(config.core_count(port), _ => {
+      http.serve(
+        host,
+        port,
+        http_config,
+        call => sign_in(staff_tokens, call),
+        http.coded_errors,
+        add_routes,
+        store: database.upkeep(),
+      )
+    })
+  }
+}

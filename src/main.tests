@@ -1,0 +1,24 @@
+// These tests run the real server on a simulated network, disk and clock.
+import server/scenarios { TestClient, anonymous, as_user }
+
+const staff_token = "sam-0123456789abcdef0123456789"
+
+fn with_server(scene: fn()) {
+  scenarios.run(main, settings: ["STAFF_TOKENS=sam:{staff_token}"], scene)
+}
+
+fn with_token(name: Str, token: Str) -> TestClient {
+  as_user(name).with_header("authorization", "Bearer {token}")
+}
+
+fn staff() -> TestClient { with_token("sam", staff_token) }
+
+test "only staff can make a request" with scenarios {
+  with_server(() => {
+    body = `{"title":"Mortgage"}`
+    expect anonymous().post("/requests", body).status() == 401
+    expect with_token("eve", "not-a-token-0123456789").post("/requests", body).status() == 401
+    expect staff().post("/requests", body).text_at("title") == "Mortgage"
+    expect staff().post("/requests", `{"title":" "}`).status() == 400
+  })
+}
