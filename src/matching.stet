@@ -1,0 +1,86 @@
+// Bipartite matching of files to slots, where a slot may want several files. Both are just indexes
+// here, and an arrangement is a list that has each file's slot, or none for a leftover.
+
+pub data Problem {
+  counts: List<Size>,         // how many files each slot wants
+  choices: List<List<Size>>,  // the slots that each file may go in, with the likeliest first
+}
+
+pub fn files_in(placed: [Size?], slot: Size) -> Size { placed.count(at => at == some(slot)) }
+
+pub fn Problem.has_room(self, placed: [Size?], slot: Size) -> Bool {
+  files_in(placed, slot) < @counts[slot]
+}
+
+// Whether every slot has all the files that it wants.
+pub fn Problem.is_filled_by(self, placed: [Size?]) -> Bool {
+  for slot in 0..@counts.size {
+    if @has_room(placed, slot) { return false }
+  }
+
+  true
+}
+
+// Improves a valid arrangement until it fills as many places as any can. It starts from the
+// arrangement that it's given, so that earlier guesses only shift when something is gained.
+pub fn Problem.arrange(self, edit placed: List<Size?>) {
+  while @place_one_more(edit placed) {}
+}
+
+// Places a leftover by the shortest chain of shifts. Returns false if there's no such chain.
+fn Problem.place_one_more(self, edit placed: List<Size?>) -> Bool {
+  is_leftover = placed.map(slot => slot is none)
+  chains = @search(placed, is_leftover)
+  target = chains.reached.first_where(slot => @has_room(placed, slot)) else return false
+  shift_into(target, chains, is_leftover, edit placed)
+  true
+}
+
+// The slots that can gain a file if one of a search's starting files moves, and others make way.
+data Chains {
+  reached: List<Size>,    // those slots, with the nearest first
+  newcomer: List<Size?>,  // for each slot, the file that would move into it
+}
+
+// A breadth-first search. A file reaches each of its choices, and the files that are in a reached
+// slot could make way, so they go on from there.
+fn Problem.search(self, placed: [Size?], is_start: [Bool]) -> Chains {
+  var reached = List<Size>(), newcomer: List<Size?> = List.filled(@counts.size, none)
+  var queue = indexes_where(placed.size, file => is_start[file]), done = 0
+  while done < queue.size {
+    file = queue[done]
+    for slot in @choices[file] {
+      if newcomer[slot] is none {
+        newcomer[slot] = file
+        reached.push(slot)
+        queue.append(indexes_where(placed.size, other => placed[other] == some(slot)))
+      }
+    }
+
+    done += 1
+  }
+
+  Chains { reached, newcomer }
+}
+
+fn indexes_where(size: Size, is_wanted: fn(Size) -> Bool) -> List<Size> {
+  var found = List<Size>()
+  for index in 0..size {
+    if is_wanted(index) { found.push(index) }
+  }
+
+  found
+}
+
+// Gives `target` one more file. It follows the chain backward, so each move makes room for the
+// next.
+fn shift_into(target: Size, chains: Chains, is_start: [Bool], edit placed: List<Size?>) {
+  var slot = target
+  loop {
+    file = chains.newcomer[slot] else panic("a chain only passes through slots that were reached")
+    vacated = placed[file]
+    placed[file] = slot
+    if is_start[file] { return }
+    slot = vacated else panic("a file that makes way was in a slot")
+  }
+}
