@@ -25,6 +25,11 @@ pub fn Problem.is_filled_by(self, placed: [Size?]) -> Bool {
 // arrangement that it's given, so that earlier guesses only shift when something is gained.
 pub fn Problem.arrange(self, edit placed: List<Size?>) {
   while @place_one_more(edit placed) {}
+
+  // One complete slot is of more use to the office than two that are half full.
+  var short_slots = indexes_where(@counts.size, slot => @has_room(placed, slot))
+  short_slots.sort_by(slot => @counts[slot] - files_in(placed, slot))
+  for slot in short_slots { @complete_if_possible(slot, edit placed) }
 }
 
 // Places a leftover by the shortest chain of shifts. Returns false if there's no such chain.
@@ -34,6 +39,20 @@ fn Problem.place_one_more(self, edit placed: List<Size?>) -> Bool {
   target = chains.reached.first_where(slot => @has_room(placed, slot)) else return false
   shift_into(target, chains, is_leftover, edit placed)
   true
+}
+
+// Completes `target` with files from other slots that are short, or else changes nothing.
+fn Problem.complete_if_possible(self, target: Size, edit placed: List<Size?>) {
+  can_spare = List.filled_by(@counts.size, slot => slot != target and @has_room(placed, slot))
+  var trial = copy placed
+  while @has_room(trial, target) {
+    is_spare = trial.map(at => at is some(slot) and can_spare[slot])
+    chains = @search(trial, is_spare)
+    if not chains.reached.has(target) { return }
+    shift_into(target, chains, is_spare, edit trial)
+  }
+
+  placed = trial
 }
 
 // The slots that can gain a file if one of a search's starting files moves, and others make way.

@@ -19,6 +19,13 @@ test "a file goes to its likeliest slot that has room" {
   expect arranged(problem, [none, none, none, none]) == [1, 0, none, none]
 }
 
+test "files are gathered into one complete slot, but never out of one" {
+  expect arranged(Problem { counts: [2, 1], choices: [[0, 1]] }, [0]) == [1]
+  expect arranged(Problem { counts: [2, 2], choices: [[0, 1], [1]] }, [0, 1]) == [1, 1]
+  expect arranged(Problem { counts: [3, 3], choices: [[0, 1], [1]] }, [0, 1]) == [0, 1]
+  expect arranged(Problem { counts: [1, 1], choices: [[0, 1]] }, [1]) == [1]
+}
+
 // A problem of four slots that's small enough to try every arrangement of. Each file is the set of
 // slots that it fits, as bits.
 type Count = Int where 1 <= it <= 3
@@ -79,4 +86,20 @@ test "it fills as many places as trying every arrangement" (counts: [Count; 4], 
     expect outcomes.all(other => other.sum() <= outcome.sum())
     expect problem.is_filled_by(placed) == outcomes.has(counts.map(count => Int(count)))
   }
+}
+
+test "no other slot can be completed without breaking one" (counts: [Count; 4], files: FewFiles) {
+  problem = small_problem(counts, files)
+  outcome = outcome_of(problem, arranged_in_turn(problem))
+  complete = indexes_where(4, slot => outcome[slot] == counts[slot])
+  for other in every_outcome(problem) {
+    also_complete = indexes_where(4, slot => other[slot] == counts[slot])
+    if complete.all(slot => also_complete.has(slot)) { expect also_complete == complete }
+  }
+}
+
+test "arranging again shifts nothing" (counts: [Count; 4], files: FewFiles) {
+  problem = small_problem(counts, files)
+  placed = arranged_in_turn(problem)
+  expect arranged(problem, placed) == placed
 }
