@@ -1,12 +1,17 @@
 // Bipartite matching of files to slots, where a slot may want several files. Both are just indexes
 // here, and an arrangement is a list that has each file's slot, or none for a leftover.
+part matching_proof
 
 pub data Problem {
   counts: List<Size>,         // how many files each slot wants
   choices: List<List<Size>>,  // the slots that each file may go in, with the likeliest first
 }
 
-pub fn files_in(placed: [Size?], slot: Size) -> Size { placed.count(at => at == some(slot)) }
+pub fn files_in(placed: [Size?], slot: Size) -> Size {
+  claim result == load(placed, slot)
+
+  placed.count(at => at == some(slot))
+}
 
 pub fn Problem.has_room(self, placed: [Size?], slot: Size) -> Bool {
   files_in(placed, slot) < @counts[slot]
@@ -14,6 +19,8 @@ pub fn Problem.has_room(self, placed: [Size?], slot: Size) -> Bool {
 
 // Whether every slot has all the files that it wants.
 pub fn Problem.is_filled_by(self, placed: [Size?]) -> Bool {
+  claim result == @is_satisfied_by(placed)
+
   for slot in 0..@counts.size {
     if @has_room(placed, slot) { return false }
   }
@@ -24,32 +31,67 @@ pub fn Problem.is_filled_by(self, placed: [Size?]) -> Bool {
 // Improves a valid arrangement until it fills as many places as any can. It starts from the
 // arrangement that it's given, so that earlier guesses only shift when something is gained.
 pub fn Problem.arrange(self, edit placed: List<Size?>) {
-  while @place_one_more(edit placed) {}
+  proved require @allows(placed)
+  claim @allows(placed) and @is_best(placed) and keeps_placed(old placed, placed)
+
+  loop {
+    invariant @allows(placed) and keeps_placed(old placed, placed)
+
+    if not @place_one_more(edit placed) { break }
+  }
+
+  spec fullest = placed
 
   // One complete slot is of more use to the office than two that are half full.
   var short_slots = indexes_where(@counts.size, slot => @has_room(placed, slot))
   short_slots.sort_by(slot => @counts[slot] - files_in(placed, slot))
-  for slot in short_slots { @complete_if_possible(slot, edit placed) }
+  for slot in short_slots {
+    invariant @allows(placed) and keeps_placed(fullest, placed)
+
+    @complete_if_possible(slot, edit placed)
+  }
+
+  proof keeping_loses_no_place(fullest, placed)
 }
 
 // Places a leftover by the shortest chain of shifts. Returns false if there's no such chain.
 fn Problem.place_one_more(self, edit placed: List<Size?>) -> Bool {
+  proved require @allows(placed)
+  claim @allows(placed) and keeps_placed(old placed, placed)
+  claim result or @is_best(placed)
+
   is_leftover = placed.map(slot => slot is none)
   chains = @search(placed, is_leftover)
-  target = chains.reached.first_where(slot => @has_room(placed, slot)) else return false
-  shift_into(target, chains, is_leftover, edit placed)
+  target = chains.reached.first_where(slot => @has_room(placed, slot)) else {
+    spec group = chains.newcomer.map(file => file is not none)
+    prove @is_bottleneck(placed, group)
+    prove every other: List<Size?> {
+      if @allows(other) { places_filled(other) <= places_filled(placed) }
+    } by {
+      if @allows(other) { bottleneck_limits(self, placed, group, other) }
+    }
+
+    return false
+  }
+
+  @shift_into(target, chains, is_leftover, edit placed)
   true
 }
 
 // Completes `target` with files from other slots that are short, or else changes nothing.
 fn Problem.complete_if_possible(self, target: Size, edit placed: List<Size?>) {
+  proved require @allows(placed)
+  claim @allows(placed) and keeps_placed(old placed, placed)
+
   can_spare = List.filled_by(@counts.size, slot => slot != target and @has_room(placed, slot))
   var trial = copy placed
   while @has_room(trial, target) {
+    invariant @allows(trial) and keeps_placed(placed, trial)
+
     is_spare = trial.map(at => at is some(slot) and can_spare[slot])
     chains = @search(trial, is_spare)
     if not chains.reached.has(target) { return }
-    shift_into(target, chains, is_spare, edit trial)
+    @shift_into(target, chains, is_spare, edit trial)
   }
 
   placed = trial
@@ -61,14 +103,71 @@ data Chains {
   newcomer: List<Size?>,  // for each slot, the file that would move into it
 }
 
+spec fn Problem.may_move_in(self, newcomer: [Size?]) -> Bool {
+  newcomer.size == @counts.size and every slot, entry in newcomer {
+    if entry is some(file) { file < @choices.size and @choices[file].has(slot) }
+  }
+}
+
+spec fn has_reached(newcomer: [Size?], slot: Size) -> Bool {
+  slot < newcomer.size and newcomer[slot] is not none
+}
+
 // A breadth-first search. A file reaches each of its choices, and the files that are in a reached
 // slot could make way, so they go on from there.
 fn Problem.search(self, placed: [Size?], is_start: [Bool]) -> Chains {
+  proved require placed.size == @choices.size and is_start.size == placed.size
+  claim @may_move_in(result.newcomer)
+  claim every slot, file in result.newcomer {
+    if file is not none { result.reached.has(slot) }
+  }
+
+  // The search misses nothing.
+  claim every file, at in placed {
+    if is_start[file] or (at is some(home) and has_reached(result.newcomer, home)) {
+      every slot in @choices[file] { has_reached(result.newcomer, slot) }
+    }
+  }
+
   var reached = List<Size>(), newcomer: List<Size?> = List.filled(@counts.size, none)
   var queue = indexes_where(placed.size, file => is_start[file]), done = 0
   while done < queue.size {
+    invariant 0 <= done <= queue.size
+    invariant @may_move_in(newcomer)
+    invariant every each, entry in newcomer {
+      if entry is not none { reached.has(each) }
+    }
+
+    invariant every other, at in placed {
+      if is_start[other] or (at is some(home) and has_reached(newcomer, home)) { queue.has(other) }
+    }
+
+    invariant every earlier in queue[..done] {
+      earlier < @choices.size
+        and every choice in @choices[earlier] { has_reached(newcomer, choice) }
+    }
+
     file = queue[done]
-    for slot in @choices[file] {
+    for tried, slot in @choices[file] {
+      invariant done < queue.size and queue[done] == file
+      invariant @may_move_in(newcomer)
+      invariant every each, entry in newcomer {
+        if entry is not none { reached.has(each) }
+      }
+
+      invariant every other, at in placed {
+        if is_start[other] or (at is some(home) and has_reached(newcomer, home)) {
+          queue.has(other)
+        }
+      }
+
+      invariant every earlier in queue[..done] {
+        earlier < @choices.size
+          and every choice in @choices[earlier] { has_reached(newcomer, choice) }
+      }
+
+      invariant every choice in @choices[file][..tried] { has_reached(newcomer, choice) }
+
       if newcomer[slot] is none {
         newcomer[slot] = file
         reached.push(slot)
@@ -83,6 +182,10 @@ fn Problem.search(self, placed: [Size?], is_start: [Bool]) -> Chains {
 }
 
 fn indexes_where(size: Size, is_wanted: fn(Size) -> Bool) -> List<Size> {
+  claim every index in 0..size {
+    if is_wanted(index) { result.has(index) }
+  }
+
   var found = List<Size>()
   for index in 0..size {
     if is_wanted(index) { found.push(index) }
@@ -93,9 +196,22 @@ fn indexes_where(size: Size, is_wanted: fn(Size) -> Bool) -> List<Size> {
 
 // Gives `target` one more file. It follows the chain backward, so each move makes room for the
 // next.
-fn shift_into(target: Size, chains: Chains, is_start: [Bool], edit placed: List<Size?>) {
+fn Problem.shift_into(
+  self,
+  target: Size,
+  chains: Chains,
+  is_start: [Bool],
+  edit placed: List<Size?>,
+) {
+  proved require @allows(placed) and @may_move_in(chains.newcomer)
+  proved require target < @counts.size and load(placed, target) < @counts[target]
+  claim @allows(placed) and keeps_placed(old placed, placed)
+
   var slot = target
   loop {
+    invariant @allows(placed) and keeps_placed(old placed, placed)
+    invariant slot < @counts.size and load(placed, slot) < @counts[slot]
+
     file = chains.newcomer[slot] else panic("a chain only passes through slots that were reached")
     vacated = placed[file]
     placed[file] = slot
