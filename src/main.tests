@@ -15,10 +15,26 @@ fn staff() -> TestClient { with_token("sam", staff_token) }
 
 test "only staff can make a request" with scenarios {
   with_server(() => {
-    body = `{"title":"Mortgage"}`
+    body = `{"title":"Mortgage","slots":[{"name":"Lease"}]}`
     expect anonymous().post("/requests", body).status() == 401
     expect with_token("eve", "not-a-token-0123456789").post("/requests", body).status() == 401
     expect staff().post("/requests", body).text_at("title") == "Mortgage"
-    expect staff().post("/requests", `{"title":" "}`).status() == 400
+  })
+}
+
+test "a request is refused if its title or a slot makes no sense" with scenarios {
+  with_server(() => {
+    for body in [
+      `{"title":" ","slots":[{"name":"a"}]}`,
+      `{"title":"t","slots":[]}`,
+      `{"title":"t","slots":[{"name":""}]}`,
+      `{"title":"t","slots":[{"name":"a","count":0}]}`,
+      `{"title":"t","slots":[{"name":"a","count":500},{"name":"b"}]}`,
+      `{"title":"t","slots":[{"name":"a","types":[".pdf"]}]}`,
+      `{"title":"t","slots":[{"name":"a","keywords":["--"]}]}`,
+      `{"title":"t","slots":[{"name":"a","min_bytes":9,"max_bytes":8}]}`,
+    ] {
+      expect staff().post("/requests", body).status() == 400
+    }
   })
 }

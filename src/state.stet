@@ -2,6 +2,7 @@
 import server/private_rows { Private }
 import server/saved_state { Tx }
 import server/store
+import ./slots { Slots }
 
 pub const staff_role = 1
 
@@ -9,7 +10,7 @@ pub type Title = Text
   where not it.is_blank() and it.char_count() <= 200, "must have 1 to 200 characters"
 
 // What the office has asked of one guest.
-pub data Request { title: Title }
+pub data Request { title: Title, slots: Slots }
 
 // A request is keyed by its id, which is also the row's owner.
 pub type State { pub requests: store.Table<Text, Private<Request>> = store.Table() }

@@ -1,7 +1,10 @@
 // These tests break each rule in `State.rules` on purpose. The routes never do, so nothing else
 // would notice if a rule were weakened or removed.
+import ./slots { Slot }
 
-fn row(owner: Str) -> Private<Request> { Private(owner, Request { title: "Mortgage" }) }
+fn row(owner: Str) -> Private<Request> {
+  Private(owner, Request { title: "Mortgage", slots: [Slot { name: "Lease" }] })
+}
 
 // Returns whether the rules let this caller make the edit, starting from requests "a" and "b".
 fn is_allowed(user_id: Str, role: Int, make_edit: fn(edit State)) -> Bool {

@@ -1,0 +1,63 @@
+// What can be told from the name that a guest gave a file.
+import text_search
+import unicode
+
+pub type FileName = Text
+  where is_file_name(it), "must have 1 to 255 bytes, and no slash or control character"
+
+fn is_file_name(name: Str) -> Bool {
+  1 <= name.size <= 255 and not name.char_list().any(c => c is '/' | '\\' or c.is_unsafe_to_print())
+}
+
+// A type of file, named by its extension.
+pub type FileType = Text
+  where is_file_type(it), "must be an extension in lower case without its dot, such as pdf"
+
+fn is_file_type(text: Str) -> Bool {
+  1 <= text.size <= 10 and text.bytes.all(byte => byte is 'a'..='z' | '0'..='9')
+}
+
+// Some types go by two extensions.
+pub fn usual_spelling(extension: FileType) -> FileType {
+  match extension[..] {
+    "jpeg" => "jpg"
+    "tiff" => "tif"
+    else => extension
+  }
+}
+
+// Returns the type that the name's extension stands for, or none if it has no extension.
+pub fn type_of(name: Str) -> FileType? {
+  (_, extension) = name.cut_last('.')
+  usual_spelling(try FileType.of((try extension).lower_ascii()))
+}
+
+// Returns the name without its extension.
+pub fn stem(name: Str) -> Str {
+  if type_of(name) is none { name } else { name.cut_last('.').0 }
+}
+
+// Returns the text as keywords are compared: in lower case, without accents, and with one space
+// between its words.
+pub fn search_form(text: Str) -> Text { words(text_search.fold(text)).join(" ") }
+
+// Returns the runs of letters and digits. Marks count too, since many scripts write vowels as
+// marks.
+fn words(text: Str) -> List<Text> {
+  var spaced = ""
+  for c in text.chars {
+    is_mark = unicode.category(c) is :nonspacing_mark | :spacing_mark
+    spaced.push_char(if unicode.is_letter(c) or unicode.is_digit(c) or is_mark { c } else { ' ' })
+  }
+
+  spaced.words().map(word => copy word)
+}
+
+expect type_of("Scan.2026.JPEG") == "jpg" and stem("Scan.2026.JPEG") == "Scan.2026"
+expect type_of("passport") is none and type_of("passport.") is none
+expect type_of("Mr. Smith") is none and stem("Mr. Smith") == "Mr. Smith"
+expect search_form("_Relevé--BANCAIRE (2)") == "releve bancaire 2"
+
+expect FileName.of("../a.pdf") is none
+  and FileName.of("a\n.pdf") is none
+  and FileName.of("") is none

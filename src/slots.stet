@@ -1,0 +1,61 @@
+// One line of a checklist, and which files fit it.
+import json { Json }
+import ./file_names { FileName, FileType }
+
+pub const max_file_bytes = 100 << 20
+pub const max_files = 500
+
+pub type SlotName = Text
+  where not it.is_blank() and it.char_count() <= 100, "must have 1 to 100 characters"
+
+// A keyword with nothing but punctuation would match every name.
+pub type Keyword = Text
+  where it.char_count() <= 60 and not file_names.search_form(it).is_empty(),
+    "must have a letter or a digit, and at most 60 characters"
+
+pub type FileTypes = List<FileType> where it.size <= 20, "must have at most 20 types"
+pub type Keywords = List<Keyword> where it.size <= 20, "must have at most 20 keywords"
+pub type ByteLimit = Int where 1 <= it <= max_file_bytes
+pub type Count = Int where 1 <= it <= max_files
+
+// An empty list of types or of keywords allows any.
+pub data Slot is Json {
+  name: SlotName,
+  count: Count = 1,
+  types: FileTypes = [],
+  keywords: Keywords = [],
+  min_bytes: ByteLimit = 1,
+  max_bytes: ByteLimit = max_file_bytes,
+} where min_bytes <= max_bytes, "can't have min_bytes above max_bytes"
+
+pub type Slots = List<Slot>
+  where 1 <= it.size <= 100 and it.sum(slot => slot.count) <= max_files,
+    "must have 1 to 100 slots, which ask for at most 500 files in all"
+
+// What a slot's rules look at.
+pub data Description { name: FileName, file_type: FileType?, size: Size }
+
+pub fn Slot.accepts(self, file: Description) -> Bool {
+  @min_bytes <= file.size <= @max_bytes and @allows_type(file.file_type) and @allows_name(file.name)
+}
+
+fn Slot.allows_type(self, file_type: FileType?) -> Bool {
+  @types.is_empty() or @types.any(allowed => file_type == file_names.usual_spelling(allowed))
+}
+
+fn Slot.allows_name(self, name: Str) -> Bool {
+  words = file_names.search_form(file_names.stem(name))
+  @keywords.is_empty() or @keywords.any(keyword => words.contains(file_names.search_form(keyword)))
+}
+
+// Returns the slots that the file fits. Those with keywords come first, since a name that has one
+// says more about the file than its type and size do.
+pub fn fitting(slots: [Slot], file: Description) -> List<Size> {
+  var by_keyword = List<Size>(), others = List<Size>()
+  for index, slot in slots {
+    if not slot.accepts(file) { continue }
+    if slot.keywords.is_empty() { others.push(index) } else { by_keyword.push(index) }
+  }
+
+  by_keyword + others
+}
