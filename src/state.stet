@@ -2,7 +2,7 @@
 import server/private_rows { Private }
 import server/saved_state { Tx }
 import server/store
-import ./slots { Slots }
+import ./checklist { Checklist }
 
 pub const staff_role = 1
 
@@ -10,7 +10,7 @@ pub type Title = Text
   where not it.is_blank() and it.char_count() <= 200, "must have 1 to 200 characters"
 
 // What the office has asked of one guest.
-pub data Request { title: Title, slots: Slots }
+pub data Request { title: Title, checklist: Checklist }
 
 // A request is keyed by its id, which is also the row's owner.
 pub type State { pub requests: store.Table<Text, Private<Request>> = store.Table() }
@@ -19,6 +19,8 @@ pub State is store.Tables
 pub const database = saved_state.Database<State>.new()
 
 pub State is saved_state.Stored {
+  keeps_files = true
+
   fn rules(before: State, after: State, edit tx: Tx) {
     State { requests } = after  // A new table won't compile until it's listed here.
     is_staff = tx.role >= staff_role

@@ -3,7 +3,7 @@
 import ./slots { Slot }
 
 fn row(owner: Str) -> Private<Request> {
-  Private(owner, Request { title: "Mortgage", slots: [Slot { name: "Lease" }] })
+  Private(owner, Request { title: "Mortgage", checklist: Checklist([Slot { name: "Lease" }]) })
 }
 
 // Returns whether the rules let this caller make the edit, starting from requests "a" and "b".
