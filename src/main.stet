@@ -4,20 +4,20 @@
 import cores
 import settings
 import system
-import server/auth
 import server/config
 import server/http
+import server/private_rows
 import server/saved_state
+import ./access
 import ./requests
 import ./state { database, staff_role }
+
+// With the claim on `access.open`, this says that a guest can't look inside another's request.
+claim never uses private_rows.read_as except [access.open]
 
 fn add_routes(edit router: http.Router<Text>) {
   requests.add_routes(edit router)
   router.health("/healthz", () => true)
-}
-
-fn sign_in(staff_tokens: config.Tokens, call: http.SignInRequest) -> auth.SignIn<Text> {
-  auth.by_proof(auth.verify_token(call.bearer(), staff_tokens), staff_role)
 }
 
 fn main() {
@@ -35,7 +35,7 @@ fn main() {
         host,
         port,
         http_config,
-        call => sign_in(staff_tokens, call),
+        call => access.sign_in(staff_tokens, call),
         http.coded_errors,
         add_routes,
         store: database.upkeep(),

@@ -1,25 +1,54 @@
 // The routes for requests as a whole.
+import codec
+import error
 import json { Json }
-import server/http { Created, Reply, Response, Staff }
+import server/auth
+import server/http { Response, SignedIn, Staff }
 import server/private_rows { Private }
 import server/verbs { Verbs }
+import ./access
 import ./checklist { Checklist }
-import ./slots { Slot, Slots }
+import ./report { Report }
+import ./slots { Slots }
 import ./state { database, Request, Title }
 
-pub fn add_routes(edit router: http.Router<Text>) { router.write("POST /requests", create) }
+pub fn add_routes(edit router: http.Router<Text>) {
+  router.write("POST /requests", create)
+  router.read("GET /requests/:id", show)
+  router.write("POST /requests/:id/token", replace_token)
+}
 
 data NewRequest is Json { title: Title, slots: Slots }
-data RequestView is Json { id: Text, title: Text, slots: List<Slot> }
+data Invitation is Json { id: Text }  // The guest's token is added as the response is sent.
 
 fn create(staff: Staff<Text>, call: http.Request, new: NewRequest) -> Response {
-  database.write(call, staff, (state, tx) => {
+  token = auth.new_token()
+  response = database.write(call, staff, (state, tx) => {
     id = tx.new_id()
     state.requests.insert(id, Private(id, Request {
       title: new.title,
       checklist: Checklist(new.slots),
     }))
 
-    Created(RequestView { id, title: new.title, slots: new.slots }).respond()
+    state.token_hashes.insert(id, codec.hex(token.hash))
+    http.json_of(201, Invitation { id })
   })
+
+  response.with_token("guest_token", token)
+}
+
+fn show(caller: SignedIn<Text>, call: http.Request, id: Str) -> Report {
+  database.read(call, state => report.of_request(id, access.request(state, caller, id)))
+}
+
+// For a token that was lost or has leaked. The old one stops working.
+fn replace_token(staff: Staff<Text>, call: http.Request, id: Str) -> Response {
+  token = auth.new_token()
+  response = database.write(call, staff, (state, _) => {
+    if not state.requests.has(id) { fail error.not_found() }
+    state.token_hashes.put(id, codec.hex(token.hash))
+    http.json_of(200, Invitation { id })
+  })
+
+  response.with_token("guest_token", token)
 }

@@ -1,4 +1,5 @@
 // The stored data, and the rules that every change to it follows.
+import error
 import server/private_rows { Private }
 import server/saved_state { Tx }
 import server/store
@@ -12,17 +13,39 @@ pub type Title = Text
 // What the office has asked of one guest.
 pub data Request { title: Title, checklist: Checklist }
 
-// A request is keyed by its id, which is also the row's owner.
-pub type State { pub requests: store.Table<Text, Private<Request>> = store.Table() }
+pub data TokenIndexes { hash: store.Index<Text> }
+
+pub TokenIndexes is store.Indexes<Text, Text> {
+  fn add_keys(edit self, _id: Text, hash: Text) { @hash.add_unique(hash) }
+}
+
+// Both tables are keyed by the request's id, which is also a request's owner.
+pub type State {
+  pub requests: store.Table<Text, Private<Request>> = store.Table(),
+  pub token_hashes: store.Table<Text, Text, store.InMemory, TokenIndexes> = store.Table(),
+}
+
 pub State is store.Tables
+
+// Returns the id of the request whose guest token has this hash.
+pub fn State.request_with_token(self, hash: Str) -> Text? {
+  (id, _) = try @token_hashes.find(it => it.hash, hash)
+  id
+}
 
 pub const database = saved_state.Database<State>.new()
 
 pub State is saved_state.Stored {
   keeps_files = true
 
+  // A guest's token may have been replaced while their upload was on its way.
+  fn check_caller(self, user: saved_state.AppUser, _now: Moment) {
+    hash = user.key_hash else return
+    if @request_with_token(hash) is none { fail error.new(401, code: "token_revoked") }
+  }
+
   fn rules(before: State, after: State, edit tx: Tx) {
-    State { requests } = after  // A new table won't compile until it's listed here.
+    State { requests, token_hashes } = after  // A new table won't compile until it's listed here.
     is_staff = tx.role >= staff_role
 
     only_staff_ask = requests.all_changes(before.requests, (_, old_row, new_row) => {
@@ -30,6 +53,13 @@ pub State is saved_state.Stored {
     })
 
     tx.guard_rule("only staff can add or remove a request", only_staff_ask)
+
+    only_own_request =
+      requests.all_changes(before.requests, (id, _, _) => is_staff or id == tx.user_id)
+    tx.guard_rule("a guest can change only their own request", only_own_request)
+
+    only_staff_invite = token_hashes.all_changes(before.token_hashes, (_, _, _) => is_staff)
+    tx.guard_rule("only staff can change a guest's token", only_staff_invite)
 
     true_owner =
       requests.all_changes(before.requests, (id, _, row) => { row is none or row?.owner == id })

@@ -30,3 +30,14 @@ test "only staff can add or remove a request" {
 test "a request's row is owned by its own id" {
   expect not staff_may(state => state.requests.put("c", row("a")))
 }
+
+test "a guest can change only their own request" {
+  edited = Private("a", Request { title: "Loan", checklist: Checklist([Slot { name: "Deed" }]) })
+  expect guest_may("a", state => state.requests.put("a", edited))
+  expect not guest_may("b", state => state.requests.put("a", edited))
+}
+
+test "only staff can change a guest's token" {
+  expect staff_may(state => state.token_hashes.put("a", "00"))
+  expect not guest_may("a", state => state.token_hashes.put("a", "00"))
+}

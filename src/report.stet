@@ -1,0 +1,59 @@
+// What callers are told about a request. Slots are numbered from 1 here.
+import json { Json }
+import ./checklist { Checklist, Upload }
+import ./slots { Slot }
+import ./state { Request }
+
+pub data Report is Json {
+  id: Text,
+  title: Text,
+  fillable: Bool,
+  slots: List<SlotView>,
+  leftovers: List<FileView>,
+}
+
+pub data SlotView { number: Int, wanted: Slot, files: List<FileView> }
+
+pub type Status = leftover | guessed
+
+pub data FileView is Json {
+  number: Int,
+  name: Text,
+  file_type: Text?,
+  bytes: Int,
+  status: Status,
+  slot: Int?,
+  fits: List<Int>,  // A leftover that fits some slots is only left over because they're full.
+}
+
+pub fn of_request(id: Str, request: Request) -> Report {
+  list = request.checklist
+  Report {
+    id,
+    title: request.title,
+    fillable: list.is_fillable(),
+    slots: List.filled_by(list.slots.size, slot => {
+      SlotView { number: slot + 1, wanted: list.slots[slot], files: files_at(list, slot) }
+    }),
+    leftovers: files_at(list, none),
+  }
+}
+
+fn files_at(list: Checklist, slot: Size?) -> List<FileView> {
+  list.files.filter(file => file.placement.slot() == slot).map(file => of_file(file))
+}
+
+pub fn of_file(file: Upload) -> FileView {
+  FileView {
+    number: file.number,
+    name: file.description.name,
+    file_type: file.description.file_type,
+    bytes: file.description.size,
+    status: match file.placement {
+      :leftover => :leftover
+      :guessed(_) => :guessed
+    },
+    slot: file.placement.slot().map(slot => slot + 1),
+    fits: file.fits.map(slot => slot + 1),
+  }
+}
