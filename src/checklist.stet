@@ -60,6 +60,8 @@ pub fn Checklist.remove(edit self, number: Int) {
   rematch(@slots, edit @files)
 }
 
+pub fn Checklist.file(self, number: Int) -> Upload { @files[@index_of(number)] }
+
 fn Checklist.index_of(self, number: Int) -> Size {
   @files.find_where(file => file.number == number) else fail Refusal.no_such_file
 }

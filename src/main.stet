@@ -11,12 +11,14 @@ import server/saved_state
 import ./access
 import ./requests
 import ./state { database, staff_role }
+import ./uploads
 
 // With the claim on `access.open`, this says that a guest can't look inside another's request.
 claim never uses private_rows.read_as except [access.open]
 
 fn add_routes(edit router: http.Router<Text>) {
   requests.add_routes(edit router)
+  uploads.add_routes(edit router)
   router.health("/healthz", () => true)
 }
 
@@ -25,7 +27,7 @@ fn main() {
   host = settings.host("HOST") else "127.0.0.1"
   port = settings.port("PORT") else 8080
   staff_tokens = config.tokens_from_env("STAFF_TOKENS")
-  http_config = http.Config { max_body: 65_536, staff_role, logged_params: ["id"] }
+  http_config = http.Config { max_body: 65_536, staff_role, logged_params: ["id", "number"] }
 
   // Check the settings first, since opening the data may upgrade it, and that can't be undone.
   http_config.validate(host)

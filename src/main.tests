@@ -1,5 +1,6 @@
 // These tests run the real server on a simulated network, disk and clock.
-import server/scenarios { Reply, TestClient, anonymous, as_user }
+import tasks
+import server/scenarios { Reply, TestClient, anonymous, as_user, power_loss, start, wait }
 
 const staff_token = "sam-0123456789abcdef0123456789"
 
@@ -34,6 +35,15 @@ fn invite(name: Str) -> Guest {
 }
 
 fn Guest.report(self) -> Reply { @client.get(@path) }
+
+// A PDF whose contents differ for each name.
+fn pdf(name: Str) -> Text { "%PDF-1.7\n{name}" }
+
+fn Guest.upload_bytes(self, name: Str, contents: [u8]) -> Reply {
+  @client.call_with_bytes("POST", "{@path}/files?name={name.percent_encode()}", contents)
+}
+
+fn Guest.upload(self, name: Str) -> Reply { @upload_bytes(name, pdf(name)) }
 
 test "only staff can make a request" with scenarios {
   with_server(() => {
@@ -81,5 +91,83 @@ test "a new guest token ends the old one" with scenarios {
     token = staff().post("{ann.path}/token", "").text_at("guest_token")
     expect ann.report().status() == 401
     expect with_token("ann", token).get(ann.path).status() == 200
+  })
+}
+
+test "uploads fill the slots, shifting earlier guesses, and outlast a power failure"
+    with scenarios {
+  with_server(() => {
+    ann = invite("ann")
+    expect ann.upload("License.pdf").int_at("slot") == 1
+    expect ann.upload("my passport.pdf").int_at("slot") == 1
+    expect ann.upload("holiday.pdf").text_at("status") == "leftover"
+    expect ann.upload("payslip-jan.pdf").int_at("slot") == 3
+    expect ann.report().json_at("fillable") == "false"
+    expect ann.upload("payslip-feb.pdf").status() == 201
+
+    power_loss()
+    start([])
+    report = ann.report()
+    expect report.json_at("fillable") == "true"
+    expect report.text_at("slots.1.files.0.name") == "License.pdf"
+    expect report.text_at("leftovers.0.name") == "holiday.pdf"
+
+    expect ann.client.delete("{ann.path}/files/1").status() == 204
+    expect ann.client.delete("{ann.path}/files/1").status() == 404
+    expect ann.report().json_at("fillable") == "false"
+  })
+}
+
+test "a PDF or a picture gets its type from its bytes, and any other file from its name"
+    with scenarios {
+  with_server(() => {
+    ann = invite("ann")
+    expect ann.upload_bytes("passport.pdf", "MZ this is a program").status() == 415
+    expect ann.upload_bytes("passport.pdf", "").status() == 415
+    expect ann.upload("passport.jpg").text_at("file_type") == "pdf"
+    expect ann.upload_bytes("notes.DOCX", "PK").text_at("file_type") == "docx"
+    expect ann.upload_bytes("license", "no extension").int_at("slot") == 2
+  })
+}
+
+test "a bad name or a second copy is refused, and a file too large for its slot is left over"
+    with scenarios {
+  with_server(() => {
+    ann = invite("ann")
+    for name in ["", "../passport.pdf", "a\r\nb.pdf", "a".repeat(256)] {
+      expect ann.upload(name).status() == 400
+    }
+
+    expect ann.upload("payslip.pdf").status() == 201
+    expect ann.upload_bytes("payslip (1).pdf", pdf("payslip.pdf")).text_at("error")
+      == "duplicate_file"
+    expect ann.upload_bytes("payslip.pdf", pdf("x".repeat(1000))).text_at("status") == "leftover"
+  })
+}
+
+test "a guest can't add to or remove from another's request" with scenarios {
+  with_server(() => {
+    (ann, bo) = (invite("ann"), invite("bo"))
+    _ = ann.upload("passport.pdf")
+    expect Guest { ..bo, path: ann.path }.upload("license.pdf").status() == 404
+    expect bo.client.delete("{ann.path}/files/1").status() == 404
+
+    // Nor does the check for copies tell Bo what Ann has.
+    expect bo.upload("passport.pdf").status() == 201
+  })
+}
+
+test "an upload that's on its way when its token is replaced isn't saved" with scenarios {
+  with_server(() => {
+    ann = invite("ann")
+    slow = Guest { ..ann, client: ann.client.with_slow_body(10s) }
+    statuses = tasks.map_index(2, i => {
+      if i == 0 { return slow.upload("passport.pdf").status() }
+      wait(5s)
+      staff().post("{ann.path}/token", "").status()
+    })
+
+    expect statuses == [401, 200]
+    expect staff().get(ann.path).int_at("slots.0.files.size") == 0
   })
 }

@@ -1,0 +1,132 @@
+// The routes for a request's files.
+import error
+import server/attachments
+import server/http { Response, SignedIn }
+import server/private_rows { Private }
+import server/verbs { Verbs }
+import ./access
+import ./checklist { Checklist, Refusal }
+import ./file_names { FileName, FileType }
+import ./report
+import ./slots { Description, max_file_bytes }
+import ./state { database, State }
+
+pub fn add_routes(edit router: http.Router<Text>) {
+  router.with(
+    http.Options { max_body: max_file_bytes, stream_body: true, time_limit: 1h },
+    group => { group.write_stream("POST /requests/:id/files", upload) },
+  )
+
+  router.write("DELETE /requests/:id/files/:number", remove)
+}
+
+data Named is http.Query { name: FileName }
+
+// The types that can be told from a file's first bytes.
+const recognized: List<attachments.FileType> = [:pdf, :png, :jpeg, :gif, :webp]
+
+fn extension_of(recognized_type: attachments.FileType) -> FileType {
+  match recognized_type {
+    :pdf => "pdf"
+    :png => "png"
+    :jpeg => "jpg"
+    :gif => "gif"
+    :webp => "webp"
+  }
+}
+
+// A file that's named as one of the recognized types has to be one, and then its bytes say which.
+// Any other is taken at its name's word.
+fn upload(
+  caller: SignedIn<Text>,
+  edit out: http.Stream,
+  id: Str,
+  call: http.Request,
+  named: Named,
+) {
+  (name, folder) = (named.name, database.upload_folder())
+  claimed_type = file_names.type_of(name)
+  if recognized.any(known => claimed_type == extension_of(known)) {
+    attachments.receive_only(
+      recognized,
+      call,
+      caller,
+      folder,
+      max_file_bytes,
+      edit out,
+      database,
+      (state, _) => quota_owner(state, caller, id),
+      (state, _, contents, found) => add_file(
+        edit state,
+        caller,
+        id,
+        name,
+        extension_of(found),
+        contents,
+      ),
+    )
+  } else {
+    attachments.receive(
+      call,
+      caller,
+      folder,
+      max_file_bytes,
+      edit out,
+      database,
+      (state, _) => quota_owner(state, caller, id),
+      (state, _, contents) => add_file(edit state, caller, id, name, claimed_type, contents),
+    )
+  }
+}
+
+// Each request has its own quota, whether its guest or staff upload to it.
+fn quota_owner(state: State, caller: SignedIn<Text>, id: Str) -> Text {
+  _ = access.request(state, caller, id)
+  id
+}
+
+fn add_file(
+  edit state: State,
+  caller: SignedIn<Text>,
+  id: Str,
+  name: FileName,
+  file_type: FileType?,
+  contents: attachments.File,
+) -> Response {
+  description = Description { name, file_type, size: contents.blob.size }
+  change_checklist(edit state, caller, id, list => {
+    number = list.add(description, contents)
+    http.json_of(201, report.of_file(list.file(number)))
+  })
+}
+
+fn remove(caller: SignedIn<Text>, call: http.Request, id: Str, number: Int) -> Response {
+  database.write(call, caller, (state, _) => {
+    change_checklist(edit state, caller, id, list => {
+      list.remove(number)
+      http.empty(204)
+    })
+  })
+}
+
+fn change_checklist(
+  edit state: State,
+  caller: SignedIn<Text>,
+  id: Str,
+  change: fn(edit Checklist) -> Response fails Refusal,
+) -> Response {
+  var request = access.request(state, caller, id)
+  response = change(edit request.checklist) catch refusal { fail error_for(refusal) }
+  state.requests.put(id, Private(id, request))
+  response
+}
+
+fn error_for(refusal: Refusal) -> error.Error {
+  match refusal {
+    :no_such_file => error.not_found()
+    :duplicate_file =>
+      error.conflict("This request already has a file with the same contents.", code: "{refusal}")
+    :too_many_files =>
+      error.conflict("A request holds at most {slots.max_files} files.", code: "{refusal}")
+  }
+}
