@@ -6,12 +6,12 @@ import ./matching { Problem }
 import ./slots { Description, Slot, Slots, max_files }
 
 // A slot is named by its index in the checklist.
-pub type Placement = leftover | guessed(Size)
+pub type Placement = leftover | guessed(Size) | confirmed(Size)
 
 pub fn Placement.slot(self) -> Size? {
   match self {
     :leftover => none
-    :guessed(slot) => slot
+    :guessed(slot) | :confirmed(slot) => slot
   }
 }
 
@@ -25,7 +25,13 @@ pub data Upload {
   placement: Placement = :leftover,
 }
 
-pub type Refusal = no_such_file | duplicate_file | too_many_files
+pub type Refusal =
+  | no_such_file
+  | duplicate_file
+  | too_many_files
+  | file_is_confirmed
+  | does_not_fit
+  | slot_is_full
 
 pub type Checklist {
   pub readonly slots: Slots,
@@ -42,6 +48,11 @@ pub fn Checklist.is_fillable(self) -> Bool {
   problem_of(@slots, @files).is_filled_by(arrangement_of(@files))
 }
 
+// Whether confirmed files alone satisfy every slot.
+pub fn Checklist.is_complete(self) -> Bool {
+  @is_fillable() and not @files.any(file => file.placement is :guessed(_))
+}
+
 // Returns the new file's number.
 pub fn Checklist.add(edit self, description: Description, contents: attachments.File) -> Int {
   // A second copy would let one document fill two places.
@@ -56,7 +67,39 @@ pub fn Checklist.add(edit self, description: Description, contents: attachments.
 }
 
 pub fn Checklist.remove(edit self, number: Int) {
-  _ = @files.remove(@index_of(number))
+  index = @index_of(number)
+  if @files[index].placement is :confirmed(_) { fail Refusal.file_is_confirmed }
+
+  _ = @files.remove(index)
+  rematch(@slots, edit @files)
+}
+
+// Fixes a file in any slot that it fits, whether or not that was the guess. Other guesses make way.
+pub fn Checklist.confirm(edit self, number: Int, slot: Size) {
+  index = @index_of(number)
+  if @files[index].placement is :confirmed(current) {
+    if current == slot { return }
+    fail Refusal.file_is_confirmed
+  }
+
+  if not @files[index].fits.has(slot) { fail Refusal.does_not_fit }
+
+  is_moving = @files[index].placement != :guessed(slot)
+  if is_moving and not problem_of(@slots, @files).has_room(arrangement_of(@files), slot) {
+    displaced = @files.find_last_where(file => file.placement == :guessed(slot))
+      else fail Refusal.slot_is_full
+    @files[displaced].placement = :leftover
+  }
+
+  @files[index].placement = :confirmed(slot)
+  rematch(@slots, edit @files)
+}
+
+// Makes a confirmed file a guess again, which may then shift like any other.
+pub fn Checklist.withdraw_confirmation(edit self, number: Int) {
+  index = @index_of(number)
+  :confirmed(slot) = @files[index].placement else return
+  @files[index].placement = :guessed(slot)
   rematch(@slots, edit @files)
 }
 
@@ -66,8 +109,16 @@ fn Checklist.index_of(self, number: Int) -> Size {
   @files.find_where(file => file.number == number) else fail Refusal.no_such_file
 }
 
+// A confirmed file has just one choice. The matcher never unplaces a file, so it can't shift.
+fn Upload.choices(self) -> List<Size> {
+  if @placement is :confirmed(slot) { [slot] } else { @fits }
+}
+
 fn problem_of(all_slots: [Slot], files: [Upload]) -> Problem {
-  Problem { counts: all_slots.map(slot => Size(slot.count)), choices: files.map(file => file.fits) }
+  Problem {
+    counts: all_slots.map(slot => Size(slot.count)),
+    choices: files.map(file => file.choices()),
+  }
 }
 
 fn arrangement_of(files: [Upload]) -> List<Size?> { files.map(file => file.placement.slot()) }
@@ -76,6 +127,7 @@ fn rematch(all_slots: [Slot], edit files: List<Upload>) {
   var placed = arrangement_of(files)
   problem_of(all_slots, files).arrange(edit placed)
   for index in 0..files.size {
+    if files[index].placement is :confirmed(_) { continue }
     files[index].placement = if placed[index] is some(slot) { :guessed(slot) } else { :leftover }
   }
 }

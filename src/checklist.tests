@@ -47,3 +47,32 @@ test "a request holds 500 files" {
   for i in 0..500 { _ = list.add_named(FileName("{i}.txt")) }
   expect list.add_named("passport.pdf") fails :too_many_files
 }
+
+test "a confirmed file doesn't shift, even though that would fill the request" {
+  var list = two_documents()
+  list.confirm(list.add_named("license.pdf"), 0)
+  _ = list.add_named("passport.pdf")
+  expect list.placements() == [:confirmed(0), :leftover] and not list.is_fillable()
+
+  list.withdraw_confirmation(1)
+  expect list.placements() == [:guessed(1), :guessed(0)] and list.is_fillable()
+}
+
+test "confirming a file in another slot makes the guess there give way" {
+  var list = two_documents()
+  for name in ["license 1.pdf", "license 2.pdf"] { _ = list.add_named(FileName(name)) }
+  list.confirm(2, 0)
+  expect list.placements() == [:guessed(1), :confirmed(0)]
+}
+
+test "a confirmation can be repeated, but can't break a slot's rules or another confirmation" {
+  var list = two_documents()
+  for name in ["license.pdf", "passport.pdf"] { _ = list.add_named(FileName(name)) }
+  for _ in 0..2 { list.confirm(1, 0) }
+  expect list.confirm(1, 1) fails :file_is_confirmed
+  expect list.remove(1) fails :file_is_confirmed
+  expect list.confirm(2, 0) fails :slot_is_full
+  expect list.confirm(2, each(1, 2)) fails :does_not_fit
+  expect list.confirm(3, 0) fails :no_such_file
+  expect list.placements() == [:confirmed(0), :leftover]
+}

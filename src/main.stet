@@ -14,7 +14,7 @@ import ./state { database, staff_role }
 import ./uploads
 
 // With the claim on `access.open`, this says that a guest can't look inside another's request.
-claim never uses private_rows.read_as except [access.open]
+claim never uses private_rows.read_as except [access.open, state.State.rules]
 
 fn add_routes(edit router: http.Router<Text>) {
   requests.add_routes(edit router)

@@ -1,4 +1,5 @@
 // These tests run the real server on a simulated network, disk and clock.
+import json
 import tasks
 import server/scenarios { Reply, TestClient, anonymous, as_user, power_loss, start, wait }
 
@@ -44,6 +45,10 @@ fn Guest.upload_bytes(self, name: Str, contents: [u8]) -> Reply {
 }
 
 fn Guest.upload(self, name: Str) -> Reply { @upload_bytes(name, pdf(name)) }
+
+fn confirm(guest: Guest, file: Int, slot: Int) -> Reply {
+  staff().put("{guest.path}/files/{file}/confirmation", json.object().put("slot", slot).finish())
+}
 
 test "only staff can make a request" with scenarios {
   with_server(() => {
@@ -169,5 +174,52 @@ test "an upload that's on its way when its token is replaced isn't saved" with s
 
     expect statuses == [401, 200]
     expect staff().get(ann.path).int_at("slots.0.files.size") == 0
+  })
+}
+
+test "a confirmed file stays until staff withdraw the confirmation" with scenarios {
+  with_server(() => {
+    ann = invite("ann")
+    for name in ["license.pdf", "payslip 1.pdf", "payslip 2.pdf"] { _ = ann.upload(name) }
+    confirmation = "{ann.path}/files/1/confirmation"
+    expect ann.client.put(confirmation, `{"slot":1}`).status() == 403
+    expect confirm(ann, 1, 0).status() == 400
+    expect confirm(ann, 1, 3).text_at("error") == "does_not_fit"
+    expect confirm(ann, 1, 1).text_at("status") == "confirmed"
+
+    expect ann.upload("passport.pdf").text_at("status") == "leftover"
+    expect ann.report().json_at("fillable") == "false"
+    expect confirm(ann, 4, 1).text_at("error") == "slot_is_full"
+    expect ann.client.delete("{ann.path}/files/1").text_at("error") == "file_is_confirmed"
+    expect ann.client.delete(confirmation).status() == 403
+
+    expect staff().delete(confirmation).int_at("slot") == 2
+    for (file, slot) in [(1, 2), (2, 3), (3, 3), (4, 1)] {
+      expect ann.report().json_at("fillable") == "true"
+        and ann.report().json_at("complete") == "false"
+      expect confirm(ann, file, slot).status() == 200
+    }
+
+    expect ann.report().json_at("complete") == "true"
+  })
+}
+
+// With `only: []` there are no faults, and just the order of the server's tasks changes.
+test "of two confirmations for one place and a removal, only those that agree succeed"
+    with scenarios {
+  with_server(() => {
+    ann = invite("ann")
+    for name in ["passport 1.pdf", "passport 2.pdf"] { _ = ann.upload(name) }
+    statuses = simulate(only: [], () => tasks.map_index(3, i => {
+      if i == 2 {
+        ann.client.delete("{ann.path}/files/1").status()
+      } else {
+        confirm(ann, i + 1, 1).status()
+      }
+    }))
+
+    expect statuses is [200, 409, 409] | [404 | 409, 200, 204]
+    expect ann.report().int_at("slots.0.files.size") == 1
+    expect ann.report().int_at("slots.0.files.0.number") == if statuses[0] == 200 { 1 } else { 2 }
   })
 }

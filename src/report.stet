@@ -8,13 +8,14 @@ pub data Report is Json {
   id: Text,
   title: Text,
   fillable: Bool,
+  complete: Bool,  // It's fillable, and every placement is confirmed.
   slots: List<SlotView>,
   leftovers: List<FileView>,
 }
 
 pub data SlotView { number: Int, wanted: Slot, files: List<FileView> }
 
-pub type Status = leftover | guessed
+pub type Status = leftover | guessed | confirmed
 
 pub data FileView is Json {
   number: Int,
@@ -32,6 +33,7 @@ pub fn of_request(id: Str, request: Request) -> Report {
     id,
     title: request.title,
     fillable: list.is_fillable(),
+    complete: list.is_complete(),
     slots: List.filled_by(list.slots.size, slot => {
       SlotView { number: slot + 1, wanted: list.slots[slot], files: files_at(list, slot) }
     }),
@@ -52,6 +54,7 @@ pub fn of_file(file: Upload) -> FileView {
     status: match file.placement {
       :leftover => :leftover
       :guessed(_) => :guessed
+      :confirmed(_) => :confirmed
     },
     slot: file.placement.slot().map(slot => slot + 1),
     fits: file.fits.map(slot => slot + 1),

@@ -4,6 +4,7 @@ import ./file_names { FileName, FileType }
 
 pub const max_file_bytes = 100 << 20
 pub const max_files = 500
+pub const max_slots = 100
 
 pub type SlotName = Text
   where not it.is_blank() and it.char_count() <= 100, "must have 1 to 100 characters"
@@ -29,7 +30,7 @@ pub data Slot is Json {
 } where min_bytes <= max_bytes, "can't have min_bytes above max_bytes"
 
 pub type Slots = List<Slot>
-  where 1 <= it.size <= 100 and it.sum(slot => slot.count) <= max_files,
+  where 1 <= it.size <= max_slots and it.sum(slot => slot.count) <= max_files,
     "must have 1 to 100 slots, which ask for at most 500 files in all"
 
 // What a slot's rules look at.

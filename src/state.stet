@@ -1,9 +1,9 @@
 // The stored data, and the rules that every change to it follows.
 import error
-import server/private_rows { Private }
+import server/private_rows { Private, Reader }
 import server/saved_state { Tx }
 import server/store
-import ./checklist { Checklist }
+import ./checklist { Checklist, Placement }
 
 pub const staff_role = 1
 
@@ -58,6 +58,19 @@ pub State is saved_state.Stored {
       requests.all_changes(before.requests, (id, _, _) => is_staff or id == tx.user_id)
     tx.guard_rule("a guest can change only their own request", only_own_request)
 
+    // Staff may withdraw a confirmation, and the checklist's claims say that nothing else of theirs
+    // shifts one.
+    guests_keep_confirmations = is_staff
+      or requests.all_changes(before.requests, (_, old_row, new_row) => {
+        confirmations(old_row, private_rows.read_as(tx.user_id))
+          == confirmations(new_row, private_rows.read_as(tx.user_id))
+      })
+
+    tx.guard_rule(
+      "a guest can't make, shift or remove a confirmed placement",
+      guests_keep_confirmations,
+    )
+
     only_staff_invite = token_hashes.all_changes(before.token_hashes, (_, _, _) => is_staff)
     tx.guard_rule("only staff can change a guest's token", only_staff_invite)
 
@@ -65,4 +78,12 @@ pub State is saved_state.Stored {
       requests.all_changes(before.requests, (id, _, row) => { row is none or row?.owner == id })
     tx.guard_rule("a request's row is owned by its own id", true_owner)
   }
+}
+
+// Each confirmed file's number and placement.
+fn confirmations(row: Private<Request>?, reader: Reader) -> List<(Int, Placement)>? {
+  request = try (try row).read(reader)
+  request.checklist.files
+    .filter(file => file.placement is :confirmed(_))
+    .map(file => (file.number, file.placement))
 }

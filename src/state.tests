@@ -1,6 +1,7 @@
 // These tests break each rule in `State.rules` on purpose. The routes never do, so nothing else
 // would notice if a rule were weakened or removed.
-import ./slots { Slot }
+import server/attachments
+import ./slots { Description, Slot }
 
 fn row(owner: Str) -> Private<Request> {
   Private(owner, Request { title: "Mortgage", checklist: Checklist([Slot { name: "Lease" }]) })
@@ -10,8 +11,13 @@ fn row(owner: Str) -> Private<Request> {
 fn is_allowed(user_id: Str, role: Int, make_edit: fn(edit State)) -> Bool {
   var before = State {}
   for id in ["a", "b"] { before.requests.put(id, row(id)) }
-  var after = copy before, tx = saved_state.fake_tx(user_id, Moment.epoch(), role: role)
+  var after = copy before
   make_edit(edit after)
+  rules_allow(user_id, role, before, after)
+}
+
+fn rules_allow(user_id: Str, role: Int, before: State, after: State) -> Bool {
+  var tx = saved_state.fake_tx(user_id, Moment.epoch(), role: role)
   saved_state.run_rules(before, after, edit tx)
   tx.broken_rule is none
 }
@@ -40,4 +46,28 @@ test "a guest can change only their own request" {
 test "only staff can change a guest's token" {
   expect staff_may(state => state.token_hashes.put("a", "00"))
   expect not guest_may("a", state => state.token_hashes.put("a", "00"))
+}
+
+fn with_lease(is_confirmed: Bool) -> Private<Request> {
+  var list = Checklist([Slot { name: "Lease" }])
+  number = list.add(Description { name: "a", file_type: none, size: 1 }, attachments.fake_file("a"))
+  if is_confirmed { list.confirm(number, 0) }
+  Private("a", Request { title: "Mortgage", checklist: list })
+}
+
+test "a guest can't make, shift or remove a confirmed placement" {
+  var confirmed = State {}, guessed = State {}, removed = State {}
+  confirmed.requests.put("a", with_lease(true))
+  guessed.requests.put("a", with_lease(false))
+  removed.requests.put("a", row("a"))
+  for (before, after) in [
+    (copy guessed, copy confirmed),
+    (copy confirmed, copy guessed),
+    (confirmed, copy removed),
+  ] {
+    expect rules_allow("sam", staff_role, before, after)
+    expect not rules_allow("a", 0, before, after)
+  }
+
+  expect rules_allow("a", 0, guessed, removed)
 }

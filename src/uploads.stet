@@ -1,7 +1,8 @@
 // The routes for a request's files.
 import error
+import json { Json }
 import server/attachments
-import server/http { Response, SignedIn }
+import server/http { Response, SignedIn, Staff }
 import server/private_rows { Private }
 import server/verbs { Verbs }
 import ./access
@@ -18,6 +19,8 @@ pub fn add_routes(edit router: http.Router<Text>) {
   )
 
   router.write("DELETE /requests/:id/files/:number", remove)
+  router.write("PUT /requests/:id/files/:number/confirmation", confirm)
+  router.write("DELETE /requests/:id/files/:number/confirmation", withdraw_confirmation)
 }
 
 data Named is http.Query { name: FileName }
@@ -109,6 +112,33 @@ fn remove(caller: SignedIn<Text>, call: http.Request, id: Str, number: Int) -> R
   })
 }
 
+type SlotNumber = Int where 1 <= it <= slots.max_slots
+data Confirmation is Json { slot: SlotNumber }
+
+fn confirm(
+  staff: Staff<Text>,
+  call: http.Request,
+  id: Str,
+  number: Int,
+  confirmation: Confirmation,
+) -> Response {
+  database.write(call, staff, (state, _) => {
+    change_checklist(edit state, http.caller_of_staff(staff), id, list => {
+      list.confirm(number, confirmation.slot - 1)
+      http.json_of(200, report.of_file(list.file(number)))
+    })
+  })
+}
+
+fn withdraw_confirmation(staff: Staff<Text>, call: http.Request, id: Str, number: Int) -> Response {
+  database.write(call, staff, (state, _) => {
+    change_checklist(edit state, http.caller_of_staff(staff), id, list => {
+      list.withdraw_confirmation(number)
+      http.json_of(200, report.of_file(list.file(number)))
+    })
+  })
+}
+
 fn change_checklist(
   edit state: State,
   caller: SignedIn<Text>,
@@ -124,6 +154,10 @@ fn change_checklist(
 fn error_for(refusal: Refusal) -> error.Error {
   match refusal {
     :no_such_file => error.not_found()
+    :file_is_confirmed =>
+      error.conflict("Staff have confirmed where this file goes.", code: "{refusal}")
+    :does_not_fit => error.conflict("The file doesn't fit that slot.", code: "{refusal}")
+    :slot_is_full => error.conflict("That slot is full of confirmed files.", code: "{refusal}")
     :duplicate_file =>
       error.conflict("This request already has a file with the same contents.", code: "{refusal}")
     :too_many_files =>
