@@ -43,7 +43,7 @@ pub fn search_form(text: Str) -> Text { words(text_search.fold(text)).join(" ") 
 
 // Returns the runs of letters and digits. Marks count too, since many scripts write vowels as
 // marks.
-fn words(text: Str) -> List<Text> {
+pub fn words(text: Str) -> List<Text> {
   var spaced = ""
   for c in text.chars {
     is_mark = unicode.category(c) is :nonspacing_mark | :spacing_mark

@@ -223,3 +223,22 @@ test "of two confirmations for one place and a removal, only those that agree su
     expect ann.report().int_at("slots.0.files.0.number") == if statuses[0] == 200 { 1 } else { 2 }
   })
 }
+
+test "a file is downloaded as it was sent, under its tidy name" with scenarios {
+  with_server(() => {
+    (ann, bo) = (invite("ann"), invite("bo"))
+    contents = concat([pdf("a"), [0, 255, 13, 10]])
+    expect ann.upload_bytes("PASSPORT final (2).pdf", contents).text_at("tidy_name")
+      == "01-identity.pdf"
+    for client in [staff(), ann.client] {
+      reply = client.get("{ann.path}/files/1")
+      expect reply.bytes() == contents
+      expect reply.header("content-disposition").contains(`filename="01-identity.pdf"`)
+    }
+
+    expect staff().get("{ann.path}/files/2").status() == 404
+    expect bo.client.get("{ann.path}/files/1").status() == 404
+    expect bo.client.get("{bo.path}/files/1").status() == 404
+    expect anonymous().get("{ann.path}/files/1").status() == 401
+  })
+}

@@ -3,6 +3,7 @@ import json { Json }
 import ./checklist { Checklist, Upload }
 import ./slots { Slot }
 import ./state { Request }
+import ./tidy_names
 
 pub data Report is Json {
   id: Text,
@@ -20,6 +21,7 @@ pub type Status = leftover | guessed | confirmed
 pub data FileView is Json {
   number: Int,
   name: Text,
+  tidy_name: Text,
   file_type: Text?,
   bytes: Int,
   status: Status,
@@ -42,13 +44,14 @@ pub fn of_request(id: Str, request: Request) -> Report {
 }
 
 fn files_at(list: Checklist, slot: Size?) -> List<FileView> {
-  list.files.filter(file => file.placement.slot() == slot).map(file => of_file(file))
+  list.files.filter(file => file.placement.slot() == slot).map(file => of_file(list, file))
 }
 
-pub fn of_file(file: Upload) -> FileView {
+pub fn of_file(list: Checklist, file: Upload) -> FileView {
   FileView {
     number: file.number,
     name: file.description.name,
+    tidy_name: tidy_names.of(list.slots, file),
     file_type: file.description.file_type,
     bytes: file.description.size,
     status: match file.placement {

@@ -11,6 +11,7 @@ import ./file_names { FileName, FileType }
 import ./report
 import ./slots { Description, max_file_bytes }
 import ./state { database, State }
+import ./tidy_names
 
 pub fn add_routes(edit router: http.Router<Text>) {
   router.with(
@@ -18,6 +19,7 @@ pub fn add_routes(edit router: http.Router<Text>) {
     group => { group.write_stream("POST /requests/:id/files", upload) },
   )
 
+  router.stream("GET /requests/:id/files/:number", download)
   router.write("DELETE /requests/:id/files/:number", remove)
   router.write("PUT /requests/:id/files/:number/confirmation", confirm)
   router.write("DELETE /requests/:id/files/:number/confirmation", withdraw_confirmation)
@@ -99,8 +101,31 @@ fn add_file(
   description = Description { name, file_type, size: contents.blob.size }
   change_checklist(edit state, caller, id, list => {
     number = list.add(description, contents)
-    http.json_of(201, report.of_file(list.file(number)))
+    http.json_of(201, report.of_file(list, list.file(number)))
   })
+}
+
+fn download(
+  caller: SignedIn<Text>,
+  edit out: http.Stream,
+  id: Str,
+  number: Int,
+  call: http.Request,
+) {
+  (contents, name) = database.read(call, state => {
+    list = access.request(state, caller, id).checklist
+    file = list.file(number) catch refusal { fail error_for(refusal) }
+    (file.contents, tidy_names.of(list.slots, file))
+  })
+
+  attachments.send(
+    call,
+    database.upload_folder(),
+    contents,
+    "application/octet-stream",
+    name,
+    edit out,
+  )
 }
 
 fn remove(caller: SignedIn<Text>, call: http.Request, id: Str, number: Int) -> Response {
@@ -125,7 +150,7 @@ fn confirm(
   database.write(call, staff, (state, _) => {
     change_checklist(edit state, http.caller_of_staff(staff), id, list => {
       list.confirm(number, confirmation.slot - 1)
-      http.json_of(200, report.of_file(list.file(number)))
+      http.json_of(200, report.of_file(list, list.file(number)))
     })
   })
 }
@@ -134,7 +159,7 @@ fn withdraw_confirmation(staff: Staff<Text>, call: http.Request, id: Str, number
   database.write(call, staff, (state, _) => {
     change_checklist(edit state, http.caller_of_staff(staff), id, list => {
       list.withdraw_confirmation(number)
-      http.json_of(200, report.of_file(list.file(number)))
+      http.json_of(200, report.of_file(list, list.file(number)))
     })
   })
 }

@@ -1,0 +1,40 @@
+import server/attachments
+import ./checklist { Checklist }
+import ./file_names { FileName }
+import ./slots { Description, SlotName }
+
+fn names_after(all_slots: slots.Slots, uploads: [FileName]) -> List<Text> {
+  var list = Checklist(all_slots)
+  for i, name in uploads {
+    description = Description { name, file_type: file_names.type_of(name), size: 1 }
+    _ = list.add(description, attachments.fake_file("{i}"))
+  }
+
+  list.files.map(file => of(list.slots, file))
+}
+
+test "a file is named for its slot, or as a leftover" {
+  all_slots: slots.Slots = [
+    Slot { name: "Pièce d'identité", keywords: ["passport"] },
+    Slot { name: "Payslips (last 2)", keywords: ["pay"], count: 2 },
+    Slot { name: "???", keywords: ["deed"] },
+  ]
+  expect names_after(all_slots, [
+    "pay.pdf", "Passport.JPEG", "pay.pdf", "My Dog!.png", "deed", "...",
+  ])
+    == [
+      "02-payslips-last-2-1.pdf",
+      "01-pièce-d-identité.jpg",
+      "02-payslips-last-2-3.pdf",
+      "leftover-4-my-dog.png",
+      "03",
+      "leftover-6",
+    ]
+}
+
+test "names are distinct and safe to save" (slot_name: SlotName, name: FileName) {
+  all_slots: slots.Slots = [Slot { name: slot_name }, Slot { name: slot_name, count: 2 }]
+  names = names_after(all_slots, List.filled(5, name))
+  expect Set.of(names).size == 5
+  expect names.all(tidy => FileName.of(tidy) is not none and not tidy.starts_with("."))
+}
