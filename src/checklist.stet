@@ -2,7 +2,7 @@
 // by matching again, so the stored guesses are always as good as they can be.
 import server/attachments
 import server/store
-import ./matching { Problem }
+import ./matching { Gap, Problem }
 import ./slots { Description, Slot, Slots, max_files }
 
 // A slot is named by its index in the checklist.
@@ -52,6 +52,8 @@ pub fn Checklist.is_fillable(self) -> Bool {
 pub fn Checklist.is_complete(self) -> Bool {
   @is_fillable() and not @files.any(file => file.placement is :guessed(_))
 }
+
+pub fn Checklist.gaps(self) -> List<Gap> { problem_of(@slots, @files).gaps(arrangement_of(@files)) }
 
 // Returns the new file's number.
 pub fn Checklist.add(edit self, description: Description, contents: attachments.File) -> Int {

@@ -242,3 +242,19 @@ test "a file is downloaded as it was sent, under its tidy name" with scenarios {
     expect anonymous().get("{ann.path}/files/1").status() == 401
   })
 }
+
+test "the gaps say what's missing, and what would do in its place" with scenarios {
+  with_server(() => {
+    ann = invite("ann")
+    for name in ["license.pdf", "payslip.pdf"] { _ = ann.upload(name) }
+    expect ann.report().int_at("gaps.size") == 2
+    expect ann.report().json_at("gaps.0")
+      == `{"slot":2,"name":"Right to drive","missing":1,"or_slots":[1]}`
+    expect ann.report().json_at("gaps.1")
+      == `{"slot":3,"name":"Payslips","missing":1,"or_slots":[]}`
+
+    // The license can no longer shift, so a passport wouldn't help.
+    _ = confirm(ann, 1, 1)
+    expect ann.report().json_at("gaps.0.or_slots") == "[]"
+  })
+}

@@ -54,6 +54,27 @@ pub fn Problem.arrange(self, edit placed: List<Size?>) {
   proof keeping_loses_no_place(fullest, placed)
 }
 
+// A slot that's short of files. A new file for one of the `stand_ins`, which are full, would do as
+// well as one for this slot, since it would free a guess to shift here.
+pub data Gap { slot: Size, missing: Int, stand_ins: List<Size> }
+
+pub fn Problem.gaps(self, placed: [Size?]) -> List<Gap> {
+  proved require @allows(placed)
+
+  full_slots = indexes_where(@counts.size, slot => not @has_room(placed, slot))
+  reach =
+    full_slots.map(slot => (slot, @search(placed, placed.map(at => at == some(slot))).newcomer))
+  indexes_where(@counts.size, slot => @has_room(placed, slot)).map(slot => Gap {
+    slot,
+    missing: @counts[slot] - files_in(placed, slot),
+    stand_ins: reach.filter_map(((full, newcomer)) => if newcomer[slot] is none {
+      none
+    } else {
+      some(full)
+    }),
+  })
+}
+
 // Places a leftover by the shortest chain of shifts. Returns false if there's no such chain.
 fn Problem.place_one_more(self, edit placed: List<Size?>) -> Bool {
   proved require @allows(placed)

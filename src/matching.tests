@@ -103,3 +103,33 @@ test "arranging again shifts nothing" (counts: [Count; 4], files: FewFiles) {
   placed = arranged_in_turn(problem)
   expect arranged(problem, placed) == placed
 }
+
+test "supplying what the gaps ask for fills the problem" (counts: [Count; 4], files: FewFiles) {
+  var problem = small_problem(counts, files)
+  for gap in problem.gaps(arranged_in_turn(problem)) {
+    for _ in 0..gap.missing {
+      expect not every_outcome(problem).has(counts.map(count => Int(count)))
+      problem.choices.push([gap.slot])
+    }
+  }
+
+  expect every_outcome(problem).has(counts.map(count => Int(count)))
+}
+
+test "a stand-in is a full slot whose new file would narrow the gap" (
+  counts: [Count; 4],
+  files: FewFiles,
+) {
+  problem = small_problem(counts, files)
+  placed = arranged_in_turn(problem)
+  outcome = outcome_of(problem, placed)
+  for gap in problem.gaps(placed) {
+    var narrowed = copy outcome
+    narrowed[gap.slot] += 1
+    expect gap.stand_ins == indexes_where(4, slot => {
+      var with_one_more = copy problem
+      with_one_more.choices.push([slot])
+      outcome[slot] == counts[slot] and every_outcome(with_one_more).has(narrowed)
+    })
+  }
+}

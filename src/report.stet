@@ -11,10 +11,14 @@ pub data Report is Json {
   fillable: Bool,
   complete: Bool,  // It's fillable, and every placement is confirmed.
   slots: List<SlotView>,
+  gaps: List<GapView>,
   leftovers: List<FileView>,
 }
 
 pub data SlotView { number: Int, wanted: Slot, files: List<FileView> }
+
+// A file for one of `or_slots` would do too, since an earlier guess would then shift to this slot.
+pub data GapView { slot: Int, name: Text, missing: Int, or_slots: List<Int> }
 
 pub type Status = leftover | guessed | confirmed
 
@@ -38,6 +42,12 @@ pub fn of_request(id: Str, request: Request) -> Report {
     complete: list.is_complete(),
     slots: List.filled_by(list.slots.size, slot => {
       SlotView { number: slot + 1, wanted: list.slots[slot], files: files_at(list, slot) }
+    }),
+    gaps: list.gaps().map(gap => GapView {
+      slot: gap.slot + 1,
+      name: list.slots[gap.slot].name,
+      missing: gap.missing,
+      or_slots: gap.stand_ins.map(slot => slot + 1),
     }),
     leftovers: files_at(list, none),
   }
