@@ -11,10 +11,12 @@ import ./checklist { Checklist }
 import ./report { Report }
 import ./slots { Slots }
 import ./state { database, Request, Title }
+import ./summary
 
 pub fn add_routes(edit router: http.Router<Text>) {
   router.write("POST /requests", create)
   router.read("GET /requests/:id", show)
+  router.read("GET /requests/:id/summary", download_summary)
   router.write("POST /requests/:id/token", replace_token)
 }
 
@@ -39,6 +41,10 @@ fn create(staff: Staff<Text>, call: http.Request, new: NewRequest) -> Response {
 
 fn show(caller: SignedIn<Text>, call: http.Request, id: Str) -> Report {
   database.read(call, state => report.of_request(id, access.request(state, caller, id)))
+}
+
+fn download_summary(caller: SignedIn<Text>, call: http.Request, id: Str) -> Response {
+  http.download("summary.txt", summary.of(show(caller, call, id)).into_bytes())
 }
 
 // For a token that was lost or has leaked. The old one stops working.
