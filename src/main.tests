@@ -287,3 +287,22 @@ test "the summary lists the gaps, the tidy names and the leftovers" with scenari
     expect text.contains(`sent as "payslip 3.pdf", no room in Payslips`)
   })
 }
+
+test "staff list the requests a page at a time, and delete one with its token" with scenarios {
+  with_server(() => {
+    (ann, bo) = (invite("ann"), invite("bo"))
+    _ = ann.upload("passport.pdf")
+    first = staff().get("/requests?limit=1")
+    expect first.text_at("requests.0.title") == "Loan for bo"
+    expect staff().get("/requests?from={first.text_at("next")}").text_at("requests.0.title")
+      == "Loan for ann"
+    expect bo.client.get("/requests").status() == 403
+
+    expect ann.client.delete(ann.path).status() == 403
+    expect staff().delete(ann.path).status() == 204
+    expect staff().delete(ann.path).status() == 404
+    expect staff().get("{ann.path}/files/1").status() == 404
+    expect ann.report().status() == 401
+    expect staff().get("/requests").int_at("requests.size") == 1
+  })
+}

@@ -15,7 +15,9 @@ import ./summary
 
 pub fn add_routes(edit router: http.Router<Text>) {
   router.write("POST /requests", create)
+  router.read("GET /requests", list)
   router.read("GET /requests/:id", show)
+  router.write("DELETE /requests/:id", delete)
   router.read("GET /requests/:id/summary", download_summary)
   router.write("POST /requests/:id/token", replace_token)
 }
@@ -39,12 +41,42 @@ fn create(staff: Staff<Text>, call: http.Request, new: NewRequest) -> Response {
   response.with_token("guest_token", token)
 }
 
+type PageSize = Int where 1 <= it <= 200
+data Wanted is http.Query { from: Text = "", limit: PageSize = 50 }
+
+data Overview { id: Text, title: Text, fillable: Bool, complete: Bool }
+data Page { requests: List<Overview>, next: Text? }
+Page is Json { writes_null = true }
+
+// The newest come first.
+fn list(staff: Staff<Text>, call: http.Request, wanted: Wanted) -> Page {
+  caller = http.caller_of_staff(staff)
+  database.read(call, state => {
+    page = state.requests.all().reversed().page(wanted.from, wanted.limit, (id, stored) => {
+      Request { title, checklist } = try access.open(caller, stored)
+      Overview { id, title, fillable: checklist.is_fillable(), complete: checklist.is_complete() }
+    })
+
+    Page { requests: page.items, next: page.next }
+  })
+}
+
 fn show(caller: SignedIn<Text>, call: http.Request, id: Str) -> Report {
   database.read(call, state => report.of_request(id, access.request(state, caller, id)))
 }
 
 fn download_summary(caller: SignedIn<Text>, call: http.Request, id: Str) -> Response {
   http.download("summary.txt", summary.of(show(caller, call, id)).into_bytes())
+}
+
+// Its files are deleted with it, whether or not they're confirmed.
+fn delete(staff: Staff<Text>, call: http.Request, id: Str) -> Response {
+  database.write(call, staff, (state, _) => {
+    if not state.requests.has(id) { fail error.not_found() }
+    state.requests.remove(id)
+    state.token_hashes.remove(id)
+    http.empty(204)
+  })
 }
 
 // For a token that was lost or has leaked. The old one stops working.
