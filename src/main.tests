@@ -1,7 +1,10 @@
 // These tests run the real server on a simulated network, disk and clock.
 import json
 import tasks
+import server/access_test { Customer }
+import server/request_search
 import server/scenarios { Reply, TestClient, anonymous, as_user, power_loss, start, wait }
+import server/two_worlds
 
 const staff_token = "sam-0123456789abcdef0123456789"
 
@@ -304,5 +307,79 @@ test "staff list the requests a page at a time, and delete one with its token" w
     expect staff().get("{ann.path}/files/1").status() == 404
     expect ann.report().status() == 401
     expect staff().get("/requests").int_at("requests.size") == 1
+  })
+}
+
+// This runs many times, with a crash, a power loss, a full disk or a failed sync at each step.
+test "whatever fails, an acknowledged file is kept and a retry doesn't save it twice"
+    with scenarios {
+  set_time_limit(5m)
+  with_server(() => {
+    ann = invite("ann")
+    names: List<Text> = ["license.pdf", "passport.pdf"]
+    replies = simulate(() => tasks.map_index(2, i => ann.upload(names[i])))
+
+    // A call that was cut off has no status, so this matches on how it ended.
+    for i, reply in replies {
+      retry = ann.upload(names[i])
+      if reply.end is :status(201) or retry.status() != 201 {
+        expect retry.text_at("error") == "duplicate_file"
+      }
+    }
+
+    report = ann.report()
+    expect report.int_at("leftovers.size") == 0
+    for (slot, name) in [(0, "passport.pdf"), (1, "license.pdf")] {
+      number = report.int_at("slots.{slot}.files.0.number")
+      expect staff().get("{ann.path}/files/{number}").body == pdf(name)
+    }
+  })
+}
+
+// The next three tests find every route by themselves, including any that's added later.
+fn set_up_customer(name: Str) -> Customer {
+  guest = invite(name)
+  for kind in ["license", "passport", "payslip"] { _ = guest.upload("{name} {kind}.pdf") }
+  _ = guest.upload_bytes("{name} notes.txt", "from {name}")
+  _ = confirm(guest, 3, 3)
+  Customer {
+    people: [guest.client],
+    staff: [staff()],
+    staff_only: [
+      "GET POST /requests",
+      "DELETE /requests/:id",
+      "/requests/:id/token",
+      "/requests/:id/files/:number/confirmation",
+    ],
+  }
+}
+
+test "each route keeps guests apart" with scenarios {
+  set_time_limit(5m)
+  access_test.run(with_server, set_up_customer)
+}
+
+test "no sequence of calls breaks a rule or panics" (seed: request_search.Seed) with scenarios {
+  request_search.run(with_server, seed, set_up_customer)
+}
+
+// Ann's own download takes 5 ms of simulated time in the world where she has a file. The hundreds
+// of generated tries at POST /requests last over a second, so a Date header would show that drift.
+// The scene sends that route itself instead.
+test "no other guest can tell that Ann has sent a file" with scenarios {
+  two_worlds.run(with_server, except: ["POST /requests"], worlds => {
+    (ann, bo) = (invite("ann"), invite("bo"))
+    _ = worlds.secretly(
+      owner: ann.client,
+      outsiders: [bo.client, anonymous()],
+      () => ann.upload("passport.pdf"),
+    )
+    _ = bo.upload("passport.pdf")
+    for outsider in [bo.client, anonymous()] {
+      _ = outsider.post("/requests", `{"title":"Loan for ann","slots":[{"name":"Identity"}]}`)
+      _ = outsider.post("{ann.path}/token", "")
+      _ = outsider.delete("{ann.path}/files/1/confirmation")
+      _ = outsider.delete(ann.path)
+    }
   })
 }
