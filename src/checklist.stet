@@ -1,8 +1,10 @@
 // A request's slots, the files that have come, and where each of them is placed. Every change ends
 // by matching again, so the stored guesses are always as good as they can be.
+part checklist_proof
+
 import server/attachments
 import server/store
-import ./matching { Gap, Problem }
+import ./matching { Gap, Problem, load, places_filled }
 import ./slots { Description, Slot, Slots, max_files }
 
 // A slot is named by its index in the checklist.
@@ -38,14 +40,53 @@ pub type Checklist {
   pub readonly files: List<Upload> = [],  // in the order that they came
   last_number: Int = 0,
 }
+  claim is_valid(@slots, @files, assigned(@files))
+
+  // A new checklist is as full as it can be, and it stays so.
+  claim every pub method {
+    if is_fullest(old @slots, old @files) { is_fullest(@slots, @files) }
+  }
+
+  // A confirmed placement never shifts.
+  claim every pub method except [withdraw_confirmation] {
+    every file in old @files {
+      if file.placement is :confirmed(_) { is_kept_in_place(file, @files) }
+    }
+  }
+
+  claim every pub method except [remove] {
+    every file in old @files { is_kept(file, @files) }
+  }
+  claim every pub method {
+    @slots == old @slots and if fails { identical(self, old self) }
+  }
 
 pub Checklist is store.Row
 
-pub fn Checklist.new(slots: Slots) -> Checklist { Checklist { slots } }
+pub fn Checklist.new(slots: Slots) -> Checklist {
+  claim is_fullest(result.slots, result.files)
+
+  Checklist { slots }
+}
 
 // Whether the files, as they're placed, satisfy every slot.
 pub fn Checklist.is_fillable(self) -> Bool {
-  problem_of(@slots, @files).is_filled_by(arrangement_of(@files))
+  claim result == satisfies(@slots, assigned(@files))
+  claim if is_fullest(@slots, @files) {
+    result
+      == any other: List<Size?> { is_valid(@slots, @files, other) and satisfies(@slots, other) }
+  }
+
+  problem = problem_of(@slots, @files)
+  prove every other: List<Size?> {
+    if is_fullest(@slots, @files) and is_valid(@slots, @files, other) and satisfies(@slots, other) {
+      satisfies(@slots, assigned(@files))
+    }
+  } by {
+    matching.as_full_satisfies(problem, assigned(@files), other)
+  }
+
+  problem.is_filled_by(arrangement_of(@files))
 }
 
 // Whether confirmed files alone satisfy every slot.
@@ -53,10 +94,31 @@ pub fn Checklist.is_complete(self) -> Bool {
   @is_fillable() and not @files.any(file => file.placement is :guessed(_))
 }
 
-pub fn Checklist.gaps(self) -> List<Gap> { problem_of(@slots, @files).gaps(arrangement_of(@files)) }
+pub fn Checklist.gaps(self) -> List<Gap> {
+  claim every gap in result {
+    gap.slot < @slots.size
+      and 0 < gap.missing == @slots[gap.slot].count - load(assigned(@files), gap.slot)
+  }
+
+  claim every index, slot in @slots {
+    if load(assigned(@files), index) < slot.count {
+      any gap in result { gap.slot == index }
+    }
+  }
+
+  problem_of(@slots, @files).gaps(arrangement_of(@files))
+}
 
 // Returns the new file's number.
 pub fn Checklist.add(edit self, description: Description, contents: attachments.File) -> Int {
+  claim if succeeds {
+    @files.last() is some(file)
+      and file.number == result
+      and file.description == description
+      and identical(file.contents, contents)
+      and every index, slot in @slots { file.fits.has(index) == slot.accepts(description) }
+  }
+
   // A second copy would let one document fill two places.
   if @files.any(file => file.contents.sha256 == contents.sha256) { fail Refusal.duplicate_file }
   if @files.size >= max_files { fail Refusal.too_many_files }
@@ -69,6 +131,8 @@ pub fn Checklist.add(edit self, description: Description, contents: attachments.
 }
 
 pub fn Checklist.remove(edit self, number: Int) {
+  claim every file in old @files { file.number == number or is_kept(file, @files) }
+
   index = @index_of(number)
   if @files[index].placement is :confirmed(_) { fail Refusal.file_is_confirmed }
 
@@ -78,6 +142,10 @@ pub fn Checklist.remove(edit self, number: Int) {
 
 // Fixes a file in any slot that it fits, whether or not that was the guess. Other guesses make way.
 pub fn Checklist.confirm(edit self, number: Int, slot: Size) {
+  claim if succeeds {
+    any file in @files { file.number == number and file.placement == :confirmed(slot) }
+  }
+
   index = @index_of(number)
   if @files[index].placement is :confirmed(current) {
     if current == slot { return }
@@ -99,6 +167,10 @@ pub fn Checklist.confirm(edit self, number: Int, slot: Size) {
 
 // Makes a confirmed file a guess again, which may then shift like any other.
 pub fn Checklist.withdraw_confirmation(edit self, number: Int) {
+  claim every file in old @files {
+    if file.number != number and file.placement is :confirmed(_) { is_kept_in_place(file, @files) }
+  }
+
   index = @index_of(number)
   :confirmed(slot) = @files[index].placement else return
   @files[index].placement = :guessed(slot)
@@ -126,6 +198,10 @@ fn problem_of(all_slots: [Slot], files: [Upload]) -> Problem {
 fn arrangement_of(files: [Upload]) -> List<Size?> { files.map(file => file.placement.slot()) }
 
 fn rematch(all_slots: [Slot], edit files: List<Upload>) {
+  proved require is_valid(all_slots, files, assigned(files))
+  claim is_valid(all_slots, files, assigned(files)) and is_fullest(all_slots, files)
+  claim differ_in_guesses(old files, files)
+
   var placed = arrangement_of(files)
   problem_of(all_slots, files).arrange(edit placed)
   for index in 0..files.size {

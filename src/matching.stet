@@ -60,6 +60,15 @@ pub data Gap { slot: Size, missing: Int, stand_ins: List<Size> }
 
 pub fn Problem.gaps(self, placed: [Size?]) -> List<Gap> {
   proved require @allows(placed)
+  claim every gap in result {
+    gap.slot < @counts.size and 0 < gap.missing == @counts[gap.slot] - load(placed, gap.slot)
+  }
+
+  claim every slot, count in @counts {
+    if load(placed, slot) < count {
+      any gap in result { gap.slot == slot }
+    }
+  }
 
   full_slots = indexes_where(@counts.size, slot => not @has_room(placed, slot))
   reach =
@@ -206,6 +215,8 @@ fn indexes_where(size: Size, is_wanted: fn(Size) -> Bool) -> List<Size> {
   claim every index in 0..size {
     if is_wanted(index) { result.has(index) }
   }
+
+  claim every index in result { index < size and is_wanted(index) }
 
   var found = List<Size>()
   for index in 0..size {

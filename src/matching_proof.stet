@@ -123,9 +123,9 @@ proof fn keeping_loses_no_place(before: [Size?], after: [Size?]) {
   }
 }
 
-// If any arrangement satisfies every slot, then so does a best one.
-pub proof fn best_satisfies(problem: Problem, placed: [Size?], other: List<Size?>) {
-  require problem.allows(placed), problem.is_best(placed)
+// An arrangement satisfies every slot if it fills as many places as one that does.
+pub proof fn as_full_satisfies(problem: Problem, placed: [Size?], other: List<Size?>) {
+  require problem.allows(placed), places_filled(other) <= places_filled(placed)
   require problem.allows(other), problem.is_satisfied_by(other)
   claim problem.is_satisfied_by(placed)
 

@@ -52,6 +52,8 @@ fn Slot.allows_name(self, name: Str) -> Bool {
 // Returns the slots that the file fits. Those with keywords come first, since a name that has one
 // says more about the file than its type and size do.
 pub fn fitting(slots: [Slot], file: Description) -> List<Size> {
+  claim every index, slot in slots { result.has(index) == slot.accepts(file) }
+
   var by_keyword = List<Size>(), others = List<Size>()
   for index, slot in slots {
     if not slot.accepts(file) { continue }

@@ -1,0 +1,53 @@
+// The terms of the checklist's claims, and how they relate to the matcher's. None of this is built.
+part of checklist
+
+// An assignment has each file's slot, or none for a leftover. It's valid if confirmed files are
+// where they were confirmed, each file fits its slot, and no slot has more files than it wants.
+spec fn is_valid(all_slots: [Slot], files: [Upload], assignment: [Size?]) -> Bool {
+  assignment.size == files.size
+    and (every index, file in files {
+      (if file.placement is :confirmed(slot) { assignment[index] == some(slot) } else { true })
+        and (if assignment[index] is some(slot) {
+          slot < all_slots.size and file.fits.has(slot)
+        } else {
+          true
+        })
+    })
+    and (every index, slot in all_slots { load(assignment, index) <= slot.count })
+}
+
+spec fn satisfies(all_slots: [Slot], assignment: [Size?]) -> Bool {
+  every index, slot in all_slots { load(assignment, index) >= slot.count }
+}
+
+// The assignment that the files have now.
+spec fn assigned(files: [Upload]) -> List<Size?> { files.map(file => file.placement.slot()) }
+
+spec fn is_fullest(all_slots: [Slot], files: [Upload]) -> Bool {
+  every other: List<Size?> {
+    if is_valid(all_slots, files, other) { places_filled(other) <= places_filled(assigned(files)) }
+  }
+}
+
+// The two lists are the same, apart from where their unconfirmed files are.
+spec fn differ_in_guesses(before: [Upload], after: [Upload]) -> Bool {
+  before.size == after.size
+    and every index, file in before { only_guess_differs(file, after[index]) }
+}
+
+spec fn only_guess_differs(before: Upload, after: Upload) -> Bool {
+  identical(after, Upload { ..before, placement: after.placement })
+    and (after.placement == before.placement
+      or (before.placement is not :confirmed(_) and after.placement is not :confirmed(_)))
+}
+
+// Whether the file is still there with the same name and contents, wherever it's placed.
+spec fn is_kept(file: Upload, files: [Upload]) -> Bool {
+  any later in files {
+    identical(later, Upload { ..file, placement: later.placement })
+  }
+}
+
+spec fn is_kept_in_place(file: Upload, files: [Upload]) -> Bool {
+  any later in files { identical(later, file) }
+}
