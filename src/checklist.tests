@@ -76,3 +76,100 @@ test "a confirmation can be repeated, but can't break a slot's rules or another 
   expect list.confirm(3, 0) fails :no_such_file
   expect list.placements() == [:confirmed(0), :leftover]
 }
+
+// Slot 0 wants a file with "a" in its name, slot 1 two with "b", and slot 2 one with "c".
+type Index = Int where 0 <= it < 3
+type Number = Int where 1 <= it <= 6
+type Step = add(Bool, Bool, Bool) | remove(Number) | confirm(Number, Index) | withdraw(Number)
+type Steps = List<Step> where it.size <= 30
+
+// What the spec says of a file, with no guesses.
+data ModelFile { number: Int, fits: List<Bool>, confirmed: Int? = none }
+
+const model_counts: List<Int> = [1, 2, 1]
+
+// Whether some assignment of these files leaves no slot wanting.
+fn model_can_fill(files: [ModelFile], wanted: [Int]) -> Bool {
+  if wanted.all(count => count == 0) { return true }
+  if files.is_empty() { return false }
+
+  for slot in 0..3 {
+    may_go = if files[0].confirmed is some(fixed) { fixed == slot } else { files[0].fits[slot] }
+    if not may_go or wanted[slot] == 0 { continue }
+    var rest = copy wanted
+    rest[slot] -= 1
+    if model_can_fill(files[1..], rest) { return true }
+  }
+
+  model_can_fill(files[1..], wanted)
+}
+
+// Returns whether the spec allows the step, and takes it if so.
+fn model_step(edit files: List<ModelFile>, step: Step, next_number: Int) -> Bool {
+  match step {
+    :add(a, b, c) => files.push(ModelFile { number: next_number, fits: [a, b, c] })
+    :remove(number) => {
+      at = files.find_where(file => file.number == number and file.confirmed is none)
+        else return false
+      _ = files.remove(at)
+    }
+    :confirm(number, slot) => {
+      at = files.find_where(file => file.number == number) else return false
+      if files[at].confirmed is some(fixed) { return fixed == slot }
+      taken = files.count(file => file.confirmed == slot)
+      if not files[at].fits[slot] or taken == model_counts[slot] { return false }
+      files[at].confirmed = slot
+    }
+    :withdraw(number) => {
+      at = files.find_where(file => file.number == number) else return false
+      files[at].confirmed = none
+    }
+  }
+
+  true
+}
+
+fn Checklist.take_step(edit self, step: Step) -> Bool {
+  {
+    match step {
+      :add(a, b, c) => {
+        letters = [(a, "a"), (b, "b"), (c, "c")].filter(pair => pair.0).map(pair => pair.1).join("")
+        _ = @add_named(FileName("{letters}{@last_number}"))
+      }
+      :remove(number) => @remove(number)
+      :confirm(number, slot) => @confirm(number, slot)
+      :withdraw(number) => @withdraw_confirmation(number)
+    }
+  } catch _ {
+    return false
+  }
+
+  true
+}
+
+test "any history agrees with a model that tries every assignment" (steps: Steps) {
+  var files = List<ModelFile>()
+  var list = Checklist([
+    Slot { name: "A", keywords: ["a"] },
+    Slot { name: "B", keywords: ["b"], count: 2 },
+    Slot { name: "C", keywords: ["c"] },
+  ])
+  for step in steps {
+    is_allowed = model_step(edit files, step, list.last_number + 1)
+    expect list.take_step(step) == is_allowed
+    expect list.is_fillable() == model_can_fill(files, model_counts)
+    expect list.is_complete() == (files.count(file => file.confirmed is not none) == 4)
+    expect list.files.size == files.size
+    for i, file in list.files {
+      confirmed: Int? = if file.placement is :confirmed(slot) { slot } else { none }
+      expect (file.number, confirmed) == (files[i].number, files[i].confirmed)
+    }
+
+    // Staff can work down the list of guesses without the rest changing under them.
+    for file in list.files {
+      var confirming = copy list
+      confirming.confirm(file.number, file.placement.slot() else continue)
+      expect arrangement_of(confirming.files) == arrangement_of(list.files)
+    }
+  }
+}
