@@ -14,7 +14,9 @@ import ./state { database, Request, Title }
 import ./summary
 
 pub fn add_routes(edit router: http.Router<Text>) {
-  router.write("POST /requests", create)
+  // This has room for the most slots with the longest keywords, even as JSON escapes.
+  router.with(http.Options { max_body: 2 << 20 }, group => group.write("POST /requests", create))
+
   router.read("GET /requests", list)
   router.read("GET /requests/:id", show)
   router.write("DELETE /requests/:id", delete)

@@ -1,0 +1,99 @@
+// Tries the built server at its largest sizes, on real sockets and files.
+import exec
+import json { Json }
+import settings
+import web
+
+const staff_token: Literal = "0123456789abcdef0123456789abcdef"
+const slot_count = 100
+const files_per_slot = 5
+const largest_file = 100 << 20
+
+data Slot { name: Text, count: Int, keywords: List<Text> }
+data NewRequest is Json { title: Text, slots: List<Slot> }
+data Invitation is Json { id: Text, guest_token: Text }
+data Gap { missing: Int }
+data Report is Json { fillable: Bool, complete: Bool, gaps: List<Gap> }
+
+// Starts the server, and waits until it says that it's ready.
+fn start() -> exec.Child {
+  program = settings.program("PROGRAM") else panic("PROGRAM isn't set")
+  options = exec.Start {
+    output: :pipe,
+    error: :inherit,
+    settings: [exec.EnvVar { name: "STAFF_TOKENS", value: "sam:{staff_token}" }],
+    overrides: exec.any_environment(),
+  }
+
+  :started(server) = exec.start(program, options) else panic("the server didn't start")
+  if Exec.stream(server, :output)?.next() is none { panic("the server didn't start") }
+  server
+}
+
+fn client(token: Str) -> web.Client {
+  url = settings.url("URL") else panic("URL isn't set")
+  web.Client { site: web.site(url), auth: web.bearer_from_secret(copy token, url) }
+}
+
+// Every slot takes a file named "any", after failing to find its other 19 keywords. Only the first
+// slot takes one named "first".
+fn largest_request() -> NewRequest {
+  slots = List.filled_by(slot_count, index => {
+    var keywords = List.filled(18, "𐐀".repeat(60))
+    keywords.extend([if index == 0 { "first" } else { "𐐀".repeat(60) }, "any"])
+    Slot { name: "𐐀".repeat(100), count: files_per_slot, keywords }
+  })
+
+  NewRequest { title: "𐐀".repeat(200), slots }
+}
+
+fn upload(guest: web.Client, id: Str, keyword: Str, contents: [u8]) {
+  name = "{keyword.pad_end(251, 'x')}.pdf"
+  _ = guest.post("/requests/{id}/files?name={name}", :bytes("application/pdf", contents))
+}
+
+fn main() {
+  var server = start()
+  staff = client(staff_token)
+  Invitation { id, guest_token } =
+    staff.post_json<Invitation>("/requests", json.encode(largest_request()))
+  guest = client(guest_token)
+
+  var large: List<u8> = copy "%PDF-1.7\n".bytes
+  large.grow_to(largest_file, 7)
+  upload(guest, id, "any", large)
+
+  // The last five have to shift the first five out of their slot.
+  file_count = slot_count * files_per_slot
+  for number in 2..=file_count {
+    if number == file_count
+        and staff.get_json<Report>("/requests/{id}").gaps != [Gap { missing: 1 }] {
+      panic("just one file should be missing")
+    }
+
+    keyword = if number > file_count - files_per_slot { "first" } else { "any" }
+    upload(guest, id, keyword, "%PDF-1.7\n{number}")
+  }
+
+  _ = staff.request("/requests/{id}/files/1/confirmation", web.Request {
+    method: "PUT",
+    body: :json(`{"slot":50}`),
+  })
+
+  // It's all really on the disk.
+  _ = exec.stop(server, :kill, 0s)
+  server = start()
+  if guest.get_json<Report>("/requests/{id}")
+      != Report { fillable: true, complete: false, gaps: [] } {
+    panic("the request should be fillable")
+  }
+
+  download = staff.request("/requests/{id}/files/1", web.Request { max_body: largest_file })
+  if download.body != large { panic("the largest file has changed") }
+  if not staff.get("/requests/{id}/summary").body.contains("-1.pdf: sent as") {
+    panic("the summary lacks a file")
+  }
+
+  _ = staff.request("/requests/{id}", web.Request { method: "DELETE" })
+  if exec.stop(server, :term, 10s) is not :exited(0) { panic("the server didn't stop cleanly") }
+}
