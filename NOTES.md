@@ -20,3 +20,28 @@
    is reported as fillable exactly when some such arrangement satisfies every slot.
 5. No other guest can see or change my files.
 6. A file that was accepted is kept, byte for byte, until someone removes it.
+
+## Other rules
+- There is one office. All staff may see and change every request.
+- A guest has one request, and sees all of it. Another guest's gets 404. A token lasts until staff
+  replace it or delete the request.
+- A request's title and slots can't be edited.
+- A keyword may be anywhere in a file's name before its extension, even inside a word. Case and
+  accents are ignored, and any run of spaces or punctuation counts as one space.
+- A file named .pdf, .png, .jpg, .jpeg, .gif or .webp has to begin as one of those does, or it gets
+  415, and its bytes say which it is. Any other file's type is its extension, which isn't checked
+  against its contents. jpeg is the same type as jpg, and tiff as tif.
+- A slot's sizes are inclusive. An empty file fits no slot.
+- A file that fits no slot is kept as a leftover. One with the same contents as another in its
+  request gets 409, so that one document can't count twice.
+- A new file goes to a slot that has keywords before one that has none, and otherwise to the first
+  with room. Guesses shift only to fill another place, to complete a slot, or to make way for a
+  confirmation. Confirming a guess where it is shifts nothing.
+- A tidy name is the slot's number and name, as in 01-passport.pdf. If the slot wants several files,
+  it ends in the file's number, as in 03-payslips-7.pdf. A leftover's is like leftover-4-holiday.jpg.
+- Files are downloaded one at a time, and there is no archive of a whole request.
+- A request has at most 100 slots, which ask for at most 500 files in all. It holds at most 500 files
+  and 1 GiB. A file has at most 100 MiB and an hour to arrive, and its name at most 255 bytes, with no
+  slash or control character.
+- A title has at most 200 characters, and a slot's name 100. A slot has at most 20 types, and 20
+  keywords of 60 characters.
