@@ -34,22 +34,14 @@ pub fn Problem.arrange(self, edit placed: List<Size?>) {
   proved require @allows(placed)
   claim @allows(placed) and @is_best(placed) and keeps_placed(old placed, placed)
 
-  loop {
-    invariant @allows(placed) and keeps_placed(old placed, placed)
-
-    if not @place_one_more(edit placed) { break }
-  }
+  while @place_one_more(edit placed) {}
 
   spec fullest = placed
 
   // One complete slot is of more use to the office than two that are half full.
   var short_slots = indexes_where(@counts.size, slot => @has_room(placed, slot))
   short_slots.sort_by(slot => @counts[slot] - files_in(placed, slot))
-  for slot in short_slots {
-    invariant @allows(placed) and keeps_placed(fullest, placed)
-
-    @complete_if_possible(slot, edit placed)
-  }
+  for slot in short_slots { @complete_if_possible(slot, edit placed) }
 
   proof keeping_loses_no_place(fullest, placed)
 }
@@ -94,6 +86,8 @@ fn Problem.place_one_more(self, edit placed: List<Size?>) -> Bool {
   chains = @search(placed, is_leftover)
   target = chains.reached.first_where(slot => @has_room(placed, slot)) else {
     spec group = chains.newcomer.map(file => file is not none)
+
+    // The slots that the search reached are all full, and no file that it met can leave them.
     prove @is_bottleneck(placed, group)
     prove every other: List<Size?> {
       if @allows(other) { places_filled(other) <= places_filled(placed) }
@@ -116,8 +110,6 @@ fn Problem.complete_if_possible(self, target: Size, edit placed: List<Size?>) {
   can_spare = List.filled_by(@counts.size, slot => slot != target and @has_room(placed, slot))
   var trial = copy placed
   while @has_room(trial, target) {
-    invariant @allows(trial) and keeps_placed(placed, trial)
-
     is_spare = trial.map(at => at is some(slot) and can_spare[slot])
     chains = @search(trial, is_spare)
     if not chains.reached.has(target) { return }
@@ -162,8 +154,6 @@ fn Problem.search(self, placed: [Size?], is_start: [Bool]) -> Chains {
   var reached = List<Size>(), newcomer: List<Size?> = List.filled(@counts.size, none)
   var queue = indexes_where(placed.size, file => is_start[file]), done = 0
   while done < queue.size {
-    invariant 0 <= done <= queue.size
-    invariant @may_move_in(newcomer)
     invariant every each, entry in newcomer {
       if entry is not none { reached.has(each) }
     }
@@ -179,8 +169,6 @@ fn Problem.search(self, placed: [Size?], is_start: [Bool]) -> Chains {
 
     file = queue[done]
     for tried, slot in @choices[file] {
-      invariant done < queue.size and queue[done] == file
-      invariant @may_move_in(newcomer)
       invariant every each, entry in newcomer {
         if entry is not none { reached.has(each) }
       }

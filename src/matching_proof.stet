@@ -70,7 +70,6 @@ proof fn compare_loads(fewer: [Size?], more: [Size?], group: [Bool], end: Int) {
   if end > 0 {
     compare_loads(fewer, more, group, end - 1)
     load_below_next(fewer, group, end - 1)
-    load_below_next(more, group, end - 1)
   }
 }
 
@@ -131,6 +130,4 @@ pub proof fn as_full_satisfies(problem: Problem, placed: [Size?], other: List<Si
 
   all_slots = problem.counts.map(_ => true)
   compare_loads(placed, other, all_slots, all_slots.size)
-  prove load_below(placed, all_slots, all_slots.size) == places_filled(placed)
-  prove load_below(other, all_slots, all_slots.size) == places_filled(other)
 }
