@@ -42,6 +42,6 @@
 - Files are downloaded one at a time, and there is no archive of a whole request.
 - A request has at most 100 slots, which ask for at most 500 files in all. It holds at most 500 files
   and 1 GiB. A file has at most 100 MiB and an hour to arrive, and its name at most 255 bytes, with no
-  slash or control character.
+  slash, control character or mark that changes the direction of text.
 - A title has at most 200 characters, and a slot's name 100. A slot has at most 20 types, and 20
   keywords of 60 characters.
