@@ -18,7 +18,15 @@ fn is_file_type(text: Str) -> Bool {
 }
 
 // Some types go by two extensions.
+pub spec fn is_same_type(a: Str, b: Str) -> Bool {
+  a == b
+    or (a is "jpg" | "jpeg" and b is "jpg" | "jpeg")
+    or (a is "tif" | "tiff" and b is "tif" | "tiff")
+}
+
 pub fn usual_spelling(extension: FileType) -> FileType {
+  claim is_same_type(result, extension) and result is not "jpeg" | "tiff"
+
   match extension[..] {
     "jpeg" => "jpg"
     "tiff" => "tif"
@@ -28,12 +36,24 @@ pub fn usual_spelling(extension: FileType) -> FileType {
 
 // Returns the type that the name's extension stands for, or none if it has no extension.
 pub fn type_of(name: Str) -> FileType? {
+  claim if name.cut_last('.').1 is some(extension) and is_file_type(extension.lower_ascii()) {
+    result is some(found) and is_same_type(found, extension.lower_ascii())
+  } else {
+    result is none
+  }
+
   (_, extension) = name.cut_last('.')
   usual_spelling(try FileType.of((try extension).lower_ascii()))
 }
 
 // Returns the name without its extension.
 pub fn stem(name: Str) -> Str {
+  claim if type_of(name) is none {
+    result == name
+  } else {
+    name.starts_with(result) and name.bytes.find_last('.') == result.size
+  }
+
   if type_of(name) is none { name } else { name.cut_last('.').0 }
 }
 

@@ -36,12 +36,31 @@ pub type Slots = List<Slot>
 // What a slot's rules look at.
 pub data Description { name: FileName, file_type: FileType?, size: Size }
 
+// What it means to fit a slot, in the words of NOTES.md. No code uses this.
+pub spec fn fits(file: Description, slot: Slot) -> Bool {
+  slot.min_bytes <= file.size <= slot.max_bytes
+    and (slot.types.is_empty() or any wanted in slot.types { has_type(file, wanted) })
+    and (slot.keywords.is_empty() or any keyword in slot.keywords { has_keyword(file, keyword) })
+}
+
+spec fn has_type(file: Description, wanted: Str) -> Bool {
+  file.file_type is some(found) and file_names.is_same_type(found, wanted)
+}
+
+spec fn has_keyword(file: Description, keyword: Str) -> Bool {
+  file_names.search_form(file_names.stem(file.name)).contains(file_names.search_form(keyword))
+}
+
 pub fn Slot.accepts(self, file: Description) -> Bool {
+  claim result == fits(file, self)
+  claim if result { 1 <= file.size <= 100 << 20 }
+
   @min_bytes <= file.size <= @max_bytes and @allows_type(file.file_type) and @allows_name(file.name)
 }
 
 fn Slot.allows_type(self, file_type: FileType?) -> Bool {
-  @types.is_empty() or @types.any(allowed => file_type == file_names.usual_spelling(allowed))
+  spelling = file_type.map(found => file_names.usual_spelling(found))
+  @types.is_empty() or @types.any(allowed => spelling == file_names.usual_spelling(allowed))
 }
 
 fn Slot.allows_name(self, name: Str) -> Bool {
@@ -52,7 +71,8 @@ fn Slot.allows_name(self, name: Str) -> Bool {
 // Returns the slots that the file fits. Those with keywords come first, since a name that has one
 // says more about the file than its type and size do.
 pub fn fitting(slots: [Slot], file: Description) -> List<Size> {
-  claim every index, slot in slots { result.has(index) == slot.accepts(file) }
+  claim every index, slot in slots { result.has(index) == fits(file, slot) }
+  claim every index in result { index < slots.size }
 
   var by_keyword = List<Size>(), others = List<Size>()
   for index, slot in slots {

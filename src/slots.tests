@@ -33,3 +33,75 @@ test "a slot that names the file is likelier than one that takes anything" {
   ]
   expect fitting(slots, file("passport.pdf")) == [2, 0]
 }
+
+// The proofs take `search_form` as given, so this tries it against pieces whose meaning is known.
+table Piece      | written: Str | means: Char {
+  plain_e        | "e"          | 'e'
+  capital_e      | "E"          | 'e'
+  accented_e     | "É"          | 'e'
+  combined_e     | "e\u{301}"   | 'e'
+  cyrillic       | "д"          | 'д'
+  cyrillic_upper | "Д"          | 'д'
+  digit          | "7"          | '7'
+  space          | " "          | ' '
+  wide_space     | "\u{3000}"   | ' '
+  underscore     | "_"          | ' '
+  dot            | "."          | ' '
+  dash           | "—"          | ' '
+}
+
+type NamePieces = List<Piece> where it.size <= 12
+type KeywordPieces = List<Piece> where it.size <= 3
+
+fn written(pieces: [Piece]) -> Text { pieces.map(piece => piece.written).join("") }
+
+// A run of separators is one space, and those at the ends don't count.
+fn meaning(pieces: [Piece]) -> List<Char> {
+  var chars = List<Char>()
+  for piece in pieces {
+    if piece.means != ' ' or (chars.last() else ' ') != ' ' { chars.push(piece.means) }
+  }
+
+  if chars.last() == ' ' { _ = chars.pop() }
+  chars
+}
+
+test "a keyword is found just where its letters and breaks are in the name" (
+  name: NamePieces,
+  keyword: KeywordPieces,
+) {
+  (chars, wanted) = (meaning(name), meaning(keyword))
+  expect (Keyword.of(written(keyword)) is none) == wanted.is_empty()
+  slot = Slot { name: "Any", keywords: [Keyword.of(written(keyword)) else return] }
+
+  var is_there = false
+  for end in wanted.size..=chars.size {
+    if chars[end - wanted.size..end] == wanted { is_there = true }
+  }
+
+  expect slot.accepts(file(FileName("{written(name)}.e7e"))) == is_there
+}
+
+test "a vowel that's written as a mark doesn't break a word" {
+  slot = Slot { name: "Letter", keywords: ["क म"] }
+  expect slot.accepts(file("क-म.pdf")) and not slot.accepts(file("काम.pdf"))
+}
+
+test "a slot's name, types and keywords have their limits" {
+  expect SlotName.of("é".repeat(100)) is not none and SlotName.of("é".repeat(101)) is none
+  expect Keyword.of("é".repeat(60)) is not none and Keyword.of("é".repeat(61)) is none
+  for size in [20, 21] {
+    expect (FileTypes.of(List.filled(size, FileType("pdf"))) is none) == (size == 21)
+    expect (Keywords.of(List.filled(size, Keyword("a"))) is none) == (size == 21)
+  }
+
+  for size in [100, 101] {
+    expect (Slots.of(List.filled(size, Slot { name: "a" })) is none) == (size == 101)
+  }
+}
+
+test "a file's name can't hold a path, or hide its extension by changing direction" {
+  expect FileName.of(each("a/b", "a\\b", "a\u{0}", "a\u{7f}", "a\u{202e}fdp.exe", "a\u{2067}b"))
+    is none
+  expect FileName.of("a".repeat(255)) is not none and FileName.of("é".repeat(128)) is none
+}
