@@ -42,6 +42,11 @@ pub type Checklist {
 }
   claim is_valid(@slots, @files, assigned(@files))
 
+  // No two files share a number, and a number is never used again.
+  // allow(slow-guard): A request holds at most 500 files.
+  claim is_numbered(@files, @last_number)
+  claim every pub method { @last_number >= old @last_number }
+
   // A new checklist is as full as it can be, and it stays so.
   claim every pub method {
     if is_fullest(old @slots, old @files) { is_fullest(@slots, @files) }
@@ -54,9 +59,22 @@ pub type Checklist {
     }
   }
 
+  // Only confirming makes a file confirmed.
+  claim every pub method except [confirm] {
+    every file in @files {
+      if file.placement is :confirmed(_) { is_kept_in_place(file, old @files) }
+    }
+  }
+
+  // Files only come by being added, and only go by being removed.
+  claim every pub method except [add] {
+    every file in @files { is_kept(file, old @files) }
+  }
+
   claim every pub method except [remove] {
     every file in old @files { is_kept(file, @files) }
   }
+
   claim every pub method {
     @slots == old @slots and if fails { identical(self, old self) }
   }
@@ -65,6 +83,7 @@ pub Checklist is store.Row
 
 pub fn Checklist.new(slots: Slots) -> Checklist {
   claim is_fullest(result.slots, result.files)
+  claim result.slots == slots and result.files.is_empty()
 
   Checklist { slots }
 }
@@ -91,6 +110,23 @@ pub fn Checklist.is_fillable(self) -> Bool {
 
 // Whether confirmed files alone satisfy every slot.
 pub fn Checklist.is_complete(self) -> Bool {
+  claim result == every index, slot in @slots { confirmed_in(@files, index) == slot.count }
+
+  prove every index in 0..@slots.size {
+    has_guess(@files, index) == (load(assigned(@files), index) > confirmed_in(@files, index))
+      and load(assigned(@files), index) >= confirmed_in(@files, index)
+  } by {
+    guesses_make_up_the_load(@files, index)
+  }
+
+  prove every file in @files {
+    if file.placement is :guessed(slot) {
+      slot < @slots.size
+        and has_guess(@files, slot)
+        and confirmed_in(@files, slot) < @slots[slot].count
+    }
+  }
+
   @is_fillable() and not @files.any(file => file.placement is :guessed(_))
 }
 
@@ -111,12 +147,21 @@ pub fn Checklist.gaps(self) -> List<Gap> {
 
 // Returns the new file's number.
 pub fn Checklist.add(edit self, description: Description, contents: attachments.File) -> Int {
+  claim if any file in old @files { file.contents.sha256 == contents.sha256 } {
+    fails :duplicate_file
+  } else if (old @files).size >= 500 {
+    fails :too_many_files
+  } else {
+    succeeds
+  }
+
   claim if succeeds {
-    @files.last() is some(file)
-      and file.number == result
+    @files.size == (old @files).size + 1
+      and @files.last() is some(file)
+      and file.number == result > old @last_number
       and file.description == description
       and identical(file.contents, contents)
-      and every index, slot in @slots { file.fits.has(index) == slot.accepts(description) }
+      and every index, slot in @slots { file.fits.has(index) == slots.fits(description, slot) }
   }
 
   // A second copy would let one document fill two places.
@@ -131,6 +176,13 @@ pub fn Checklist.add(edit self, description: Description, contents: attachments.
 }
 
 pub fn Checklist.remove(edit self, number: Int) {
+  claim match numbered(old @files, number)?.placement {
+    none => fails :no_such_file
+    some(:confirmed(_)) => fails :file_is_confirmed
+    else => succeeds
+  }
+
+  claim if succeeds { numbered(@files, number) is none }
   claim every file in old @files { file.number == number or is_kept(file, @files) }
 
   index = @index_of(number)
@@ -142,8 +194,27 @@ pub fn Checklist.remove(edit self, number: Int) {
 
 // Fixes a file in any slot that it fits, whether or not that was the guess. Other guesses make way.
 pub fn Checklist.confirm(edit self, number: Int, slot: Size) {
+  claim match numbered(old @files, number) {
+    none => fails :no_such_file
+    some(file) => if file.placement is :confirmed(current) {
+      if current == slot { succeeds } else { fails :file_is_confirmed }
+    } else if not file.fits.has(slot) {
+      fails :does_not_fit
+    } else if slot < @slots.size and confirmed_in(old @files, slot) == @slots[slot].count {
+      fails :slot_is_full
+    } else {
+      succeeds
+    }
+  }
+
   claim if succeeds {
     any file in @files { file.number == number and file.placement == :confirmed(slot) }
+  }
+
+  claim every file in @files {
+    if file.number != number and file.placement is :confirmed(_) {
+      is_kept_in_place(file, old @files)
+    }
   }
 
   index = @index_of(number)
@@ -154,6 +225,7 @@ pub fn Checklist.confirm(edit self, number: Int, slot: Size) {
 
   if not @files[index].fits.has(slot) { fail Refusal.does_not_fit }
 
+  proof guesses_make_up_the_load(@files, slot)
   is_moving = @files[index].placement != :guessed(slot)
   if is_moving and not problem_of(@slots, @files).has_room(arrangement_of(@files), slot) {
     displaced = @files.find_last_where(file => file.placement == :guessed(slot))
@@ -167,6 +239,11 @@ pub fn Checklist.confirm(edit self, number: Int, slot: Size) {
 
 // Makes a confirmed file a guess again, which may then shift like any other.
 pub fn Checklist.withdraw_confirmation(edit self, number: Int) {
+  claim if numbered(old @files, number) is none { fails :no_such_file } else { succeeds }
+  claim every file in @files {
+    if file.number == number { file.placement is not :confirmed(_) }
+  }
+
   claim every file in old @files {
     if file.number != number and file.placement is :confirmed(_) { is_kept_in_place(file, @files) }
   }
@@ -177,7 +254,15 @@ pub fn Checklist.withdraw_confirmation(edit self, number: Int) {
   rematch(@slots, edit @files)
 }
 
-pub fn Checklist.file(self, number: Int) -> Upload { @files[@index_of(number)] }
+pub fn Checklist.file(self, number: Int) -> Upload {
+  claim if numbered(@files, number) is some(file) {
+    succeeds and identical(result, file)
+  } else {
+    fails :no_such_file
+  }
+
+  @files[@index_of(number)]
+}
 
 fn Checklist.index_of(self, number: Int) -> Size {
   @files.find_where(file => file.number == number) else fail Refusal.no_such_file

@@ -23,6 +23,22 @@ spec fn satisfies(all_slots: [Slot], assignment: [Size?]) -> Bool {
 // The assignment that the files have now.
 spec fn assigned(files: [Upload]) -> List<Size?> { files.map(file => file.placement.slot()) }
 
+pub spec fn confirmed_in(files: [Upload], slot: Int) -> Int {
+  files.count(file => file.placement is :confirmed(at) and at == slot)
+}
+
+// The numbers rise, so no two are the same.
+spec fn is_numbered(files: [Upload], last_number: Int) -> Bool {
+  last_number >= 0 and every index, file in files {
+    1 <= file.number <= last_number
+      and every earlier in 0..index { files[earlier].number < file.number }
+  }
+}
+
+spec fn numbered(files: [Upload], number: Int) -> Upload? {
+  files.first_where(file => file.number == number)
+}
+
 spec fn is_fullest(all_slots: [Slot], files: [Upload]) -> Bool {
   every other: List<Size?> {
     if is_valid(all_slots, files, other) { places_filled(other) <= places_filled(assigned(files)) }
@@ -50,4 +66,19 @@ spec fn is_kept(file: Upload, files: [Upload]) -> Bool {
 
 spec fn is_kept_in_place(file: Upload, files: [Upload]) -> Bool {
   any later in files { identical(later, file) }
+}
+
+spec fn has_guess(files: [Upload], slot: Int) -> Bool {
+  any file in files { file.placement is :guessed(at) and at == slot }
+}
+
+// A slot holds more than its confirmed files just when it holds a guess.
+proof fn guesses_make_up_the_load(files: [Upload], slot: Int) {
+  claim if has_guess(files, slot) {
+    load(assigned(files), slot) > confirmed_in(files, slot)
+  } else {
+    load(assigned(files), slot) == confirmed_in(files, slot)
+  }
+
+  if not files.is_empty() { guesses_make_up_the_load(files[..files.size - 1], slot) }
 }
