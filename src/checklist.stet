@@ -4,6 +4,7 @@ part checklist_proof
 
 import server/attachments
 import server/store
+import ./changes
 import ./matching { Gap, Problem, load, places_filled }
 import ./slots { Description, Slot, Slots, max_files }
 
@@ -38,7 +39,7 @@ pub type Refusal =
 pub type Checklist {
   pub readonly slots: Slots,
   pub readonly files: List<Upload> = [],  // in the order that they came
-  last_number: Int = 0,
+  pub readonly last_number: Int = 0,
 }
   claim is_valid(@slots, @files, assigned(@files))
 
@@ -78,6 +79,11 @@ pub type Checklist {
   claim every pub method {
     @slots == old @slots and if fails { identical(self, old self) }
   }
+
+  // Each method passes the rules on stored data, so a route that calls one needs no proof.
+  claim every pub method { changes.keeps_files(old self, self) }
+  claim every pub method { changes.keeps_confirmations(old self, self) }
+  claim every pub method { changes.keeps_numbers(old self, self) }
 
 pub Checklist is store.Row
 

@@ -9,12 +9,19 @@ import server/http
 import server/private_rows
 import server/saved_state
 import ./access
+import ./checklist { Checklist }
 import ./requests
 import ./state { database, staff_role }
 import ./uploads
 
 // With the claim on `access.open`, this says that a guest can't look inside another's request.
 claim never uses private_rows.read_as except [access.open, state.State.rules]
+
+// `State.rules` can't tell whether a change was asked for, so each of these has just one route.
+claim never uses Checklist.new except [requests.create]
+claim never uses Checklist.remove except [uploads.remove]
+claim never uses Checklist.confirm except [uploads.confirm]
+claim never uses Checklist.withdraw_confirmation except [uploads.withdraw_confirmation]
 
 fn add_routes(edit router: http.Router<Text>) {
   requests.add_routes(edit router)

@@ -3,6 +3,7 @@ import error
 import server/private_rows { Private, Reader }
 import server/saved_state { Tx }
 import server/store
+import ./changes
 import ./checklist { Checklist, Placement }
 
 pub const staff_role = 1
@@ -58,8 +59,6 @@ pub State is saved_state.Stored {
       requests.all_changes(before.requests, (id, _, _) => is_staff or id == tx.user_id)
     tx.guard_rule("a guest can change only their own request", only_own_request)
 
-    // Staff may withdraw a confirmation, and the checklist's claims say that nothing else of theirs
-    // shifts one.
     guests_keep_confirmations = is_staff
       or requests.all_changes(before.requests, (_, old_row, new_row) => {
         confirmations(old_row, private_rows.read_as(tx.user_id))
@@ -76,8 +75,48 @@ pub State is saved_state.Stored {
 
     true_owner =
       requests.all_changes(before.requests, (id, _, row) => { row is none or row?.owner == id })
-    tx.guard_rule("a request's row is owned by its own id", true_owner)
+    kept_true_owner = tx.keeps_rule("a request's row is owned by its own id", true_owner)
+    proved require kept_true_owner
+
+    // The rest bind staff as well as guests.
+    same_terms = all_edits(
+      before,
+      after,
+      (was, now) => was.title == now.title and was.checklist.slots == now.checklist.slots,
+    )
+    kept_same_terms = tx.keeps_rule("a request's title and slots never change", same_terms)
+    proved require kept_same_terms
+
+    files_stay =
+      all_edits(before, after, (was, now) => changes.keeps_files(was.checklist, now.checklist))
+    kept_files_stay = tx.keeps_rule("a file stays until it alone is removed", files_stay)
+    proved require kept_files_stay
+
+    confirmations_stay = all_edits(
+      before,
+      after,
+      (was, now) => changes.keeps_confirmations(was.checklist, now.checklist),
+    )
+    kept_confirmations_stay =
+      tx.keeps_rule("a confirmed placement stays until it alone is withdrawn", confirmations_stay)
+    proved require kept_confirmations_stay
+
+    numbers_stay =
+      all_edits(before, after, (was, now) => changes.keeps_numbers(was.checklist, now.checklist))
+    kept_numbers_stay = tx.keeps_rule("a file's number is never used again", numbers_stay)
+    proved require kept_numbers_stay
   }
+}
+
+// Whether `holds` is true of each request that was edited, and not added or deleted.
+fn all_edits(before: State, after: State, holds: fn(Request, Request) -> Bool) -> Bool {
+  after.requests.all_changes(before.requests, (_, old_row, new_row) => {
+    old_stored = old_row else return true
+    new_stored = new_row else return true
+    was = old_stored.read(private_rows.read_as(old_stored.owner)) else return false
+    now = new_stored.read(private_rows.read_as(new_stored.owner)) else return false
+    holds(was, now)
+  })
 }
 
 // Each confirmed file's number and placement.

@@ -1,6 +1,7 @@
 // These tests break each rule in `State.rules` on purpose. The routes never do, so nothing else
 // would notice if a rule were weakened or removed.
 import server/attachments
+import ./file_names { FileName }
 import ./slots { Description, Slot }
 
 fn row(owner: Str) -> Private<Request> {
@@ -17,9 +18,13 @@ fn is_allowed(user_id: Str, role: Int, make_edit: fn(edit State)) -> Bool {
 }
 
 fn rules_allow(user_id: Str, role: Int, before: State, after: State) -> Bool {
+  broken_rule(user_id, role, before, after) is none
+}
+
+fn broken_rule(user_id: Str, role: Int, before: State, after: State) -> Text? {
   var tx = saved_state.fake_tx(user_id, Moment.epoch(), role: role)
   saved_state.run_rules(before, after, edit tx)
-  tx.broken_rule is none
+  tx.broken_rule.map(broken => "{broken.text()}")
 }
 
 fn staff_may(make_edit: fn(edit State)) -> Bool { is_allowed("sam", staff_role, make_edit) }
@@ -38,7 +43,7 @@ test "a request's row is owned by its own id" {
 }
 
 test "a guest can change only their own request" {
-  edited = Private("a", Request { title: "Loan", checklist: Checklist([Slot { name: "Deed" }]) })
+  edited = with_lease(false)
   expect guest_may("a", state => state.requests.put("a", edited))
   expect not guest_may("b", state => state.requests.put("a", edited))
 }
@@ -56,18 +61,89 @@ fn with_lease(is_confirmed: Bool) -> Private<Request> {
 }
 
 test "a guest can't make, shift or remove a confirmed placement" {
-  var confirmed = State {}, guessed = State {}, removed = State {}
+  var confirmed = State {}, guessed = State {}
   confirmed.requests.put("a", with_lease(true))
   guessed.requests.put("a", with_lease(false))
-  removed.requests.put("a", row("a"))
-  for (before, after) in [
-    (copy guessed, copy confirmed),
-    (copy confirmed, copy guessed),
-    (confirmed, copy removed),
-  ] {
+  for (before, after) in [(copy guessed, copy confirmed), (confirmed, guessed)] {
     expect rules_allow("sam", staff_role, before, after)
     expect not rules_allow("a", 0, before, after)
   }
 
-  expect rules_allow("a", 0, guessed, removed)
+  expect rules_allow("a", 0, holding(after_steps("+a")), holding(after_steps("+a -1")))
+  expect not rules_allow("a", 0, holding(after_steps("+a 1>0")), holding(after_steps("+a -1")))
+}
+
+// Returns a checklist of two slots that take anything, after steps such as these:
+// - +a adds a file that's named a and holds "a", and +a=b adds one that holds "b".
+// - -1 removes file 1.
+// - 1>0 confirms file 1 in slot 0.
+fn after_steps(steps: Str) -> Checklist {
+  var list = Checklist([Slot { name: "Lease" }, Slot { name: "Deed" }])
+  for step in steps.words() {
+    if step.strip_prefix("+") is some(file) {
+      (name, contents) = file.cut('=')
+      description = Description { name: FileName(name), file_type: none, size: 1 }
+      _ = list.add(description, attachments.fake_file(contents else name))
+    } else if step.starts_with("-") {
+      list.remove(step[1].to_digit(10) else panic("not a number"))
+    } else {
+      (number, slot) = (step[0].to_digit(10), step[2].to_digit(10))
+      list.confirm(number else panic("not a number"), slot else panic("not a slot"))
+    }
+  }
+
+  list
+}
+
+fn holding(checklist: Checklist, title: Title = "Mortgage") -> State {
+  var state = State {}
+  state.requests.put("a", Private("a", Request { title, checklist }))
+  state
+}
+
+// The rule that staff would break by storing one checklist in place of the other.
+fn replacing(before: Str, after: Str) -> Text? {
+  broken_rule("sam", staff_role, holding(after_steps(before)), holding(after_steps(after)))
+}
+
+test "a request's title and slots never change" {
+  before = holding(after_steps(""))
+  for after in [holding(after_steps(""), "Loan"), holding(Checklist([Slot { name: "Lease" }]))] {
+    expect broken_rule("sam", staff_role, before, after)
+      == "a request's title and slots never change"
+  }
+}
+
+test "not even staff can lose a file, except by removing it" {
+  expect replacing("+a +b", each("+a +b +c", "+a +b -1", "+a +b -2")) is none
+  for (before, after) in [
+    ("+a", ""),  // a fresh checklist
+    ("+a 1>0", ""),
+    ("+a +b", "+a"),  // a stale one
+    ("+a +b", "+a +b -1 -2"),
+    ("+a", "+a -1 +b"),
+    ("+a", "+a=b"),
+    ("+a", "+b=a"),
+    ("+a 1>0", "+a -1"),
+  ] {
+    expect replacing(before, after) == "a file stays until it alone is removed"
+  }
+}
+
+test "not even staff can shift a confirmed file, except by withdrawing its confirmation" {
+  expect replacing("+a +b 1>0", each("+a +b 1>0 2>1", "+a +b 1>0 -2", "+a +b")) is none
+  for (before, after) in [
+    ("+a 1>0", "+a 1>1"),
+    ("+a +b 1>0 2>1", "+a +b"),
+    ("+a +b 1>0", "+a +b 2>0"),
+    ("+a +b 1>0", "+a +b -2"),
+    ("+a 1>0", "+a +b"),
+  ] {
+    expect replacing(before, after) == "a confirmed placement stays until it alone is withdrawn"
+  }
+}
+
+test "a file's number is never used again" {
+  expect replacing("+a -1", "+a -1 +b") is none
+  expect replacing("+a -1", each("", "+a", "+b")) == "a file's number is never used again"
 }

@@ -1,0 +1,43 @@
+// How a stored checklist may change. `State.rules` asks these of every route, so they compare the
+// checklists before and after, and call none of the methods that made the change.
+import ./checklist { Checklist, Upload }
+
+// Every file is still there, unless the change removes one that isn't confirmed, and adds none.
+pub fn keeps_files(before: Checklist, after: Checklist) -> Bool {
+  lost = before.files.first_where(file => not is_among(file, after.files)) else return true
+  lost.placement is not :confirmed(_)
+    and after.files.size == before.files.size - 1
+    and after.last_number == before.last_number
+    and before.files.all(file => file.number == lost.number or is_among(file, after.files))
+}
+
+// Every confirmed file is where it was, unless the change withdraws one confirmation, and makes no
+// other, and neither adds nor removes a file.
+pub fn keeps_confirmations(before: Checklist, after: Checklist) -> Bool {
+  withdrawn = before.files.first_where(file => is_unmatched(file, after.files)) else return true
+  before.files.all(file => file.number == withdrawn.number or not is_unmatched(file, after.files))
+    and not after.files.any(file => is_unmatched(file, before.files))
+    and before.files.all(file => is_among(file, after.files))
+    and after.last_number == before.last_number
+}
+
+// A number stands for one file for good, so staff can't confirm a file that they haven't seen.
+pub fn keeps_numbers(before: Checklist, after: Checklist) -> Bool {
+  after.last_number >= before.last_number
+    and after.files.all(file => file.number > before.last_number or is_among(file, before.files))
+}
+
+// Whether one of `files` is this file, wherever it's placed.
+fn is_among(file: Upload, files: [Upload]) -> Bool {
+  files.any(other => {
+    other.number == file.number
+      and other.description == file.description
+      and other.contents == file.contents
+  })
+}
+
+// Whether the file is confirmed, and `files` doesn't have it confirmed in the same slot.
+fn is_unmatched(file: Upload, files: [Upload]) -> Bool {
+  file.placement is :confirmed(_)
+    and not files.any(other => other.number == file.number and other.placement == file.placement)
+}
