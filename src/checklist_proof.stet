@@ -39,7 +39,9 @@ spec fn numbered(files: [Upload], number: Int) -> Upload? {
   files.first_where(file => file.number == number)
 }
 
-spec fn is_fullest(all_slots: [Slot], files: [Upload]) -> Bool {
+// No valid assignment fills more places than the one that the files have.
+pub spec fn is_fullest(all_slots: [Slot], files: [Upload]) -> Bool {
+  opaque
   every other: List<Size?> {
     if is_valid(all_slots, files, other) { places_filled(other) <= places_filled(assigned(files)) }
   }

@@ -79,6 +79,18 @@ pub State is saved_state.Stored {
     proved require kept_true_owner
 
     // The rest bind staff as well as guests.
+    tokens_have_requests = token_hashes.all_changes(
+      before.token_hashes,
+      (id, _, hash) => hash is none or requests.has(id),
+    )
+      and requests.all_changes(
+        before.requests,
+        (id, _, row) => row is not none or not token_hashes.has(id),
+      )
+    kept_tokens_have_requests =
+      tx.keeps_rule("a token doesn't outlast its request", tokens_have_requests)
+    proved require kept_tokens_have_requests
+
     same_terms = all_edits(
       before,
       after,
@@ -105,8 +117,30 @@ pub State is saved_state.Stored {
       all_edits(before, after, (was, now) => changes.keeps_numbers(was.checklist, now.checklist))
     kept_numbers_stay = tx.keeps_rule("a file's number is never used again", numbers_stay)
     proved require kept_numbers_stay
+
+    if not tx.skips_proof {
+      proved require if before.is_well_matched() { after.is_well_matched() }
+    }
   }
 }
+
+// Every stored checklist is as full as it can be, which is what makes `fillable` exact. That can't
+// be tested as a row is read, so it's proved of a new server and of every change.
+spec fn State.is_well_matched(self) -> Bool {
+  every id: Text {
+    if @requests.row(id) is some(stored) { is_well_matched_row(stored) }
+  }
+}
+
+spec fn is_well_matched_row(stored: Private<Request>) -> Bool {
+  every reader: Reader {
+    if stored.read(reader) is some(request) {
+      checklist.is_fullest(request.checklist.slots, request.checklist.files)
+    }
+  }
+}
+
+pub proof fn new_state_is_well_matched() { claim State {}.is_well_matched() }
 
 // Whether `holds` is true of each request that was edited, and not added or deleted.
 fn all_edits(before: State, after: State, holds: fn(Request, Request) -> Bool) -> Bool {

@@ -53,6 +53,19 @@ test "only staff can change a guest's token" {
   expect not guest_may("a", state => state.token_hashes.put("a", "00"))
 }
 
+test "a token doesn't outlast its request" {
+  expect not staff_may(state => state.token_hashes.put("c", "00"))
+
+  var before = State {}
+  before.requests.put("a", row("a"))
+  before.token_hashes.put("a", "00")
+  var after = copy before
+  after.requests.remove("a")
+  expect not rules_allow("sam", staff_role, before, after)
+  after.token_hashes.remove("a")
+  expect rules_allow("sam", staff_role, before, after)
+}
+
 fn with_lease(is_confirmed: Bool) -> Private<Request> {
   var list = Checklist([Slot { name: "Lease" }])
   number = list.add(Description { name: "a", file_type: none, size: 1 }, attachments.fake_file("a"))
