@@ -148,6 +148,10 @@ pub fn Checklist.gaps(self) -> List<Gap> {
     }
   }
 
+  claim every index, gap in result {
+    every earlier in 0..index { result[earlier].slot < gap.slot }
+  }
+
   problem_of(@slots, @files).gaps(arrangement_of(@files))
 }
 

@@ -21,7 +21,7 @@ spec fn satisfies(all_slots: [Slot], assignment: [Size?]) -> Bool {
 }
 
 // The assignment that the files have now.
-spec fn assigned(files: [Upload]) -> List<Size?> { files.map(file => file.placement.slot()) }
+pub spec fn assigned(files: [Upload]) -> List<Size?> { files.map(file => file.placement.slot()) }
 
 pub spec fn confirmed_in(files: [Upload], slot: Int) -> Int {
   files.count(file => file.placement is :confirmed(at) and at == slot)

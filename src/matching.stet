@@ -62,6 +62,10 @@ pub fn Problem.gaps(self, placed: [Size?]) -> List<Gap> {
     }
   }
 
+  claim every index, gap in result {
+    every earlier in 0..index { result[earlier].slot < gap.slot }
+  }
+
   full_slots = indexes_where(@counts.size, slot => not @has_room(placed, slot))
   reach =
     full_slots.map(slot => (slot, @search(placed, placed.map(at => at == some(slot))).newcomer))
@@ -205,6 +209,9 @@ fn indexes_where(size: Size, is_wanted: fn(Size) -> Bool) -> List<Size> {
   }
 
   claim every index in result { index < size and is_wanted(index) }
+  claim every at, index in result {
+    every earlier in 0..at { result[earlier] < index }
+  }
 
   var found = List<Size>()
   for index in 0..size {

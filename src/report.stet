@@ -1,6 +1,9 @@
 // What callers are told about a request. Slots are numbered from 1 here.
+part report_proof
+
 import json { Json }
-import ./checklist { Checklist, Upload }
+import ./checklist { Checklist, Upload, assigned }
+import ./matching { load }
 import ./slots { Slot }
 import ./state { Request }
 import ./tidy_names
@@ -34,6 +37,25 @@ pub data FileView is Json {
 }
 
 pub fn of_request(id: Str, request: Request) -> Report {
+  claim result.id == id and result.title == request.title
+  claim result.fillable == request.checklist.is_fillable()
+    and result.complete == request.checklist.is_complete()
+
+  // Each file is shown exactly once, where it's placed.
+  claim result.slots.size == request.checklist.slots.size and every index, view in result.slots {
+    view.number == index + 1
+      and view.wanted == request.checklist.slots[index]
+      and lists_files_at(view.files, request.checklist.files, index)
+  }
+
+  claim lists_files_at(result.leftovers, request.checklist.files, none)
+
+  // What it shows agrees with what it says.
+  claim every view in result.slots { view.files.size <= view.wanted.count }
+  claim result.fillable == every view in result.slots { view.files.size == view.wanted.count }
+  claim result.fillable == result.gaps.is_empty()
+  claim lists_gaps(result.gaps, result.slots)
+
   list = request.checklist
   Report {
     id,
@@ -53,11 +75,29 @@ pub fn of_request(id: Str, request: Request) -> Report {
   }
 }
 
+// One line of the staff's list of requests.
+pub data Overview { id: Text, title: Text, fillable: Bool, complete: Bool }
+
+pub fn overview(id: Str, request: Request) -> Overview {
+  claim result.id == id and result.title == request.title
+  claim result.fillable == request.checklist.is_fillable()
+    and result.complete == request.checklist.is_complete()
+
+  Request { title, checklist } = request
+  Overview { id, title, fillable: checklist.is_fillable(), complete: checklist.is_complete() }
+}
+
 fn files_at(list: Checklist, slot: Size?) -> List<FileView> {
+  claim lists_files_at(result, list.files, slot)
+  claim if slot is some(index) { result.size == load(assigned(list.files), index) }
+
+  proof filter_finds_the_load(list.files, slot)
   list.files.filter(file => file.placement.slot() == slot).map(file => of_file(list, file))
 }
 
 pub fn of_file(list: Checklist, file: Upload) -> FileView {
+  claim shows(result, file)
+
   FileView {
     number: file.number,
     name: file.description.name,

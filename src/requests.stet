@@ -8,7 +8,7 @@ import server/private_rows { Private }
 import server/verbs { Verbs }
 import ./access
 import ./checklist { Checklist }
-import ./report { Report }
+import ./report { Overview, Report }
 import ./slots { Slots }
 import ./state { database, Request, Title }
 import ./summary
@@ -46,7 +46,6 @@ fn create(staff: Staff<Text>, call: http.Request, new: NewRequest) -> Response {
 type PageSize = Int where 1 <= it <= 200
 data Wanted is http.Query { from: Text = "", limit: PageSize = 50 }
 
-data Overview { id: Text, title: Text, fillable: Bool, complete: Bool }
 data Page { requests: List<Overview>, next: Text? }
 Page is Json { writes_null = true }
 
@@ -55,8 +54,7 @@ fn list(staff: Staff<Text>, call: http.Request, wanted: Wanted) -> Page {
   caller = http.caller_of_staff(staff)
   database.read(call, state => {
     page = state.requests.all().reversed().page(wanted.from, wanted.limit, (id, stored) => {
-      Request { title, checklist } = try access.open(caller, stored)
-      Overview { id, title, fillable: checklist.is_fillable(), complete: checklist.is_complete() }
+      report.overview(id, try access.open(caller, stored))
     })
 
     Page { requests: page.items, next: page.next }
