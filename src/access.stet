@@ -9,19 +9,42 @@ import server/private_rows { Private }
 import ./state { database, Request, State, staff_role }
 
 pub fn sign_in(staff_tokens: config.Tokens, call: http.SignInRequest) -> auth.SignIn<Text> {
+  // Only a token from STAFF_TOKENS makes someone staff.
+  claim if result is :known(known) and known.role >= staff_role {
+    any auth.verify_token(_, _) returned some(proof) { proof.id == known.caller_id }
+  }
+
+  claim before auth.verify_token(given, listed) {
+    identical(given, call.bearer()) and identical(listed, staff_tokens)
+  }
+
+  // Anyone else is the guest that their token's hash was stored for.
+  claim before auth.by_hash(given, _) { identical(given, call.bearer()) }
+  claim if result is :known(known) and known.role < staff_role {
+    any guest_with_token(_, _) returned found { found == :found(known.caller_id, known.role) }
+  }
+
   if auth.verify_token(call.bearer(), staff_tokens) is some(proof) {
     return auth.by_proof(proof, staff_role)
   }
 
-  auth.by_hash(call.bearer(), hash => {
-    id = database.state().request_with_token(codec.hex(hash)) else return :unknown
-    :found(id, 0)
-  })
+  auth.by_hash(call.bearer(), hash => guest_with_token(database.state(), codec.hex(hash)))
+}
+
+fn guest_with_token(state: State, hash: Str) -> auth.LookupResult<Text> {
+  claim match result {
+    :found(id, role) => state.token_hashes.row(id) == hash and role < staff_role
+    else => every id: Text { state.token_hashes.row(id) != hash }
+  }
+
+  id = state.request_with_token(hash) else return :unknown
+  :found(id, 0)
 }
 
 // The only way to look inside a stored request. Returns none if the caller may not.
 pub fn open(caller: SignedIn<Text>, stored: Private<Request>) -> Request? {
   claim (result is not none) == (caller.role >= staff_role or caller.id == stored.owner)
+  claim if result is some(request) { identical(Private(stored.owner, request), stored) }
 
   owner = if caller.role >= staff_role { stored.owner } else { caller.id }
   stored.read(private_rows.read_as(owner))
@@ -29,5 +52,12 @@ pub fn open(caller: SignedIn<Text>, stored: Private<Request>) -> Request? {
 
 // Another guest's request gets 404, as if it didn't exist.
 pub fn request(state: State, caller: SignedIn<Text>, id: Str) -> Request {
+  claim if state.requests.row(id) is some(stored)
+      and (caller.role >= staff_role or caller.id == stored.owner) {
+    succeeds and identical(Private(stored.owner, result), stored)
+  } else {
+    fails error.Error { status: 404, .. }
+  }
+
   error.found(open(caller, error.found(state.requests.get(id))))
 }

@@ -1,5 +1,7 @@
 // These tests run the real server on a simulated network, disk and clock.
+import codec
 import json
+import sha256
 import tasks
 import server/access_test { Customer }
 import server/request_search
@@ -99,6 +101,21 @@ test "a new guest token ends the old one" with scenarios {
     token = staff().post("{ann.path}/token", "").text_at("guest_token")
     expect ann.report().status() == 401
     expect with_token("ann", token).get(ann.path).status() == 200
+  })
+}
+
+test "only a whole token signs in, and nothing that's stored or shown does" with scenarios {
+  with_server(() => {
+    reply = staff().post("/requests", `{"title":"Mortgage","slots":[{"name":"Lease"}]}`)
+    (id, token) = (reply.text_at("id"), reply.text_at("guest_token"))
+    hash = codec.hex(sha256.sha256(token))
+    for guess in [id, hash, "{token}0", token[..token.size - 1], "sam", "sam:{staff_token}"] {
+      expect with_token("eve", guess).get("/requests/{id}").status() == 401
+    }
+
+    expect with_token("ann", token).get("/requests/{id}").status() == 200
+    expect not staff().get("/requests/{id}").contains(token)
+    expect not staff().get("/requests").contains(token)
   })
 }
 
