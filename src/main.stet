@@ -10,6 +10,7 @@ import server/private_rows
 import server/saved_state
 import ./access
 import ./checklist { Checklist }
+import ./privacy
 import ./requests
 import ./state { database, staff_role }
 import ./uploads

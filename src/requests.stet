@@ -10,7 +10,7 @@ import ./access
 import ./checklist { Checklist }
 import ./report { Overview, Report }
 import ./slots { Slots }
-import ./state { database, Request, Title }
+import ./state { database, Request, State, Title }
 import ./summary
 
 pub fn add_routes(edit router: http.Router<Text>) {
@@ -62,7 +62,11 @@ fn list(staff: Staff<Text>, call: http.Request, wanted: Wanted) -> Page {
 }
 
 fn show(caller: SignedIn<Text>, call: http.Request, id: Str) -> Report {
-  database.read(call, state => report.of_request(id, access.request(state, caller, id)))
+  database.read(call, state => report_for(state, caller, id))
+}
+
+pub fn report_for(state: State, caller: SignedIn<Text>, id: Str) -> Report {
+  report.of_request(id, access.request(state, caller, id))
 }
 
 fn download_summary(caller: SignedIn<Text>, call: http.Request, id: Str) -> Response {

@@ -85,12 +85,12 @@ fn upload(
 }
 
 // Each request has its own quota, whether its guest or staff upload to it.
-fn quota_owner(state: State, caller: SignedIn<Text>, id: Str) -> Text {
+pub fn quota_owner(state: State, caller: SignedIn<Text>, id: Str) -> Text {
   _ = access.request(state, caller, id)
   id
 }
 
-fn add_file(
+pub fn add_file(
   edit state: State,
   caller: SignedIn<Text>,
   id: Str,
@@ -112,12 +112,7 @@ fn download(
   number: Int,
   call: http.Request,
 ) {
-  (contents, name) = database.read(call, state => {
-    list = access.request(state, caller, id).checklist
-    file = list.file(number) catch refusal { fail error_for(refusal) }
-    (file.contents, tidy_names.of(list.slots, file))
-  })
-
+  (contents, name) = database.read(call, state => file_to_send(state, caller, id, number))
   attachments.send(
     call,
     database.upload_folder(),
@@ -128,12 +123,26 @@ fn download(
   )
 }
 
+// Returns the file's contents and its tidy name.
+pub fn file_to_send(
+  state: State,
+  caller: SignedIn<Text>,
+  id: Str,
+  number: Int,
+) -> (attachments.File, Text) {
+  list = access.request(state, caller, id).checklist
+  file = list.file(number) catch refusal { fail error_for(refusal) }
+  (file.contents, tidy_names.of(list.slots, file))
+}
+
 fn remove(caller: SignedIn<Text>, call: http.Request, id: Str, number: Int) -> Response {
-  database.write(call, caller, (state, _) => {
-    change_checklist(edit state, caller, id, list => {
-      list.remove(number)
-      http.empty(204)
-    })
+  database.write(call, caller, (state, _) => remove_file(edit state, caller, id, number))
+}
+
+pub fn remove_file(edit state: State, caller: SignedIn<Text>, id: Str, number: Int) -> Response {
+  change_checklist(edit state, caller, id, list => {
+    list.remove(number)
+    http.empty(204)
   })
 }
 
