@@ -380,23 +380,52 @@ test "no sequence of calls breaks a rule or panics" (seed: request_search.Seed) 
   request_search.run(with_server, seed, set_up_customer)
 }
 
-// Ann's own download takes 5 ms of simulated time in the world where she has a file. The hundreds
-// of generated tries at POST /requests last over a second, so a Date header would show that drift.
-// The scene sends that route itself instead.
-test "no other guest can tell that Ann has sent a file" with scenarios {
-  two_worlds.run(with_server, except: ["POST /requests"], worlds => {
-    (ann, bo) = (invite("ann"), invite("bo"))
-    _ = worlds.secretly(
-      owner: ann.client,
+// The test can't make these up, since they only work for staff or for the request's own guest.
+fn try_as_outsider(outsider: TestClient, victim: Guest) {
+  _ = outsider.post("/requests", `{"title":"Loan for ann","slots":[{"name":"Identity"}]}`)
+  _ = outsider.post("{victim.path}/token", "")
+  _ = outsider.delete("{victim.path}/files/1/confirmation")
+  _ = outsider.delete("{victim.path}/files/1")
+  _ = outsider.delete(victim.path)
+}
+
+// The owner of a secret downloads all that they can, and that takes simulated time. If they had a
+// file in only one world, the clocks would drift apart, and a later Date header would show it. So
+// the owner here is Cy, who has a different file in each world, while Ann has one only in the
+// first.
+test "no other guest can tell that Ann has sent a file, or which one Cy has" with scenarios {
+  two_worlds.run(with_server, worlds => {
+    (ann, bo, cy) = (invite("ann"), invite("bo"), invite("cy"))
+    _ = worlds.secretly_either(
+      owner: cy.client,
       outsiders: [bo.client, anonymous()],
-      () => ann.upload("passport.pdf"),
+      () => {
+        expect ann.upload("passport.pdf").status() == 201
+        cy.upload("license.pdf")
+      },
+      () => cy.upload("holiday in Rome.pdf"),
     )
     _ = bo.upload("passport.pdf")
     for outsider in [bo.client, anonymous()] {
-      _ = outsider.post("/requests", `{"title":"Loan for ann","slots":[{"name":"Identity"}]}`)
-      _ = outsider.post("{ann.path}/token", "")
-      _ = outsider.delete("{ann.path}/files/1/confirmation")
-      _ = outsider.delete(ann.path)
+      _ = Guest { client: outsider, path: ann.path }.upload("passport.pdf")
+      for victim in [copy ann, copy cy] { try_as_outsider(outsider, victim) }
+    }
+  })
+}
+
+test "no other guest can tell that Ann's file was confirmed, or that Cy has a request"
+    with scenarios {
+  two_worlds.run(with_server, worlds => {
+    (ann, bo, cy) = (invite("ann"), invite("bo"), invite("cy"))
+    _ = ann.upload("passport.pdf")
+    _ = worlds.secretly(owner: ann.client, outsiders: [bo.client, anonymous()], () => {
+      expect staff().delete(cy.path).status() == 204
+      confirm(ann, 1, 1)
+    })
+
+    _ = bo.upload("passport.pdf")
+    for outsider in [bo.client, anonymous()] {
+      for victim in [copy ann, copy cy] { try_as_outsider(outsider, victim) }
     }
   })
 }
