@@ -44,7 +44,7 @@ fn guest_with_token(state: State, hash: Str) -> auth.LookupResult<Text> {
 // The only way to look inside a stored request. Returns none if the caller may not.
 pub fn open(caller: SignedIn<Text>, stored: Private<Request>) -> Request? {
   claim (result is not none) == (caller.role >= staff_role or caller.id == stored.owner)
-  claim if result is some(request) { identical(Private(stored.owner, request), stored) }
+  claim if result is some(request) { is_inside(request, stored) }
 
   owner = if caller.role >= staff_role { stored.owner } else { caller.id }
   stored.read(private_rows.read_as(owner))
@@ -54,10 +54,14 @@ pub fn open(caller: SignedIn<Text>, stored: Private<Request>) -> Request? {
 pub fn request(state: State, caller: SignedIn<Text>, id: Str) -> Request {
   claim if state.requests.row(id) is some(stored)
       and (caller.role >= staff_role or caller.id == stored.owner) {
-    succeeds and identical(Private(stored.owner, result), stored)
+    succeeds and is_inside(result, stored)
   } else {
     fails error.Error { status: 404, .. }
   }
 
   error.found(open(caller, error.found(state.requests.get(id))))
+}
+
+spec fn is_inside(request: Request, stored: Private<Request>) -> Bool {
+  stored.read(private_rows.read_as(stored.owner)) is some(inside) and identical(inside, request)
 }

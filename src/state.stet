@@ -4,7 +4,7 @@ import server/private_rows { Private, Reader }
 import server/saved_state { Tx }
 import server/store
 import ./changes
-import ./checklist { Checklist, Placement }
+import ./checklist { Checklist, Placement, Upload }
 
 pub const staff_role = 1
 
@@ -32,6 +32,13 @@ pub State is store.Tables
 pub fn State.request_with_token(self, hash: Str) -> Text? {
   (id, _) = try @token_hashes.find(it => it.hash, hash)
   id
+}
+
+// The files that are stored for a request, for claims to speak of.
+pub spec fn State.files_of(self, id: Str) -> [Upload] {
+  stored = @requests.row(id) else return []
+  request = stored.read(private_rows.read_as(stored.owner)) else return []
+  request.checklist.files
 }
 
 pub const database = saved_state.Database<State>.new()

@@ -98,6 +98,19 @@ pub fn add_file(
   file_type: FileType?,
   contents: attachments.File,
 ) -> Response {
+  // A new file is accepted if there's room for it, and is stored with its true size.
+  claim if access.request(old state, caller, id) returns was
+      and was.checklist.files.size < 500
+      and every file in was.checklist.files { file.contents.sha256 != contents.sha256 } {
+    succeeds
+  }
+
+  claim if succeeds {
+    state.files_of(id).last() is some(file)
+      and identical(file.contents, contents)
+      and file.description == Description { name, file_type, size: contents.blob.size }
+  }
+
   description = Description { name, file_type, size: contents.blob.size }
   change_checklist(edit state, caller, id, list => {
     number = list.add(description, contents)
@@ -130,6 +143,15 @@ pub fn file_to_send(
   id: Str,
   number: Int,
 ) -> (attachments.File, Text) {
+  claim succeeds
+    == (access.request(state, caller, id) returns request
+      and any file in request.checklist.files { file.number == number })
+  claim if succeeds {
+    any file in access.request(state, caller, id).checklist.files {
+      file.number == number and identical(file.contents, result.0)
+    }
+  }
+
   list = access.request(state, caller, id).checklist
   file = list.file(number) catch refusal { fail error_for(refusal) }
   (file.contents, tidy_names.of(list.slots, file))
@@ -140,6 +162,15 @@ fn remove(caller: SignedIn<Text>, call: http.Request, id: Str, number: Int) -> R
 }
 
 pub fn remove_file(edit state: State, caller: SignedIn<Text>, id: Str, number: Int) -> Response {
+  claim succeeds
+    == (access.request(old state, caller, id) returns was and any file in was.checklist.files {
+      file.number == number and file.placement is not :confirmed(_)
+    })
+
+  claim if succeeds {
+    every file in state.files_of(id) { file.number != number }
+  }
+
   change_checklist(edit state, caller, id, list => {
     list.remove(number)
     http.empty(204)
