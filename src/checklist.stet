@@ -296,6 +296,7 @@ fn rematch(all_slots: [Slot], edit files: List<Upload>) {
   proved require is_valid(all_slots, files, assigned(files))
   claim is_valid(all_slots, files, assigned(files)) and is_fullest(all_slots, files)
   claim differ_in_guesses(old files, files)
+  claim terminates
 
   var placed = arrangement_of(files)
   problem_of(all_slots, files).arrange(edit placed)

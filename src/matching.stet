@@ -33,8 +33,13 @@ pub fn Problem.is_filled_by(self, placed: [Size?]) -> Bool {
 pub fn Problem.arrange(self, edit placed: List<Size?>) {
   proved require @allows(placed)
   claim @allows(placed) and @is_best(placed) and keeps_placed(old placed, placed)
+  claim terminates
 
-  while @place_one_more(edit placed) {}
+  loop {
+    decreases placed.size - places_filled(placed)
+
+    if not @place_one_more(edit placed) { break }
+  }
 
   spec fullest = placed
 
@@ -66,6 +71,8 @@ pub fn Problem.gaps(self, placed: [Size?]) -> List<Gap> {
     every earlier in 0..index { result[earlier].slot < gap.slot }
   }
 
+  claim terminates
+
   full_slots = indexes_where(@counts.size, slot => not @has_room(placed, slot))
   reach =
     full_slots.map(slot => (slot, @search(placed, placed.map(at => at == some(slot))).newcomer))
@@ -84,7 +91,8 @@ pub fn Problem.gaps(self, placed: [Size?]) -> List<Gap> {
 fn Problem.place_one_more(self, edit placed: List<Size?>) -> Bool {
   proved require @allows(placed)
   claim @allows(placed) and keeps_placed(old placed, placed)
-  claim result or @is_best(placed)
+  claim if result { places_filled(placed) > places_filled(old placed) } else { @is_best(placed) }
+  claim terminates
 
   is_leftover = placed.map(slot => slot is none)
   chains = @search(placed, is_leftover)
@@ -103,17 +111,21 @@ fn Problem.place_one_more(self, edit placed: List<Size?>) -> Bool {
   }
 
   @shift_into(target, chains, is_leftover, edit placed)
+  proof keeping_loses_no_place(old placed, placed)
   true
 }
 
 // Completes `target` with files from other slots that are short, or else changes nothing.
 fn Problem.complete_if_possible(self, target: Size, edit placed: List<Size?>) {
-  proved require @allows(placed)
+  proved require @allows(placed) and target < @counts.size
   claim @allows(placed) and keeps_placed(old placed, placed)
+  claim terminates
 
   can_spare = List.filled_by(@counts.size, slot => slot != target and @has_room(placed, slot))
   var trial = copy placed
   while @has_room(trial, target) {
+    decreases @counts[target] - load(trial, target)
+
     is_spare = trial.map(at => at is some(slot) and can_spare[slot])
     chains = @search(trial, is_spare)
     if not chains.reached.has(target) { return }
@@ -135,6 +147,20 @@ spec fn Problem.may_move_in(self, newcomer: [Size?]) -> Bool {
   }
 }
 
+// How near a slot is to the search's starting files.
+spec fn rank(reached: [Size], slot: Size) -> Int { reached.find(slot) else reached.size }
+
+// Each newcomer is a starting file or comes from a nearer slot, so no chain runs in a circle.
+spec fn leads_back(reached: [Size], newcomer: [Size?], placed: [Size?], is_start: [Bool]) -> Bool {
+  is_start.size == placed.size and every slot, entry in newcomer {
+    if entry is some(file) {
+      file < placed.size
+        and (is_start[file]
+          or (placed[file] is some(home) and rank(reached, home) < rank(reached, slot)))
+    }
+  }
+}
+
 spec fn has_reached(newcomer: [Size?], slot: Size) -> Bool {
   slot < newcomer.size and newcomer[slot] is not none
 }
@@ -148,6 +174,9 @@ fn Problem.search(self, placed: [Size?], is_start: [Bool]) -> Chains {
     if file is not none { result.reached.has(slot) }
   }
 
+  claim leads_back(result.reached, result.newcomer, placed, is_start)
+  claim terminates
+
   // The search misses nothing.
   claim every file, at in placed {
     if is_start[file] or (at is some(home) and has_reached(result.newcomer, home)) {
@@ -158,6 +187,14 @@ fn Problem.search(self, placed: [Size?], is_start: [Bool]) -> Chains {
   var reached = List<Size>(), newcomer: List<Size?> = List.filled(@counts.size, none)
   var queue = indexes_where(placed.size, file => is_start[file]), done = 0
   while done < queue.size {
+    decreases (newcomer.count(entry => entry is none), queue.size - done)
+    invariant leads_back(reached, newcomer, placed, is_start)
+    invariant every each in reached { has_reached(newcomer, each) }
+    invariant every other in queue {
+      other < placed.size
+        and (is_start[other] or (placed[other] is some(home) and reached.has(home)))
+    }
+
     invariant every each, entry in newcomer {
       if entry is not none { reached.has(each) }
     }
@@ -172,7 +209,18 @@ fn Problem.search(self, placed: [Size?], is_start: [Bool]) -> Chains {
     }
 
     file = queue[done]
+    spec unreached = newcomer.count(entry => entry is none)
+    spec queued = queue.size
     for tried, slot in @choices[file] {
+      invariant newcomer.count(entry => entry is none) < unreached
+        or (newcomer.count(entry => entry is none) == unreached and queue.size == queued)
+      invariant leads_back(reached, newcomer, placed, is_start)
+      invariant every each in reached { has_reached(newcomer, each) }
+      invariant every other in queue {
+        other < placed.size
+          and (is_start[other] or (placed[other] is some(home) and reached.has(home)))
+      }
+
       invariant every each, entry in newcomer {
         if entry is not none { reached.has(each) }
       }
@@ -232,10 +280,28 @@ fn Problem.shift_into(
 ) {
   proved require @allows(placed) and @may_move_in(chains.newcomer)
   proved require target < @counts.size and load(placed, target) < @counts[target]
+  proved require leads_back(chains.reached, chains.newcomer, placed, is_start)
+  proved require every file, at in placed {
+    if is_start[file] { at != some(target) }
+  }
+
   claim @allows(placed) and keeps_placed(old placed, placed)
+  claim load(placed, target) == load(old placed, target) + 1
+  claim any file, at in placed { is_start[file] and at is not none }
+  claim terminates
 
   var slot = target
   loop {
+    decreases rank(chains.reached, slot)
+    invariant rank(chains.reached, slot) <= rank(chains.reached, target)
+    invariant load(placed, target) == load(old placed, target) + if slot == target { 0 } else { 1 }
+    invariant every other, at in old placed {
+      placed[other] == at
+        or (not is_start[other]
+          and at is some(home)
+          and rank(chains.reached, home) >= rank(chains.reached, slot))
+    }
+
     invariant @allows(placed) and keeps_placed(old placed, placed)
     invariant slot < @counts.size and load(placed, slot) < @counts[slot]
 

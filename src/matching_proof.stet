@@ -116,6 +116,9 @@ proof fn bottleneck_limits(problem: Problem, placed: [Size?], group: [Bool], oth
 proof fn keeping_loses_no_place(before: [Size?], after: [Size?]) {
   require keeps_placed(before, after)
   claim places_filled(before) <= places_filled(after)
+  claim if any file, at in before { at is none and after[file] is not none } {
+    places_filled(before) < places_filled(after)
+  }
 
   if not before.is_empty() {
     keeping_loses_no_place(before[..before.size - 1], after[..after.size - 1])
