@@ -221,6 +221,8 @@ test "a confirmed file stays until staff withdraw the confirmation" with scenari
     }
 
     expect ann.report().json_at("complete") == "true"
+    expect staff().get("{ann.path}/summary").body.contains("Every slot is filled and confirmed.")
+    expect staff().get("/requests").json_at("requests.0.complete") == "true"
   })
 }
 
@@ -353,7 +355,157 @@ test "whatever fails, an acknowledged file is kept and a retry doesn't save it t
   })
 }
 
-// The next three tests find every route by themselves, including any that's added later.
+// The proofs don't see what a handler passes on, or the JSON and text that it sends. So this plays
+// two guests' histories through the server, beside a model that's written from the spec.
+table Kind     | file_name: Str         | padding: Size | fits: Str {
+  passport     | "Passport.pdf"         | 0             | "1"
+  license      | "license.pdf"          | 0             | "12"
+  license_text | "license.txt"          | 0             | "2"
+  payslip      | "payslip.pdf"          | 0             | "3"
+  both         | "passport+payslip.pdf" | 0             | "13"
+  too_large    | "payslip.pdf"          | 1000          | ""
+}
+
+const usual_counts: List<Int> = [1, 1, 2]
+
+type FileNumber = Int where 1 <= it <= 4
+type UsualSlot = Int where 1 <= it <= 3
+
+type Action =
+  | upload(Kind)
+  | remove(FileNumber)
+  | confirm(FileNumber, UsualSlot)
+  | withdraw(FileNumber)
+  | lose_power
+
+type Kinds = List<Kind> where it.size <= 5
+type Actions = List<(Bool, Action)> where it.size <= 12  // Each says whether it's on Bo's request.
+
+data ModelFile { number: Int, kind: Kind, contents: Text, confirmed: Int? = none }
+data Model { guest: Guest, files: List<ModelFile> = [], uploads: Int = 0 }
+
+fn ModelFile.may_go_in(self, slot: Int) -> Bool {
+  if @confirmed is some(fixed) { fixed == slot } else { @kind.fits.contains("{slot}") }
+}
+
+fn most_places(files: [ModelFile], room: [Int]) -> Int {
+  if files.is_empty() { return 0 }
+
+  var most = most_places(files[1..], room)
+  for index, free in room {
+    if free == 0 or not files[0].may_go_in(index + 1) { continue }
+    var rest = copy room
+    rest[index] -= 1
+    most = max(most, 1 + most_places(files[1..], rest))
+  }
+
+  most
+}
+
+// Takes the action on the server and in the model, and expects the status that the spec gives.
+fn Model.act(edit self, action: Action) {
+  match action {
+    :upload(kind) => {
+      @uploads += 1
+      contents = pdf("{@guest.path} {@uploads}{" ".repeat(kind.padding)}")
+      expect @guest.upload_bytes(kind.file_name, contents).int_at("number") == @uploads
+      @files.push(ModelFile { number: @uploads, kind, contents })
+    }
+    :remove(number) => {
+      status = @guest.client.delete("{@guest.path}/files/{number}").status()
+      at = @position(number, status) else return
+      expect status == if @files[at].confirmed is none { 204 } else { 409 }
+      if status == 204 { _ = @files.remove(at) }
+    }
+    :confirm(number, slot) => {
+      status = confirm(@guest, number, slot).status()
+      at = @position(number, status) else return
+      others = @files.count(file => file.number != number and file.confirmed == slot)
+      is_fair = @files[at].may_go_in(slot) and others < usual_counts[slot - 1]
+      expect status == if is_fair { 200 } else { 409 }
+      if is_fair { @files[at].confirmed = slot }
+    }
+    :withdraw(number) => {
+      status = staff().delete("{@guest.path}/files/{number}/confirmation").status()
+      at = @position(number, status) else return
+      expect status == 200
+      @files[at].confirmed = none
+    }
+    :lose_power => {
+      power_loss()
+      start([])
+    }
+  }
+}
+
+// Finds a file, and expects a call about it to have got 404 just if there's none.
+fn Model.position(self, number: Int, status: Int) -> Size? {
+  at = @files.find_where(file => file.number == number)
+  expect (status == 404) == (at is none)
+  at
+}
+
+// The report as a client reads it.
+data SeenFile { number: Int, name: Text, tidy_name: Text, bytes: Int, status: Text, slot: Int? }
+data SeenSlot { files: List<SeenFile> }
+data SeenGap { slot: Int, missing: Int }
+
+data Seen is json.Json {
+  fillable: Bool,
+  complete: Bool,
+  slots: List<SeenSlot>,
+  gaps: List<SeenGap>,
+  leftovers: List<SeenFile>,
+}
+
+fn Model.check_report(self) {
+  seen = json.decode<Seen>(@guest.report().body)
+  var gaps = List<SeenGap>()
+  for index, slot in seen.slots {
+    missing = usual_counts[index] - slot.files.size
+    expect missing >= 0 and slot.files.all(file => file.slot == index + 1)
+    if missing > 0 { gaps.push(SeenGap { slot: index + 1, missing }) }
+  }
+
+  placed = seen.slots.flat_map(slot => slot.files)
+  expect seen.slots.size == 3 and seen.gaps == gaps
+  expect seen.leftovers.all(file => file.slot is none)
+  expect placed.size == most_places(@files, usual_counts)
+  expect seen.fillable == (placed.size == 4)
+  expect seen.complete == (@files.count(file => file.confirmed is not none) == 4)
+
+  summary = @guest.client.get("{@guest.path}/summary").body
+  shown = (placed + seen.leftovers).sorted_by(file => file.number)
+  expect shown.size == @files.size and summary.count("sent as") == @files.size
+  expect summary.contains("Still missing: {4 - placed.size} file") == not seen.fillable
+  for index, file in @files {
+    view = shown[index]
+    expect (view.number, view.name, view.bytes)
+      == (file.number, Text(file.kind.file_name), file.contents.size)
+    expect (view.status == "confirmed") == (file.confirmed is not none)
+    expect if view.slot is some(slot) { file.may_go_in(slot) } else { view.status == "leftover" }
+    expect summary.count("- {view.tidy_name}: sent as \"{view.name}\"") == 1
+
+    download = staff().get("{@guest.path}/files/{file.number}")
+    expect download.body == file.contents
+    expect download.header("content-disposition").contains("\"{view.tidy_name}\"")
+  }
+}
+
+test "the server agrees with a model that tries every assignment" (first: Kinds, actions: Actions)
+    with scenarios {
+  set_time_limit(120s)
+  with_server(() => {
+    var models = [Model { guest: invite("ann") }, Model { guest: invite("bo") }]
+    for kind in first { models[0].act(:upload(kind)) }
+    for (is_bos, action) in actions {
+      models[if is_bos { 1 } else { 0 }].act(action)
+      for model in models { model.check_report() }
+    }
+  })
+}
+
+// The next tests find every route by themselves, including any that's added later.
 fn set_up_customer(name: Str) -> Customer {
   guest = invite(name)
   for kind in ["license", "passport", "payslip"] { _ = guest.upload("{name} {kind}.pdf") }
