@@ -355,6 +355,50 @@ test "whatever fails, an acknowledged file is kept and a retry doesn't save it t
   })
 }
 
+test "whatever fails, an acknowledged confirmation or removal stays done" with scenarios {
+  set_time_limit(5m)
+  with_server(() => {
+    ann = invite("ann")
+    for name in ["license.pdf", "passport.pdf", "payslip.pdf"] { _ = ann.upload(name) }
+
+    // Confirming the license as the identity makes a leftover of the passport.
+    replies = simulate(() => tasks.map_index(2, i => {
+      if i == 0 { confirm(ann, 1, 1) } else { ann.client.delete("{ann.path}/files/3") }
+    }))
+
+    power_loss()
+    start([])
+    report = ann.report()
+    is_confirmed = report.text_at("slots.0.files.0.status") == "confirmed"
+    is_removed = report.int_at("slots.2.files.size") == 0
+    if replies[0].end is :status(200) { expect is_confirmed }
+    if replies[1].end is :status(204) { expect is_removed }
+    expect report.int_at("slots.0.files.0.number") == if is_confirmed { 1 } else { 2 }
+
+    expect staff().get("{ann.path}/files/1").body == pdf("license.pdf")
+    expect staff().get("{ann.path}/files/2").body == pdf("passport.pdf")
+    payslip = staff().get("{ann.path}/files/3")
+    expect if is_removed { payslip.status() == 404 } else { payslip.body == pdf("payslip.pdf") }
+  })
+}
+
+test "a file outlasts the removal of another guest's copy of it" with scenarios {
+  with_server(() => {
+    (ann, bo, cy) = (invite("ann"), invite("bo"), invite("cy"))
+    for guest in [copy ann, copy bo, copy cy] {
+      expect guest.upload("passport.pdf").status() == 201
+    }
+
+    expect bo.client.delete("{bo.path}/files/1").status() == 204
+    expect staff().delete(cy.path).status() == 204
+
+    wait(48h)
+    power_loss()
+    start([])
+    expect ann.client.get("{ann.path}/files/1").body == pdf("passport.pdf")
+  })
+}
+
 // The proofs don't see what a handler passes on, or the JSON and text that it sends. So this plays
 // two guests' histories through the server, beside a model that's written from the spec.
 table Kind     | file_name: Str         | padding: Size | fits: Str {
