@@ -52,6 +52,40 @@ fn upload(guest: web.Client, id: Str, keyword: Str, contents: [u8]) {
   _ = guest.post("/requests/{id}/files?name={name}", :bytes("application/pdf", contents))
 }
 
+// Returns the status of an upload that may be refused.
+fn try_upload(guest: web.Client, id: Str, contents: [u8]) -> Int {
+  call = web.Request { method: "POST", body: :bytes("application/pdf", contents) }
+
+  :response(response) =
+    guest.send("/requests/{id}/files?name=any.pdf", call) else panic("an upload got no response")
+  response.status
+}
+
+// A file may have 100 MiB, and a request 1 GiB, which removing a file frees again.
+fn try_size_limits(staff: web.Client) {
+  small = NewRequest { title: "Scans", slots: [Slot { name: "Scan", count: 1, keywords: [] }] }
+  Invitation { id, guest_token } = staff.post_json<Invitation>("/requests", json.encode(small))
+  guest = client(guest_token)
+
+  var contents: List<u8> = copy "%PDF-1.7\n".bytes
+  contents.grow_to(largest_file + 1, 7)
+  if try_upload(guest, id, contents) != 413 { panic("a file of over 100 MiB should be refused") }
+
+  for number in 1..=10 {
+    contents[100] = u8(number)
+    upload(guest, id, "any", contents[..largest_file])
+  }
+
+  upload(guest, id, "any", contents[..(1 << 30) - 10 * largest_file])
+  if try_upload(guest, id, "%PDF-1.7\n") != 403 {
+    panic("a request of over 1 GiB should be refused")
+  }
+
+  _ = guest.request("/requests/{id}/files/1", web.Request { method: "DELETE" })
+  upload(guest, id, "any", "%PDF-1.7\n")
+  _ = staff.request("/requests/{id}", web.Request { method: "DELETE" })
+}
+
 fn main() {
   var server = start()
   staff = client(staff_token)
@@ -75,6 +109,8 @@ fn main() {
     upload(guest, id, keyword, "%PDF-1.7\n{number}")
   }
 
+  if try_upload(guest, id, "%PDF-1.7\n501") != 409 { panic("a 501st file should be refused") }
+
   _ = staff.request("/requests/{id}/files/1/confirmation", web.Request {
     method: "PUT",
     body: :json(`{"slot":50}`),
@@ -95,5 +131,6 @@ fn main() {
   }
 
   _ = staff.request("/requests/{id}", web.Request { method: "DELETE" })
+  try_size_limits(staff)
   if exec.stop(server, :term, 10s) is not :exited(0) { panic("the server didn't stop cleanly") }
 }
