@@ -2,6 +2,24 @@
 // checklists before and after, and call none of the methods that made the change.
 import ./checklist { Checklist, Upload }
 
+// `is_fair` as proofs see it. It's opaque so that a route's proof doesn't get lost in the details.
+pub spec fn may_become(before: Checklist, after: Checklist) -> Bool {
+  opaque
+  before.slots == after.slots
+    and keeps_files(before, after)
+    and keeps_confirmations(before, after)
+    and keeps_numbers(before, after)
+}
+
+pub fn is_fair(before: Checklist, after: Checklist) -> Bool {
+  claim result == may_become(before, after)
+
+  before.slots == after.slots
+    and keeps_files(before, after)
+    and keeps_confirmations(before, after)
+    and keeps_numbers(before, after)
+}
+
 // Every file is still there, unless the change removes one that isn't confirmed, and adds none.
 pub fn keeps_files(before: Checklist, after: Checklist) -> Bool {
   lost = before.files.first_where(file => not is_among(file, after.files)) else return true

@@ -81,9 +81,7 @@ pub type Checklist {
   }
 
   // Each method passes the rules on stored data, so a route that calls one needs no proof.
-  claim every pub method { changes.keeps_files(old self, self) }
-  claim every pub method { changes.keeps_confirmations(old self, self) }
-  claim every pub method { changes.keeps_numbers(old self, self) }
+  claim every pub method { changes.may_become(old self, self) }
 
 pub Checklist is store.Row
 

@@ -4,7 +4,7 @@ import server/private_rows { Private, Reader }
 import server/saved_state { Tx }
 import server/store
 import ./changes
-import ./checklist { Checklist, Placement, Upload }
+import ./checklist { Checklist, Placement }
 
 pub const staff_role = 1
 
@@ -34,11 +34,10 @@ pub fn State.request_with_token(self, hash: Str) -> Text? {
   id
 }
 
-// The files that are stored for a request, for claims to speak of.
-pub spec fn State.files_of(self, id: Str) -> [Upload] {
-  stored = @requests.row(id) else return []
-  request = stored.read(private_rows.read_as(stored.owner)) else return []
-  request.checklist.files
+// What's stored for a request, for claims to speak of.
+pub spec fn State.stored(self, id: Str) -> Request? {
+  row = try @requests.row(id)
+  row.read(private_rows.read_as(row.owner))
 }
 
 pub const database = saved_state.Database<State>.new()
@@ -56,14 +55,14 @@ pub State is saved_state.Stored {
     State { requests, token_hashes } = after  // A new table won't compile until it's listed here.
     is_staff = tx.role >= staff_role
 
-    only_staff_ask = requests.all_changes(before.requests, (_, old_row, new_row) => {
-      is_staff or (old_row is not none and new_row is not none)
+    only_staff_ask = is_staff or requests.all_changes(before.requests, (_, old_row, new_row) => {
+      old_row is not none and new_row is not none
     })
 
     tx.guard_rule("only staff can add or remove a request", only_staff_ask)
 
     only_own_request =
-      requests.all_changes(before.requests, (id, _, _) => is_staff or id == tx.user_id)
+      is_staff or requests.all_changes(before.requests, (id, _, _) => id == tx.user_id)
     tx.guard_rule("a guest can change only their own request", only_own_request)
 
     guests_keep_confirmations = is_staff
@@ -98,32 +97,17 @@ pub State is saved_state.Stored {
       tx.keeps_rule("a token doesn't outlast its request", tokens_have_requests)
     proved require kept_tokens_have_requests
 
-    same_terms = all_edits(
+    // These are one rule because each `all_changes` copies the rows, which can be large.
+    edits_are_fair = all_edits(
       before,
       after,
-      (was, now) => was.title == now.title and was.checklist.slots == now.checklist.slots,
+      (was, now) => was.title == now.title and changes.is_fair(was.checklist, now.checklist),
     )
-    kept_same_terms = tx.keeps_rule("a request's title and slots never change", same_terms)
-    proved require kept_same_terms
-
-    files_stay =
-      all_edits(before, after, (was, now) => changes.keeps_files(was.checklist, now.checklist))
-    kept_files_stay = tx.keeps_rule("a file stays until it alone is removed", files_stay)
-    proved require kept_files_stay
-
-    confirmations_stay = all_edits(
-      before,
-      after,
-      (was, now) => changes.keeps_confirmations(was.checklist, now.checklist),
+    kept_edits_are_fair = tx.keeps_rule(
+      "an edit keeps a request's terms, files, confirmations and numbers",
+      edits_are_fair,
     )
-    kept_confirmations_stay =
-      tx.keeps_rule("a confirmed placement stays until it alone is withdrawn", confirmations_stay)
-    proved require kept_confirmations_stay
-
-    numbers_stay =
-      all_edits(before, after, (was, now) => changes.keeps_numbers(was.checklist, now.checklist))
-    kept_numbers_stay = tx.keeps_rule("a file's number is never used again", numbers_stay)
-    proved require kept_numbers_stay
+    proved require kept_edits_are_fair
 
     if not tx.skips_proof {
       proved require if before.is_well_matched() { after.is_well_matched() }

@@ -18,13 +18,9 @@ fn is_allowed(user_id: Str, role: Int, make_edit: fn(edit State)) -> Bool {
 }
 
 fn rules_allow(user_id: Str, role: Int, before: State, after: State) -> Bool {
-  broken_rule(user_id, role, before, after) is none
-}
-
-fn broken_rule(user_id: Str, role: Int, before: State, after: State) -> Text? {
   var tx = saved_state.fake_tx(user_id, Moment.epoch(), role: role)
   saved_state.run_rules(before, after, edit tx)
-  tx.broken_rule.map(broken => "{broken.text()}")
+  tx.broken_rule is none
 }
 
 fn staff_may(make_edit: fn(edit State)) -> Bool { is_allowed("sam", staff_role, make_edit) }
@@ -114,21 +110,19 @@ fn holding(checklist: Checklist, title: Title = "Mortgage") -> State {
   state
 }
 
-// The rule that staff would break by storing one checklist in place of the other.
-fn replacing(before: Str, after: Str) -> Text? {
-  broken_rule("sam", staff_role, holding(after_steps(before)), holding(after_steps(after)))
+fn staff_may_replace(before: Str, after: Str) -> Bool {
+  rules_allow("sam", staff_role, holding(after_steps(before)), holding(after_steps(after)))
 }
 
 test "a request's title and slots never change" {
   before = holding(after_steps(""))
   for after in [holding(after_steps(""), "Loan"), holding(Checklist([Slot { name: "Lease" }]))] {
-    expect broken_rule("sam", staff_role, before, after)
-      == "a request's title and slots never change"
+    expect not rules_allow("sam", staff_role, before, after)
   }
 }
 
 test "not even staff can lose a file, except by removing it" {
-  expect replacing("+a +b", each("+a +b +c", "+a +b -1", "+a +b -2")) is none
+  expect staff_may_replace("+a +b", each("+a +b +c", "+a +b -1", "+a +b -2"))
   for (before, after) in [
     ("+a", ""),  // a fresh checklist
     ("+a 1>0", ""),
@@ -139,12 +133,13 @@ test "not even staff can lose a file, except by removing it" {
     ("+a", "+b=a"),
     ("+a 1>0", "+a -1"),
   ] {
-    expect replacing(before, after) == "a file stays until it alone is removed"
+    expect not changes.keeps_files(after_steps(before), after_steps(after))
+    expect not staff_may_replace(before, after)
   }
 }
 
 test "not even staff can shift a confirmed file, except by withdrawing its confirmation" {
-  expect replacing("+a +b 1>0", each("+a +b 1>0 2>1", "+a +b 1>0 -2", "+a +b")) is none
+  expect staff_may_replace("+a +b 1>0", each("+a +b 1>0 2>1", "+a +b 1>0 -2", "+a +b"))
   for (before, after) in [
     ("+a 1>0", "+a 1>1"),
     ("+a +b 1>0 2>1", "+a +b"),
@@ -152,11 +147,14 @@ test "not even staff can shift a confirmed file, except by withdrawing its confi
     ("+a +b 1>0", "+a +b -2"),
     ("+a 1>0", "+a +b"),
   ] {
-    expect replacing(before, after) == "a confirmed placement stays until it alone is withdrawn"
+    expect not changes.keeps_confirmations(after_steps(before), after_steps(after))
+    expect not staff_may_replace(before, after)
   }
 }
 
 test "a file's number is never used again" {
-  expect replacing("+a -1", "+a -1 +b") is none
-  expect replacing("+a -1", each("", "+a", "+b")) == "a file's number is never used again"
+  expect staff_may_replace("+a -1", "+a -1 +b")
+  after = each("", "+a", "+b")
+  expect not changes.keeps_numbers(after_steps("+a -1"), after_steps(after))
+  expect not staff_may_replace("+a -1", after)
 }

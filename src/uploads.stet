@@ -6,6 +6,7 @@ import server/http { Response, SignedIn, Staff }
 import server/private_rows { Private }
 import server/verbs { Verbs }
 import ./access
+import ./changes
 import ./checklist { Checklist, Refusal }
 import ./file_names { FileName, FileType }
 import ./report
@@ -106,7 +107,12 @@ pub fn add_file(
   }
 
   claim if succeeds {
-    state.files_of(id).last() is some(file)
+    (old state).stored(id) is some(was)
+      and state.stored(id) is some(now)
+      and state.requests.differs_only_at((old state).requests, id)
+      and now.title == was.title
+      and changes.may_become(was.checklist, now.checklist)
+      and now.checklist.files.last() is some(file)
       and identical(file.contents, contents)
       and file.description == Description { name, file_type, size: contents.blob.size }
   }
@@ -168,7 +174,7 @@ pub fn remove_file(edit state: State, caller: SignedIn<Text>, id: Str, number: I
     })
 
   claim if succeeds {
-    every file in state.files_of(id) { file.number != number }
+    state.stored(id) is some(now) and every file in now.checklist.files { file.number != number }
   }
 
   change_checklist(edit state, caller, id, list => {
