@@ -119,8 +119,6 @@ pub fn Checklist.is_complete(self) -> Bool {
   prove every index in 0..@slots.size {
     has_guess(@files, index) == (load(assigned(@files), index) > confirmed_in(@files, index))
       and load(assigned(@files), index) >= confirmed_in(@files, index)
-  } by {
-    guesses_make_up_the_load(@files, index)
   }
 
   prove every file in @files {

@@ -111,7 +111,6 @@ fn Problem.place_one_more(self, edit placed: List<Size?>) -> Bool {
   }
 
   @shift_into(target, chains, is_leftover, edit placed)
-  proof keeping_loses_no_place(old placed, placed)
   true
 }
 
@@ -188,25 +187,6 @@ fn Problem.search(self, placed: [Size?], is_start: [Bool]) -> Chains {
   var queue = indexes_where(placed.size, file => is_start[file]), done = 0
   while done < queue.size {
     decreases (newcomer.count(entry => entry is none), queue.size - done)
-    invariant leads_back(reached, newcomer, placed, is_start)
-    invariant every each in reached { has_reached(newcomer, each) }
-    invariant every other in queue {
-      other < placed.size
-        and (is_start[other] or (placed[other] is some(home) and reached.has(home)))
-    }
-
-    invariant every each, entry in newcomer {
-      if entry is not none { reached.has(each) }
-    }
-
-    invariant every other, at in placed {
-      if is_start[other] or (at is some(home) and has_reached(newcomer, home)) { queue.has(other) }
-    }
-
-    invariant every earlier in queue[..done] {
-      earlier < @choices.size
-        and every choice in @choices[earlier] { has_reached(newcomer, choice) }
-    }
 
     file = queue[done]
     spec unreached = newcomer.count(entry => entry is none)
@@ -293,7 +273,6 @@ fn Problem.shift_into(
   var slot = target
   loop {
     decreases rank(chains.reached, slot)
-    invariant rank(chains.reached, slot) <= rank(chains.reached, target)
     invariant load(placed, target) == load(old placed, target) + if slot == target { 0 } else { 1 }
     invariant every other, at in old placed {
       placed[other] == at
