@@ -20,12 +20,14 @@
    is reported as fillable exactly when some such arrangement satisfies every slot.
 5. No other guest can see or change my files.
 6. A file that was accepted is kept, byte for byte, until someone removes it.
+7. My report shows each of my files once, where it's placed, and a file's number always means that file.
 
 ## Other rules
 - There is one office. All staff may see and change every request.
 - A guest has one request, and sees all of it. Another guest's gets 404. A token lasts until staff
   replace it or delete the request.
-- A request's title and slots can't be edited.
+- A request's title and slots can't be edited. One call removes at most one of its files, or withdraws
+  one confirmation.
 - A keyword may be anywhere in a file's name before its extension, even inside a word. Case and
   accents are ignored, and any run of spaces or punctuation counts as one space.
 - A file named .pdf, .png, .jpg, .jpeg, .gif or .webp has to begin as one of those does, or it gets
@@ -41,7 +43,7 @@
   it ends in the file's number, as in 03-payslips-7.pdf. A leftover's is like leftover-4-holiday.jpg.
 - Files are downloaded one at a time, and there is no archive of a whole request.
 - A request has at most 100 slots, which ask for at most 500 files in all. It holds at most 500 files
-  and 1 GiB. A file has at most 100 MiB and an hour to arrive, and its name at most 255 bytes, with no
-  slash, control character or mark that changes the direction of text.
+  (409) and 1 GiB (403). A file has at most 100 MiB (413) and an hour to arrive, and its name at most
+  255 bytes, with no slash, control character or mark that changes the direction of text.
 - A title has at most 200 characters, and a slot's name 100. A slot has at most 20 types, and 20
   keywords of 60 characters.

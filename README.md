@@ -74,23 +74,67 @@ free a guess to shift into the gap. NOTES.md has the finer rules and the limits.
 
 ## How sure it is
 
-Proved, of the checklist that every route works through:
-- A file is in at most one slot, which is one that it was found to fit, and no slot has more files
-  than it asks for. Whether a file's type, size and name fit a slot is only tested.
-- Uploading, removing or confirming a file never shifts or removes a confirmed one, and withdrawing
-  a confirmation leaves the others alone.
-- After every change, no assignment that respects the confirmed placements fills more places.
-- A request is fillable exactly when some such assignment satisfies every slot.
-- The gaps are just the slots that are short, each with the number of files that it lacks.
-- A file leaves the checklist only when it's the one being removed, and a refused change leaves the
-  checklist as it was.
+The proofs are about calls that return, and take the server library's word for storing rows and
+checking tokens.
 
-It's also proved that a route can look inside a stored request only for staff or for the guest who
-signed in under its id. Signing in is only tested.
+### Proved
 
-Checked on every change as the server runs: a guest changes only their own request and never a
-confirmation, and only staff add or delete a request or change a token.
+Fitting (src/slots.stet):
+- A file fits a slot exactly when its size is within the slot's limits, it has one of the slot's types,
+  and its name before the extension has one of the keywords. A new file may go in just those slots.
+  How case, accents and punctuation are ignored is only tested, and so is telling a type from bytes.
 
-Only tested: that matching always finishes, the preference for complete slots, `or_slots`, `complete`,
-which changes are refused, tidy names, the JSON and text of the report, and that accepted files
-survive crashes, power failures and a full disk.
+The checklist (src/checklist.stet, src/matching.stet):
+- A file is in at most one slot, which it fits, and no slot has more files than it asks for.
+- Matching always finishes, and then no assignment that respects the confirmed placements fills more
+  places. A request is fillable exactly when some such assignment satisfies every slot, and complete
+  exactly when confirmed files alone do.
+- An upload is refused just for being a copy or the 501st file. A removal is refused just for a file
+  that's missing or confirmed, and a withdrawal for one that's missing. A confirmation is refused
+  just if the file is missing, is confirmed elsewhere or doesn't fit, or the slot is full of
+  confirmed files. A refused change leaves the checklist as it was.
+- A removed file is gone, and no other is. A withdrawn confirmation is gone, and no other confirmed
+  file ever shifts. Only confirming a file makes it confirmed.
+- No two files of a request share a number, and a number is never used again.
+
+Every route, staff's included, and any that's added later (src/state.stet, src/changes.stet):
+- An edit of a request keeps its title and slots. It keeps every file, unless it removes one that
+  isn't confirmed and adds none. It keeps every confirmed placement, unless it withdraws one and
+  confirms, adds and removes nothing. A token goes with its request. These are also checked as the
+  server runs.
+- Every stored request is as full as it can be, so `fillable` is exact for all of them.
+- Only one route each can make a checklist, remove a file, confirm one or withdraw a confirmation.
+  That nothing but `DELETE /requests/:id` deletes a whole request is only tested.
+
+What's reported (src/report.stet, src/uploads.stet):
+- The report shows each file exactly once, in its own slot or among the leftovers, with its true
+  name, type, size and status. It and the staff's list have the checklist's `fillable` and `complete`.
+- The gaps are just the slots that the report shows short, once each, with the number of files that
+  they lack. There are none exactly when it's fillable.
+- Once an upload's bytes have arrived, it's stored in the request with their true size, unless it's
+  refused as above. A download picks the contents that were stored under that number.
+
+Privacy (src/access.stet, src/privacy.stet):
+- Only a token from `STAFF_TOKENS` signs someone in as staff. Anyone else who signs in is the guest
+  of the request that their token's hash is stored for.
+- A route can look inside a stored request only for staff or for that guest.
+- Whether another request exists, and whatever it holds, makes no difference to the report, download,
+  upload or removal that a guest asks for, or to its refusal, and none of those changes the other
+  request. This covers the functions that src/privacy.stet lists, and trusts each handler to pass
+  them the real caller. It says nothing of timing, or of the library's file storage and quotas.
+
+### Checked as the server runs
+
+At every change: a guest changes only their own request and never a confirmation, and only staff add
+or delete a request or change a token.
+
+### Only tested
+
+- That no call panics, that each handler passes on what it was sent, and the statuses, JSON and text
+  that it sends back. Generated histories go through the real server beside a brute-force model.
+- That no reply of any route, byte for byte, tells one guest about another's files, and that a guest
+  can't use the routes for staff.
+- That the token which is handed out works, and that a replaced one doesn't.
+- That accepted files, confirmations and removals survive crashes, power failures and a full disk.
+- Which slot is guessed, the preference for complete slots, `or_slots`, tidy names and the limits on
+  sizes.
