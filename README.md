@@ -101,7 +101,7 @@ Every route, staff's included, and any that's added later (src/state.stet, src/c
 - An edit of a request keeps its title and slots. It keeps every file, unless it removes one that
   isn't confirmed and adds none. It keeps every confirmed placement, unless it withdraws one and
   confirms, adds and removes nothing. A token goes with its request. These are also checked as the
-  server runs.
+  server runs, and src/state.tests breaks each on purpose.
 - Every stored request is as full as it can be, so `fillable` is exact for all of them.
 - Only one route each can make a checklist, remove a file, confirm one or withdraw a confirmation.
   That nothing but `DELETE /requests/:id` deletes a whole request is only tested.
@@ -116,7 +116,8 @@ What's reported (src/report.stet, src/uploads.stet):
 
 Privacy (src/access.stet, src/privacy.stet):
 - Only a token from `STAFF_TOKENS` signs someone in as staff. Anyone else who signs in is the guest
-  of the request that their token's hash is stored for.
+  of a request that was found by its token's hash. That the hash which is looked up is the one of
+  the caller's token, and that a good token is accepted, are only tested.
 - A route can look inside a stored request only for staff or for that guest.
 - Whether another request exists, and whatever it holds, makes no difference to the report, download,
   upload or removal that a guest asks for, or to its refusal, and none of those changes the other
