@@ -21,6 +21,28 @@ test "any one keyword will do, whatever its case, accents and punctuation" {
   expect not slot.accepts(file(each("bank.pdf", "statement bank.pdf")))
 }
 
+// A Mac may store a syllable or a voiced kana as several characters, where a keyboard types one.
+test "a keyword is found however its letters are encoded, and in either case of any alphabet" {
+  (one, other) = each(
+    ("여권", "\u{110b}\u{1167}\u{1100}\u{116f}\u{11ab}"),
+    ("パスポート", "ハ\u{309a}スホ\u{309a}ート"),
+    ("\u{95b}मीन", "ज\u{93c}मीन"),
+    ("ফ\u{9cb}ন", "ফ\u{9c7}\u{9be}ন"),
+    ("ɪd", "ꞮD"),
+    ("𞤢𞤣", "𞤀𞤁"),
+  )
+  for (keyword, name) in [(one, other), (other, one)] {
+    expect Slot { name: "Any", keywords: [Keyword(keyword)] }.accepts(file(FileName("{name}.pdf")))
+  }
+}
+
+test "a keyword isn't found in part of a syllable" {
+  slot = Slot { name: "Any", keywords: ["이", "カート"] }
+  expect not slot.accepts(
+    file(each("인.pdf", "\u{110b}\u{1175}\u{11ab}.pdf", "カート\u{3099}.pdf"))
+  )
+}
+
 test "the extension isn't searched for keywords" {
   expect not Slot { name: "Doctor's note", keywords: ["doc"] }.accepts(file("lease.doc"))
 }
