@@ -58,8 +58,8 @@ pub fn stem(name: Str) -> Str {
 }
 
 // Returns the text as keywords are compared: in lower case, without accents, and with one space
-// between its words.
-pub fn search_form(text: Str) -> Text { words(text_search.fold(text)).join(" ") }
+// between its words. `name_key` gives each letter one encoding and one case, in every alphabet.
+pub fn search_form(text: Str) -> Text { words(text_search.fold(unicode.name_key(text))).join(" ") }
 
 // Returns the runs of letters and digits. Marks count too, since many scripts write vowels as
 // marks.
