@@ -43,6 +43,13 @@ test "a keyword isn't found in part of a syllable" {
   )
 }
 
+test "a Roman or a circled number tells two forms apart" {
+  (wanted, other) = each(("Teil Ⅱ", "Teil Ⅰ"), ("住民票①", "住民票②"))
+  slot = Slot { name: "Form", keywords: [Keyword(wanted)] }
+  expect slot.accepts(file(FileName("{wanted}.pdf")))
+  expect not slot.accepts(file(FileName("{other}.pdf")))
+}
+
 test "the extension isn't searched for keywords" {
   expect not Slot { name: "Doctor's note", keywords: ["doc"] }.accepts(file("lease.doc"))
 }
