@@ -1,3 +1,5 @@
+import unicode
+
 fn file(name: FileName, size: Size = 10) -> Description {
   Description { name, file_type: file_names.type_of(name), size }
 }
@@ -109,6 +111,21 @@ test "a keyword is found just where its letters and breaks are in the name" (
   }
 
   expect slot.accepts(file(FileName("{written(name)}.e7e"))) == is_there
+}
+
+// Those pieces are few, so this tries every character that Unicode calls a letter or a number.
+test "a name that lacks one of a keyword's letters or numbers doesn't fit" {
+  var ignored = List<Char>()
+  for code in 0..=0x10ffff {
+    c = Char.of(u32(code)) else continue
+    if unicode.category(c).label[0] is not 'L' | 'N' { continue }
+    if Slot { name: "Form", keywords: [Keyword("form {c}")] }.accepts(file("form.pdf")) {
+      ignored.push(c)
+    }
+  }
+
+  // Two are apostrophes, and the third only stretches an Arabic word.
+  expect ignored == ['\u{2bb}', '\u{2bc}', '\u{640}']
 }
 
 test "a vowel that's written as a mark doesn't break a word" {
