@@ -61,16 +61,22 @@ pub fn stem(name: Str) -> Str {
 // between its words. `name_key` gives each letter one encoding and one case, in every alphabet.
 pub fn search_form(text: Str) -> Text { words(text_search.fold(unicode.name_key(text))).join(" ") }
 
-// Returns the runs of letters and digits. Marks count too, since many scripts write vowels as
-// marks.
+// Returns the runs of letters and numbers.
 pub fn words(text: Str) -> List<Text> {
   var spaced = ""
   for c in text.chars {
-    is_mark = unicode.category(c) is :nonspacing_mark | :spacing_mark
-    spaced.push_char(if unicode.is_letter(c) or unicode.is_digit(c) or is_mark { c } else { ' ' })
+    spaced.push_char(if is_in_word(c) { c } else { ' ' })
   }
 
   spaced.words().map(word => copy word)
+}
+
+fn is_in_word(c: Char) -> Bool {
+  match unicode.category(c) {
+    :decimal_number | :letter_number | :other_number => true  // such as 2, Ⅱ and ②
+    :nonspacing_mark | :spacing_mark => true                  // Many scripts write vowels as marks.
+    else => unicode.is_letter(c)
+  }
 }
 
 expect type_of("Scan.2026.JPEG") == "jpg" and stem("Scan.2026.JPEG") == "Scan.2026"
