@@ -82,6 +82,16 @@ test "a request is refused if its title or a slot makes no sense" with scenarios
   })
 }
 
+test "staff are told which keyword has nothing to search for" with scenarios {
+  with_server(() => {
+    body = `{"title":"t","slots":[{"name":"a"},{"name":"b","keywords":["b","c",""]}]}`
+    reply = staff().post("/requests", body)
+    expect reply.status() == 400 and reply.text_at("field") == "slots[1].keywords[2]"
+    expect reply.text_at("message") == "slots[1].keywords[2]: must have a letter or a digit"
+    expect staff().get("/requests").int_at("requests.size") == 0
+  })
+}
+
 test "a guest sees their own request, and another's looks as if it didn't exist" with scenarios {
   with_server(() => {
     (ann, bo) = (invite("ann"), invite("bo"))

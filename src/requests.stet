@@ -28,6 +28,7 @@ data NewRequest is Json { title: Title, slots: Slots }
 data Invitation is Json { id: Text }  // The guest's token is added as the response is sent.
 
 fn create(staff: Staff<Text>, call: http.Request, new: NewRequest) -> Response {
+  check_keywords(new.slots)
   token = auth.new_token()
   response = database.write(call, staff, (state, tx) => {
     id = tx.new_id()
@@ -41,6 +42,14 @@ fn create(staff: Staff<Text>, call: http.Request, new: NewRequest) -> Response {
   })
 
   response.with_token("guest_token", token)
+}
+
+fn check_keywords(all_slots: Slots) {
+  for index, slot in all_slots {
+    at = slot.keywords.find_where(keyword => not slots.is_searchable(keyword)) else continue
+    refusal = error.bad_request("must have a letter or a digit")
+    fail error.with_field(refusal, "slots[{index}].keywords[{at}]")
+  }
 }
 
 type PageSize = Int where 1 <= it <= 200

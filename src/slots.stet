@@ -9,10 +9,11 @@ pub const max_slots = 100
 pub type SlotName = Text
   where not it.is_blank() and it.char_count() <= 100, "must have 1 to 100 characters"
 
-// A keyword with nothing but punctuation would match every name.
-pub type Keyword = Text
-  where it.char_count() <= 60 and not file_names.search_form(it).is_empty(),
-    "must have a letter or a digit, and at most 60 characters"
+pub type Keyword = Text where it.char_count() <= 60, "must have at most 60 characters"
+
+// A keyword with nothing but punctuation is in no name, so a new request can't have one. That isn't
+// part of the type, or a change to `search_form` could make a saved request unreadable.
+pub fn is_searchable(keyword: Str) -> Bool { not file_names.search_form(keyword).is_empty() }
 
 pub type FileTypes = List<FileType> where it.size <= 20, "must have at most 20 types"
 pub type Keywords = List<Keyword> where it.size <= 20, "must have at most 20 keywords"
@@ -48,7 +49,8 @@ spec fn has_type(file: Description, wanted: Str) -> Bool {
 }
 
 spec fn has_keyword(file: Description, keyword: Str) -> Bool {
-  file_names.search_form(file_names.stem(file.name)).contains(file_names.search_form(keyword))
+  is_searchable(keyword)
+    and file_names.search_form(file_names.stem(file.name)).contains(file_names.search_form(keyword))
 }
 
 pub fn Slot.accepts(self, file: Description) -> Bool {
@@ -65,7 +67,10 @@ fn Slot.allows_type(self, file_type: FileType?) -> Bool {
 
 fn Slot.allows_name(self, name: Str) -> Bool {
   words = file_names.search_form(file_names.stem(name))
-  @keywords.is_empty() or @keywords.any(keyword => words.contains(file_names.search_form(keyword)))
+  @keywords.is_empty() or @keywords.any(keyword => {
+    wanted = file_names.search_form(keyword)
+    not wanted.is_empty() and words.contains(wanted)
+  })
 }
 
 // Returns the slots that the file fits. Those with keywords come first, since a name that has one

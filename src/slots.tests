@@ -102,15 +102,15 @@ test "a keyword is found just where its letters and breaks are in the name" (
   keyword: KeywordPieces,
 ) {
   (chars, wanted) = (meaning(name), meaning(keyword))
-  expect (Keyword.of(written(keyword)) is none) == wanted.is_empty()
-  slot = Slot { name: "Any", keywords: [Keyword.of(written(keyword)) else return] }
+  expect is_searchable(written(keyword)) == not wanted.is_empty()
+  slot = Slot { name: "Any", keywords: [Keyword(written(keyword))] }
 
   var is_there = false
   for end in wanted.size..=chars.size {
     if chars[end - wanted.size..end] == wanted { is_there = true }
   }
 
-  expect slot.accepts(file(FileName("{written(name)}.e7e"))) == is_there
+  expect slot.accepts(file(FileName("{written(name)}.e7e"))) == (is_there and not wanted.is_empty())
 }
 
 // Those pieces are few, so this tries every character that Unicode calls a letter or a number.
