@@ -52,6 +52,24 @@ test "a Roman or a circled number tells two forms apart" {
   expect not slot.accepts(file(FileName("{other}.pdf")))
 }
 
+// U+FE0F follows many emoji, U+E0100 picks the shape of a kanji, and U+200D joins two letters.
+test "a keyword is found whether or not it or the name has an invisible character" {
+  (one, other) = each(
+    ("ticket", "✈\u{fe0f} ticket"),
+    ("bank statement", "bank ‼\u{fe0f} statement"),
+    ("葛飾", "葛\u{e0100}飾"),
+    ("පත්රය", "පත්\u{200d}රය"),
+  )
+  for (keyword, name) in [(one, other), (other, one)] {
+    expect Slot { name: "Any", keywords: [Keyword(keyword)] }.accepts(file(FileName("{name}.pdf")))
+  }
+}
+
+test "an emoji alone isn't a keyword" {
+  expect not is_searchable("❤\u{fe0f}")
+  expect not Slot { name: "Any", keywords: ["❤\u{fe0f}"] }.accepts(file("✔\u{fe0f}.pdf"))
+}
+
 test "the extension isn't searched for keywords" {
   expect not Slot { name: "Doctor's note", keywords: ["doc"] }.accepts(file("lease.doc"))
 }

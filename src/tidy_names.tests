@@ -32,6 +32,11 @@ test "a file is named for its slot, or as a leftover" {
     ]
 }
 
+test "an emoji leaves nothing behind in a name" {
+  expect names_after([Slot { name: "✈\u{fe0f} Tickets" }], ["a.pdf", "us ❤\u{fe0f}.jpg"])
+    == ["01-tickets.pdf", "leftover-2-us.jpg"]
+}
+
 test "names are distinct and safe to save" (slot_name: SlotName, name: FileName) {
   all_slots: slots.Slots = [Slot { name: slot_name }, Slot { name: slot_name, count: 2 }]
   names = names_after(all_slots, List.filled(5, name))
