@@ -28,8 +28,11 @@
   replace it or delete the request.
 - A request's title and slots can't be edited. One call removes at most one of its files, or withdraws
   one confirmation.
-- A keyword may be anywhere in a file's name before its extension, even inside a word. Case and
-  accents are ignored, and any run of spaces or punctuation counts as one space.
+- A keyword may be anywhere in a file's name before its extension, even inside a word. Case,
+  accents, invisible characters and whether a letter is stored as one character or several are ignored.
+  Any run of spaces, punctuation or symbols counts as one space, so W-2 is found in w_2 but not in W2.
+  Numbers such as Ⅱ and ② count as letters do. Half-width kana differ from full-width ones.
+- Which slots a file fits is settled when it arrives, and isn't worked out again after an upgrade.
 - A file named .pdf, .png, .jpg, .jpeg, .gif or .webp has to begin as one of those does, or it gets
   415, and its bytes say which it is. Any other file's type is its extension, which isn't checked
   against its contents. jpeg is the same type as jpg, and tiff as tif.

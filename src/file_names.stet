@@ -65,10 +65,17 @@ pub fn search_form(text: Str) -> Text { words(text_search.fold(unicode.name_key(
 pub fn words(text: Str) -> List<Text> {
   var spaced = ""
   for c in text.chars {
+    if is_skipped(c) { continue }
     spaced.push_char(if is_in_word(c) { c } else { ' ' })
   }
 
   spaced.words().map(word => copy word)
+}
+
+// Invisible characters, such as the one after many emoji, don't count. The exceptions are Korean's
+// blank letters, and the two that part words in Thai and Persian.
+fn is_skipped(c: Char) -> Bool {
+  unicode.is_default_ignorable(c) and not unicode.is_letter(c) and c is not '\u{200b}' | '\u{200c}'
 }
 
 fn is_in_word(c: Char) -> Bool {
