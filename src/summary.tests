@@ -23,3 +23,20 @@ test "a line break in a title or a slot doesn't make a line of the summary" {
     `- Passport  - Visa: 1 of 1 missing ("pass [2J" in its name)`,
   ]
 }
+
+test "the summary has one printable line for each gap and file" (
+  title: Title,
+  slot_name: slots.SlotName,
+  keyword: slots.Keyword,
+  name: FileName,
+) {
+  // The first file is placed, the second is left over, and neither is large enough for the gap.
+  all_slots: Slots = [
+    Slot { name: slot_name },
+    Slot { name: slot_name, keywords: [keyword], min_bytes: 2 },
+  ]
+  text = summary_after(title, all_slots, [name, name])
+  expect text.char_list().all(c => c == '\n' or not c.is_unsafe_to_print())
+  expect text.lines()[1..].map(line => line.cut(' ').0)
+    == ["Still", "", "Gaps:", "-", "", "Placed:", "-", "", "Leftovers:", "-"]
+}
