@@ -44,6 +44,8 @@
   confirmation. Confirming a guess where it is shifts nothing.
 - A tidy name is the slot's number and name, as in 01-passport.pdf. If the slot wants several files,
   it ends in the file's number, as in 03-payslips-7.pdf. A leftover's is like leftover-4-holiday.jpg.
+- In the summary, a line break, a control character or a mark that changes the direction of text is
+  shown as a space. The JSON has titles and slots as they were sent.
 - Files are downloaded one at a time, and there is no archive of a whole request.
 - A request has at most 100 slots, which ask for at most 500 files in all. It holds at most 500 files
   (409) and 1 GiB (403). A file has at most 100 MiB (413) and an hour to arrive, and its name at most

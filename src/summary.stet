@@ -5,7 +5,7 @@ import ./slots { Slot, max_file_bytes }
 pub fn of(view: Report) -> Text {
   placed = view.slots.flat_map(slot => slot.files)
   sections = [
-    "{view.title}\n{verdict(view)}\n",
+    "{one_line(view.title)}\n{verdict(view)}\n",
     section("Gaps", view.gaps.map(gap => gap_line(view, gap))),
     section("Placed", placed.map(file => "{file_line(file)}, {file.status}")),
     section(
@@ -23,7 +23,18 @@ fn verdict(view: Report) -> Text {
 }
 
 fn section(heading: Str, lines: [Text]) -> Text {
-  if lines.is_empty() { "{heading}: none\n" } else { "{heading}:\n- {lines.join("\n- ")}\n" }
+  if lines.is_empty() { return "{heading}: none\n" }
+  "{heading}:\n" + lines.map(line => "- {one_line(line)}\n").join("")
+}
+
+// What staff typed may have line breaks, or codes that a terminal would obey.
+fn one_line(text: Str) -> Text {
+  var line = ""
+  for c in text.chars {
+    line.push_char(if c.is_unsafe_to_print() { ' ' } else { c })
+  }
+
+  line
 }
 
 fn gap_line(view: Report, gap: GapView) -> Text {
