@@ -98,13 +98,13 @@ The checklist (src/checklist.stet, src/matching.stet):
 - No two files of a request share a number, and a number is never used again.
 
 Every route, staff's included, and any that's added later (src/state.stet, src/changes.stet):
-- An edit of a request keeps its title and slots. It keeps every file, unless it removes one that
-  isn't confirmed and adds none. It keeps every confirmed placement, unless it withdraws one and
-  confirms, adds and removes nothing. A token goes with its request. These are also checked as the
-  server runs, and src/state.tests breaks each on purpose.
+- A new request has no files. An edit keeps its title and slots. It keeps every file, unless it
+  removes one that isn't confirmed and adds none. It keeps every confirmed placement, unless it
+  withdraws one and confirms, adds and removes nothing. A token goes with its request. These are also
+  checked as the server runs, and src/state.tests breaks each on purpose.
 - Every stored request is as full as it can be, so `fillable` is exact for all of them.
-- Only one route each can make a checklist, remove a file, confirm one or withdraw a confirmation.
-  That nothing but `DELETE /requests/:id` deletes a whole request is only tested.
+- Only one route each can make a checklist, add a file, remove one, confirm one or withdraw a
+  confirmation. That nothing but `DELETE /requests/:id` deletes a whole request is only tested.
 
 What's reported (src/report.stet, src/uploads.stet):
 - The report shows each file exactly once, in its own slot or among the leftovers, with its true

@@ -20,6 +20,7 @@ claim never uses private_rows.read_as except [access.open, state.State.rules]
 
 // `State.rules` can't tell whether a change was asked for, so each of these has just one route.
 claim never uses Checklist.new except [requests.create]
+claim never uses Checklist.add except [uploads.upload]
 claim never uses Checklist.remove except [uploads.remove]
 claim never uses Checklist.confirm except [uploads.confirm]
 claim never uses Checklist.withdraw_confirmation except [uploads.withdraw_confirmation]

@@ -97,6 +97,17 @@ pub State is saved_state.Stored {
       tx.keeps_rule("a token doesn't outlast its request", tokens_have_requests)
     proved require kept_tokens_have_requests
 
+    // Otherwise a request that was copied for a new guest would show them the old one's files.
+    start_empty = requests.all_changes(before.requests, (_, old_row, new_row) => {
+      if old_row is not none { return true }
+      stored = new_row else return true
+      request = stored.read(private_rows.read_as(stored.owner)) else return false
+      request.checklist.files.is_empty()
+    })
+
+    kept_start_empty = tx.keeps_rule("a new request has no files", start_empty)
+    proved require kept_start_empty
+
     // These are one rule because each `all_changes` copies the rows, which can be large.
     edits_are_fair = all_edits(
       before,

@@ -114,6 +114,11 @@ fn staff_may_replace(before: Str, after: Str) -> Bool {
   rules_allow("sam", staff_role, holding(after_steps(before)), holding(after_steps(after)))
 }
 
+test "not even staff can make a request that already has files" {
+  expect rules_allow("sam", staff_role, State {}, holding(after_steps("")))
+  expect not rules_allow("sam", staff_role, State {}, holding(after_steps(each("+a", "+a 1>0"))))
+}
+
 test "a request's title and slots never change" {
   before = holding(after_steps(""))
   for after in [holding(after_steps(""), "Loan"), holding(Checklist([Slot { name: "Lease" }]))] {
