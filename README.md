@@ -104,7 +104,9 @@ Every route, staff's included, and any that's added later (src/state.stet, src/c
   checked as the server runs, and src/state.tests breaks each on purpose.
 - Every stored request is as full as it can be, so `fillable` is exact for all of them.
 - Only one route each can make a checklist, add a file, remove one, confirm one or withdraw a
-  confirmation. That nothing but `DELETE /requests/:id` deletes a whole request is only tested.
+  confirmation.
+- Only staff add or delete a request, or change a token. package.stet lets only the routes in
+  src/requests.stet remove a row. That just `DELETE /requests/:id` deletes a request is only tested.
 
 What's reported (src/report.stet, src/uploads.stet):
 - The report shows each file exactly once, in its own slot or among the leftovers, with its true
@@ -126,8 +128,7 @@ Privacy (src/access.stet, src/privacy.stet):
 
 ### Checked as the server runs
 
-At every change: a guest changes only their own request and never a confirmation, and only staff add
-or delete a request or change a token.
+At every change: a guest changes only their own request and never a confirmation.
 
 ### Only tested
 

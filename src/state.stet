@@ -59,7 +59,8 @@ pub State is saved_state.Stored {
       old_row is not none and new_row is not none
     })
 
-    tx.guard_rule("only staff can add or remove a request", only_staff_ask)
+    kept_only_staff_ask = tx.keeps_rule("only staff can add or remove a request", only_staff_ask)
+    proved require kept_only_staff_ask
 
     only_own_request =
       is_staff or requests.all_changes(before.requests, (id, _, _) => id == tx.user_id)
@@ -77,7 +78,9 @@ pub State is saved_state.Stored {
     )
 
     only_staff_invite = token_hashes.all_changes(before.token_hashes, (_, _, _) => is_staff)
-    tx.guard_rule("only staff can change a guest's token", only_staff_invite)
+    kept_only_staff_invite =
+      tx.keeps_rule("only staff can change a guest's token", only_staff_invite)
+    proved require kept_only_staff_invite
 
     true_owner =
       requests.all_changes(before.requests, (id, _, row) => { row is none or row?.owner == id })
