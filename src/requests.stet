@@ -79,7 +79,9 @@ pub fn report_for(state: State, caller: SignedIn<Text>, id: Str) -> Report {
 }
 
 fn download_summary(caller: SignedIn<Text>, call: http.Request, id: Str) -> Response {
-  http.download("summary.txt", summary.of(show(caller, call, id)).into_bytes())
+  // It can run to megabytes, so it's written inside the read, where other calls get their turns.
+  text = database.read(call, state => summary.of(report_for(state, caller, id)))
+  http.download("summary.txt", text.into_bytes())
 }
 
 // Its files are deleted with it, whether or not they're confirmed.
