@@ -82,7 +82,8 @@ checking tokens.
 Fitting (src/slots.stet):
 - A file fits a slot exactly when its size is within the slot's limits, it has one of the slot's types,
   and its name before the extension has one of the keywords. A new file may go in just those slots.
-  How case, accents and punctuation are ignored is only tested, and so is telling a type from bytes.
+  How case, accents, punctuation and invisible characters are ignored is only tested, and so are
+  telling a type from bytes and refusing a keyword that has no letter or number.
 
 The checklist (src/checklist.stet, src/matching.stet):
 - A file is in at most one slot, which it fits, and no slot has more files than it asks for.
