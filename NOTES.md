@@ -1,24 +1,10 @@
 # Notes
 
 ## Open questions
-- **What is "as many slots as possible" when a slot wants several files?** Here a slot that wants
-  three files has three places, and the service fills as many places as possible. It then completes
-  any slot that it can without breaking a complete one. If every count is 1, that's the most slots.
-  Otherwise another arrangement may complete more, since finding it is set packing, which bipartite
-  matching can't do. Say slots A and B want two files each and C one, and files come that fit A or B,
-  then B or C, then just A. Only B is completed, where A and C could both be. The alternative is a
-  search, which a large request would have to cut short. Whether a request is fillable, and how many
-  files it lacks, are exact either way.
 - **Should a guess move back to a slot that names it, out of one that takes anything?** Here it
   doesn't, since that fills nothing more. With slots for two payslips and one other file, a guest who
   sends two payslips is told that a payslip is missing, and that a file for the other slot "would also
   help". The alternative gives more natural gaps, but shifts guesses more often.
-- **May staff take a confirmation back?** Here they may, by a call of its own, since a slip would
-  otherwise be permanent. The file is then a guess again. Nothing else moves or removes it, short of
-  staff deleting the whole request.
-- **May staff confirm a file in a slot whose rules it breaks,** such as scan001.pdf as the passport?
-  Here they may not. The file has to be removed, and uploaded again under a better name. The
-  alternative is to let a confirmation overrule the keywords, which would loosen rule 2 below.
 - **Should a keyword have to be a whole word?** Here it needn't, so "payslip" finds payslips2026.pdf,
   and scripts without spaces work. But "id" finds holiday.jpg too, and "form 1" finds form 10.pdf, so
   a request can be reported as fillable with the wrong document.
@@ -50,9 +36,16 @@
 - A slot's sizes are inclusive. An empty file fits no slot.
 - A file that fits no slot is kept as a leftover. One with the same contents as another in its
   request gets 409, so that one document can't count twice.
+- A slot that wants three files has three places, and the service fills as many places as possible. It
+  then completes any slot that it can without breaking a complete one. It doesn't search for the most
+  complete slots, so with counts above 1 another arrangement may complete more.
 - A new file goes to a slot that has keywords before one that has none, and otherwise to the first
   with room. Guesses shift only to fill another place, to complete a slot, or to make way for a
   confirmation. Confirming a guess where it is shifts nothing.
+- Staff may withdraw a confirmation, and the file is then a guess again. Nothing else moves or removes
+  a confirmed file, short of staff deleting the whole request.
+- Staff can't confirm a file in a slot that it doesn't fit, such as scan001.pdf as the passport. It has
+  to be removed, and uploaded again under a better name.
 - A tidy name is the slot's number and name, as in 01-passport.pdf. If the slot wants several files,
   it ends in the file's number, as in 03-payslips-7.pdf. A leftover's is like leftover-4-holiday.jpg.
 - In the summary, a line break, a control character or a mark that changes the direction of text is
