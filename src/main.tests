@@ -32,8 +32,8 @@ const usual_slots = `
   ]
   `
 
-fn invite(name: Str) -> Guest {
-  reply = staff().post("/requests", "\{\"title\":\"Loan for {name}\",\"slots\":{usual_slots}}")
+fn invite(name: Str, slots: Str = usual_slots) -> Guest {
+  reply = staff().post("/requests", "\{\"title\":\"Loan for {name}\",\"slots\":{slots}}")
   Guest {
     client: with_token(name, reply.text_at("guest_token")),
     path: "/requests/{reply.text_at("id")}",
@@ -288,6 +288,72 @@ test "the gaps say what's missing, and what would do in its place" with scenario
     // The license can no longer shift, so a passport wouldn't help.
     _ = confirm(ann, 1, 1)
     expect ann.report().json_at("gaps.0.or_slots") == "[]"
+  })
+}
+
+// Each gap's name, and how many files it lacks.
+fn Guest.gaps(self) -> Text {
+  report = @report()
+  List
+    .filled_by(report.int_at("gaps.size"), i => {
+      "{report.text_at("gaps.{i}.name")} {report.int_at("gaps.{i}.missing")}"
+    })
+    .join(", ")
+}
+
+const payslips_and_other = `[{"name":"Payslips","keywords":["payslip"],"count":2},{"name":"Other"}]`
+
+test "a guest who sends two payslips isn't asked for a third" with scenarios {
+  with_server(() => {
+    ann = invite("ann", payslips_and_other)
+    expect ann.upload("payslip oct.pdf").int_at("slot") == 1
+    expect ann.gaps() == "Payslips 1, Other 1"
+    expect ann.upload("payslip nov.pdf").int_at("slot") == 1
+    expect ann.gaps() == "Other 1"
+    expect ann.upload("letter.pdf").int_at("slot") == 2
+    expect ann.report().json_at("fillable") == "true"
+  })
+}
+
+test "a new passport takes the place of one that's removed" with scenarios {
+  with_server(() => {
+    ann = invite("ann", `[{"name":"Passport","keywords":["passport"]},{"name":"Other"}]`)
+    expect ann.upload("passport old.pdf").int_at("slot") == 1
+    expect ann.upload("passport new.pdf").int_at("slot") == 2
+    expect ann.report().json_at("fillable") == "true"
+
+    expect ann.client.delete("{ann.path}/files/1").status() == 204
+    expect ann.gaps() == "Other 1"
+    report = ann.report()
+    expect report.int_at("slots.0.files.0.number") == 2
+    expect report.text_at("slots.0.files.0.status") == "guessed"
+    expect report.text_at("slots.0.files.0.tidy_name") == "01-passport.pdf"
+
+    power_loss()
+    start([])
+    expect ann.report().body == report.body
+  })
+}
+
+test "a payslip stays in a slot that takes anything only while it's confirmed" with scenarios {
+  with_server(() => {
+    ann = invite("ann", payslips_and_other)
+    _ = ann.upload("payslip oct.pdf")
+    expect confirm(ann, 1, 2).int_at("slot") == 2
+    expect ann.gaps() == "Payslips 2"
+
+    withdrawn = staff().delete("{ann.path}/files/1/confirmation")
+    expect withdrawn.int_at("slot") == 1 and withdrawn.text_at("status") == "guessed"
+    expect ann.gaps() == "Payslips 1, Other 1"
+  })
+}
+
+test "a payslip of the wrong type still fills a slot that takes anything" with scenarios {
+  with_server(() => {
+    ann = invite("ann", payslips_and_other.replace(`"count"`, `"types":["pdf"],"count"`))
+    reply = ann.upload_bytes("payslip.jpg", [0xff, 0xd8, 0xff, 0xe0])
+    expect reply.int_at("slot") == 2 and reply.text_at("status") == "guessed"
+    expect ann.gaps() == "Payslips 2"
   })
 }
 
