@@ -53,6 +53,10 @@ pub type Checklist {
     if is_fullest(old @slots, old @files) { is_fullest(@slots, @files) }
   }
 
+  // No change leaves a file hidden in a slot without keywords. That isn't claimed of every
+  // checklist, since one that an earlier version saved may hide a file, and still has to open.
+  claim every pub method { identical(self, old self) or hides_no_file(@slots, @files) }
+
   // A confirmed placement never shifts.
   claim every pub method except [withdraw_confirmation] {
     every file in old @files {

@@ -77,7 +77,18 @@ test "a confirmation can be repeated, but can't break a slot's rules or another 
   expect list.placements() == [:confirmed(0), :leftover]
 }
 
-// Slot 0 wants a file with "a" in its name, slot 1 two with "b", and slot 2 one with "c".
+// Slot 0 wants a file with "a" in its name, slot 1 two with "b", and slot 2 one with "c". A file's
+// type has the same letters, so that a slot without keywords can take the same files.
+const lettered_types: List<file_names.FileType> = ["a", "b", "c", "ab", "ac", "bc", "abc"]
+
+fn lettered_slot(letter: Str, count: slots.Count, has_keyword: Bool) -> Slot {
+  if has_keyword {
+    return Slot { name: "By name", count, keywords: [slots.Keyword(letter)] }
+  }
+
+  Slot { name: "By type", count, types: lettered_types.filter(letters => letters.contains(letter)) }
+}
+
 type Index = Int where 0 <= it < 3
 type Number = Int where 1 <= it <= 6
 type Step = add(Bool, Bool, Bool) | remove(Number) | confirm(Number, Index) | withdraw(Number)
@@ -133,8 +144,8 @@ fn Checklist.take_step(edit self, step: Step) -> Bool {
   {
     match step {
       :add(a, b, c) => {
-        letters = [(a, "a"), (b, "b"), (c, "c")].filter(pair => pair.0).map(pair => pair.1).join("")
-        _ = @add_named(FileName("{letters}{@last_number}"))
+        letters = [(a, "a"), (b, "b"), (c, "c")].filter(pair => pair.0).map(pair => pair.1)
+        _ = @add_named(FileName("{letters.join(" ")}{@last_number}.{letters.join("")}"))
       }
       :remove(number) => @remove(number)
       :confirm(number, slot) => @confirm(number, slot)
@@ -148,12 +159,17 @@ fn Checklist.take_step(edit self, step: Step) -> Bool {
 }
 
 test "any history agrees with a model that tries every assignment" (steps: Steps) {
+  for keyword_bits in 0..8 {
+    check_history(steps, Checklist([
+      lettered_slot("a", 1, (keyword_bits & 1) != 0),
+      lettered_slot("b", 2, (keyword_bits & 2) != 0),
+      lettered_slot("c", 1, (keyword_bits & 4) != 0),
+    ]))
+  }
+}
+
+fn check_history(steps: Steps, take list: Checklist) {
   var files = List<ModelFile>()
-  var list = Checklist([
-    Slot { name: "A", keywords: ["a"] },
-    Slot { name: "B", keywords: ["b"], count: 2 },
-    Slot { name: "C", keywords: ["c"] },
-  ])
   for step in steps {
     is_allowed = model_step(edit files, step, list.last_number + 1)
     expect list.take_step(step) == is_allowed
@@ -163,6 +179,15 @@ test "any history agrees with a model that tries every assignment" (steps: Steps
     for i, file in list.files {
       confirmed: Int? = if file.placement is :confirmed(slot) { slot } else { none }
       expect (file.number, confirmed) == (files[i].number, files[i].confirmed)
+    }
+
+    // No slot with keywords is short of a file that's only guessed into one without.
+    for gap in list.gaps() {
+      if list.slots[gap.slot].keywords.is_empty() { continue }
+      for i, file in list.files {
+        :guessed(slot) = file.placement else continue
+        expect not (files[i].fits[gap.slot] and list.slots[slot].keywords.is_empty())
+      }
     }
 
     // Staff can work down the list of guesses without the rest changing under them.

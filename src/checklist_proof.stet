@@ -47,6 +47,22 @@ pub spec fn is_fullest(all_slots: [Slot], files: [Upload]) -> Bool {
   }
 }
 
+// No guess is in a slot without keywords while a slot with keywords that it fits has room.
+pub spec fn hides_no_file(all_slots: [Slot], files: [Upload]) -> Bool {
+  opaque
+  every file in files {
+    if file.placement is :guessed(at)
+        and at < all_slots.size
+        and all_slots[at].keywords.is_empty() {
+      every index, slot in all_slots {
+        if file.fits.has(index) and not slot.keywords.is_empty() {
+          load(assigned(files), index) >= slot.count
+        }
+      }
+    }
+  }
+}
+
 // The two lists are the same, apart from where their unconfirmed files are.
 spec fn differ_in_guesses(before: [Upload], after: [Upload]) -> Bool {
   before.size == after.size

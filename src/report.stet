@@ -56,6 +56,11 @@ pub fn of_request(id: Str, request: Request) -> Report {
   claim result.fillable == result.gaps.is_empty()
   claim lists_gaps(result.gaps, result.slots)
 
+  // A guest isn't asked by keyword for a document that sits, unconfirmed, in a slot without any.
+  claim if checklist.hides_no_file(request.checklist.slots, request.checklist.files) {
+    every gap in result.gaps { not is_already_sent(gap, result.slots) }
+  }
+
   list = request.checklist
   Report {
     id,

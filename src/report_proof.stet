@@ -49,6 +49,16 @@ spec fn lists_gaps(gaps: [GapView], views: [SlotView]) -> Bool {
     })
 }
 
+// Whether the gap's slot has keywords, and a guess that fits it is shown in a slot that has none.
+spec fn is_already_sent(gap: GapView, views: [SlotView]) -> Bool {
+  1 <= gap.slot <= views.size
+    and not views[gap.slot - 1].wanted.keywords.is_empty()
+    and any view in views {
+      view.wanted.keywords.is_empty()
+        and any file in view.files { file.status is :guessed and file.fits.has(gap.slot) }
+    }
+}
+
 proof fn filter_finds_the_load(files: [Upload], slot: Size?) {
   claim if slot is some(index) {
     files.count(file => file.placement.slot() == slot) == load(assigned(files), index)
