@@ -1,10 +1,10 @@
 # Notes
 
 ## Open questions
-- **Should a guess move back to a slot that names it, out of one that takes anything?** Here it
-  doesn't, since that fills nothing more. With slots for two payslips and one other file, a guest who
-  sends two payslips is told that a payslip is missing, and that a file for the other slot "would also
-  help". The alternative gives more natural gaps, but shifts guesses more often.
+- **Should guesses also shift in a chain to get a file out of a slot without keywords?** Here they
+  don't. Say Identity takes a passport or a license, Right to drive a license, and Other anything. After
+  license.pdf and then passport.pdf, the license is the identity and the passport is in Other, since no
+  slot that names it has room. So the gap is Right to drive, where shifting both would make it Other.
 - **Should a keyword have to be a whole word?** Here it needn't, so "payslip" finds payslips2026.pdf,
   and scripts without spaces work. But "id" finds holiday.jpg too, and "form 1" finds form 10.pdf, so
   a request can be reported as fillable with the wrong document.
@@ -18,6 +18,9 @@
 5. No other guest can see or change my files.
 6. A file that was accepted is kept, byte for byte, until someone removes it.
 7. My report shows each of my files once, where it's placed, and a file's number always means that file.
+8. A slot with keywords is never reported short while a file of mine that fits it is only guessed into
+   a slot without keywords. A request that an earlier version saved follows this from the next upload,
+   removal, confirmation or withdrawal that changes it.
 
 ## Other rules
 - There is one office. All staff may see and change every request.
@@ -37,11 +40,11 @@
 - A file that fits no slot is kept as a leftover. One with the same contents as another in its
   request gets 409, so that one document can't count twice.
 - A slot that wants three files has three places, and the service fills as many places as possible. It
-  then completes any slot that it can without breaking a complete one. It doesn't search for the most
-  complete slots, so with counts above 1 another arrangement may complete more.
+  then completes any slot that it can without breaking a complete one or rule 8. It doesn't search for
+  the most complete slots, so with counts above 1 another arrangement may complete more.
 - A new file goes to a slot that has keywords before one that has none, and otherwise to the first
-  with room. Guesses shift only to fill another place, to complete a slot, or to make way for a
-  confirmation. Confirming a guess where it is shifts nothing.
+  with room. Guesses shift only to fill another place, to keep rule 8, to complete a slot, or to make
+  way for a confirmation. Confirming a guess where it is shifts nothing.
 - Staff may withdraw a confirmation, and the file is then a guess again. Nothing else moves or removes
   a confirmed file, short of staff deleting the whole request.
 - Staff can't confirm a file in a slot that it doesn't fit, such as scan001.pdf as the passport. It has

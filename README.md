@@ -70,7 +70,8 @@ A slot needs a `name`. It may have `types` (extensions), `keywords` (any one wil
 
 A request is `fillable` when its files can satisfy every slot, and `complete` when they're all
 confirmed too. A gap's `or_slots` are full slots that a new file could be for instead, since it would
-free a guess to shift into the gap. NOTES.md has the finer rules and the limits.
+free a guess that fits the gap. If that guess fits several gaps, those with keywords come first.
+NOTES.md has the finer rules and the limits.
 
 ## How sure it is
 
@@ -90,6 +91,9 @@ The checklist (src/checklist.stet, src/matching.stet):
 - Matching always finishes, and then no assignment that respects the confirmed placements fills more
   places. A request is fillable exactly when some such assignment satisfies every slot, and complete
   exactly when confirmed files alone do.
+- After any change, no guess is in a slot without keywords while a slot with keywords that it fits has
+  room. So the report doesn't ask for that file again. A request that an earlier version saved may do
+  so until its next change.
 - An upload is refused just for being a copy or the 501st file. A removal is refused just for a file
   that's missing or confirmed, and a withdrawal for one that's missing. A confirmation is refused
   just if the file is missing, is confirmed elsewhere or doesn't fit, or the slot is full of

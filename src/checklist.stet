@@ -286,6 +286,7 @@ fn Upload.choices(self) -> List<Size> {
 fn problem_of(all_slots: [Slot], files: [Upload]) -> Problem {
   Problem {
     counts: all_slots.map(slot => Size(slot.count)),
+    has_keywords: all_slots.map(slot => not slot.keywords.is_empty()),
     choices: files.map(file => file.choices()),
   }
 }
@@ -295,6 +296,7 @@ fn arrangement_of(files: [Upload]) -> List<Size?> { files.map(file => file.place
 fn rematch(all_slots: [Slot], edit files: List<Upload>) {
   proved require is_valid(all_slots, files, assigned(files))
   claim is_valid(all_slots, files, assigned(files)) and is_fullest(all_slots, files)
+  claim hides_no_file(all_slots, files)
   claim differ_in_guesses(old files, files)
   claim terminates
 

@@ -77,6 +77,18 @@ test "a confirmation can be repeated, but can't break a slot's rules or another 
   expect list.placements() == [:confirmed(0), :leftover]
 }
 
+test "a checklist that was saved with a hidden file is put right by its next upload or removal" {
+  var list = Checklist([
+    Slot { name: "Passport", keywords: ["passport"] },
+    Slot { name: "Other", types: ["pdf"] },
+  ])
+  for name in ["passport.pdf", "cat.txt"] { _ = list.add_named(FileName(name)) }
+  list.files[0].placement = :guessed(1)
+
+  if each(true, false) { _ = list.add_named("dog.txt") } else { list.remove(2) }
+  expect list.files[0].placement == :guessed(0)
+}
+
 // Slot 0 wants a file with "a" in its name, slot 1 two with "b", and slot 2 one with "c". A file's
 // type has the same letters, so that a slot without keywords can take the same files.
 const lettered_types: List<file_names.FileType> = ["a", "b", "c", "ab", "ac", "bc", "abc"]

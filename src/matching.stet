@@ -4,6 +4,7 @@ part matching_proof
 
 pub data Problem {
   counts: List<Size>,         // how many files each slot wants
+  has_keywords: List<Bool>,   // whether each slot asks for its files by name
   choices: List<List<Size>>,  // the slots that each file may go in, with the likeliest first
 }
 
@@ -33,6 +34,7 @@ pub fn Problem.is_filled_by(self, placed: [Size?]) -> Bool {
 pub fn Problem.arrange(self, edit placed: List<Size?>) {
   proved require @allows(placed)
   claim @allows(placed) and @is_best(placed) and keeps_placed(old placed, placed)
+  claim @hides_no_file(placed)
   claim terminates
 
   loop {
@@ -42,11 +44,14 @@ pub fn Problem.arrange(self, edit placed: List<Size?>) {
   }
 
   spec fullest = placed
+  @move_hidden_files(edit placed)
 
-  // One complete slot is of more use to the office than two that are half full.
-  var short_slots = indexes_where(@counts.size, slot => @has_room(placed, slot))
-  short_slots.sort_by(slot => @counts[slot] - files_in(placed, slot))
-  for slot in short_slots { @complete_if_possible(slot, edit placed) }
+  // Completing a slot with keywords frees the files that fit it, which may then complete another.
+  loop {
+    decreases @short_below(placed, @counts.size)
+
+    if not @complete_slots(edit placed) { break }
+  }
 
   proof keeping_loses_no_place(fullest, placed)
 }
@@ -114,16 +119,91 @@ fn Problem.place_one_more(self, edit placed: List<Size?>) -> Bool {
   true
 }
 
+// For each slot, whether it has both keywords and room. A file that fits such a slot would be
+// hidden in one without keywords, since the guest would be asked for it again.
+fn Problem.asking_slots(self, placed: [Size?]) -> List<Bool> {
+  List.filled_by(@counts.size, slot => @has_keywords[slot] and @has_room(placed, slot))
+}
+
+// One pass is enough, since these moves never make room in a slot with keywords.
+fn Problem.move_hidden_files(self, edit placed: List<Size?>) {
+  proved require @allows(placed)
+  claim @allows(placed) and keeps_placed(old placed, placed) and @hides_no_file(placed)
+  claim terminates
+
+  var is_asking = @asking_slots(placed)
+  for file, choices in @choices {
+    invariant @allows(placed) and keeps_placed(old placed, placed)
+    invariant is_asking.size == @counts.size and every slot, asks in is_asking {
+      asks == (@has_keywords[slot] and @is_short(placed, slot))
+    }
+
+    invariant every earlier in 0..file { not @is_hidden(placed, earlier) }
+
+    home = placed[file] else continue
+    if @has_keywords[home] { continue }
+    slot = choices.first_where(choice => is_asking[choice]) else continue
+    placed[file] = slot
+    is_asking[slot] = @has_room(placed, slot)
+  }
+}
+
+// One complete slot is of more use to the office than two that are half full, but isn't worth
+// hiding a file for. Returns whether any slot was completed.
+fn Problem.complete_slots(self, edit placed: List<Size?>) -> Bool {
+  proved require @allows(placed) and @hides_no_file(placed)
+  claim @allows(placed) and keeps_placed(old placed, placed) and @hides_no_file(placed)
+  claim if result {
+    @short_below(placed, @counts.size) < @short_below(old placed, @counts.size)
+  }
+
+  claim terminates
+
+  narrowed = @without_hiding_places(placed)
+  var short_slots = indexes_where(@counts.size, slot => @has_room(placed, slot))
+  short_slots.sort_by(slot => @counts[slot] - files_in(placed, slot))
+  for slot in short_slots {
+    invariant narrowed.allows(placed) and keeps_placed(old placed, placed)
+    invariant @keeps_complete(old placed, placed)
+
+    narrowed.complete_if_possible(slot, edit placed)
+  }
+
+  proof completing_leaves_fewer_short(self, old placed, placed, @counts.size)
+  short_slots.any(slot => not @has_room(placed, slot))
+}
+
+// The same problem, except that a file which is being asked for can only go in slots with keywords.
+fn Problem.without_hiding_places(self, placed: [Size?]) -> Problem {
+  proved require @allows(placed) and @hides_no_file(placed)
+  claim result.allows(placed) and result.counts == @counts
+  claim every other: List<Size?> {
+    if result.allows(other) and @keeps_complete(placed, other) {
+      @allows(other) and @hides_no_file(other)
+    }
+  }
+
+  is_asking = @asking_slots(placed)
+  choices = @choices.map(slots => {
+    is_asked_for = slots.any(slot => is_asking[slot])
+    slots.filter(slot => @has_keywords[slot] or not is_asked_for)
+  })
+
+  Problem { counts: @counts, has_keywords: @has_keywords, choices }
+}
+
 // Completes `target` with files from other slots that are short, or else changes nothing.
 fn Problem.complete_if_possible(self, target: Size, edit placed: List<Size?>) {
   proved require @allows(placed) and target < @counts.size
   claim @allows(placed) and keeps_placed(old placed, placed)
+  claim @keeps_complete(old placed, placed)
   claim terminates
 
   can_spare = List.filled_by(@counts.size, slot => slot != target and @has_room(placed, slot))
   var trial = copy placed
   while @has_room(trial, target) {
     decreases @counts[target] - load(trial, target)
+    invariant @keeps_complete(placed, trial)
 
     is_spare = trial.map(at => at is some(slot) and can_spare[slot])
     chains = @search(trial, is_spare)
@@ -270,10 +350,20 @@ fn Problem.shift_into(
   claim any file, at in placed { is_start[file] and at is not none }
   claim terminates
 
+  // Only a slot that held a starting file can end up with fewer.
+  claim every other in 0..@counts.size {
+    load(placed, other) >= load(old placed, other)
+      or any file, at in old placed { is_start[file] and at == some(other) }
+  }
+
   var slot = target
   loop {
     decreases rank(chains.reached, slot)
     invariant load(placed, target) == load(old placed, target) + if slot == target { 0 } else { 1 }
+    invariant every other in 0..@counts.size {
+      load(placed, other) >= load(old placed, other) - if other == slot { 1 } else { 0 }
+    }
+
     invariant every other, at in old placed {
       placed[other] == at
         or (not is_start[other]

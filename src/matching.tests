@@ -4,26 +4,48 @@ fn arranged(problem: Problem, start: [Size?]) -> List<Size?> {
   placed
 }
 
+fn with_keywords(counts: [Size], choices: [List<Size>]) -> Problem {
+  Problem { counts, has_keywords: counts.map(_ => true), choices }
+}
+
 test "a new file shifts a chain of earlier guesses" {
-  problem = Problem { counts: [1, 1, 1], choices: [[0, 1], [1, 2], [0]] }
+  problem = with_keywords([1, 1, 1], [[0, 1], [1, 2], [0]])
   expect arranged(problem, [0, 1, none]) == [1, 2, 0]
 }
 
 test "a guess stays where it is if nothing is gained by shifting it" {
-  expect arranged(Problem { counts: [1, 1, 1], choices: [[0, 1], [0, 2]] }, [0, none]) == [0, 2]
-  expect arranged(Problem { counts: [1], choices: [[0], [0]] }, [none, 0]) == [none, 0]
+  expect arranged(with_keywords([1, 1, 1], [[0, 1], [0, 2]]), [0, none]) == [0, 2]
+  expect arranged(with_keywords([1], [[0], [0]]), [none, 0]) == [none, 0]
 }
 
 test "a file goes to its likeliest slot that has room" {
-  problem = Problem { counts: [1, 1], choices: [[1, 0], [1, 0], [1, 0], []] }
+  problem = with_keywords([1, 1], [[1, 0], [1, 0], [1, 0], []])
   expect arranged(problem, [none, none, none, none]) == [1, 0, none, none]
 }
 
 test "files are gathered into one complete slot, but never out of one" {
-  expect arranged(Problem { counts: [2, 1], choices: [[0, 1]] }, [0]) == [1]
-  expect arranged(Problem { counts: [2, 2], choices: [[0, 1], [1]] }, [0, 1]) == [1, 1]
-  expect arranged(Problem { counts: [3, 3], choices: [[0, 1], [1]] }, [0, 1]) == [0, 1]
-  expect arranged(Problem { counts: [1, 1], choices: [[0, 1]] }, [1]) == [1]
+  expect arranged(with_keywords([2, 1], [[0, 1]]), [0]) == [1]
+  expect arranged(with_keywords([2, 2], [[0, 1], [1]]), [0, 1]) == [1, 1]
+  expect arranged(with_keywords([3, 3], [[0, 1], [1]]), [0, 1]) == [0, 1]
+  expect arranged(with_keywords([1, 1], [[0, 1]]), [1]) == [1]
+}
+
+test "a slot without keywords is completed only by a file that no short slot asks for" {
+  problem = Problem {
+    counts: [3, 1, 1],
+    has_keywords: [true, true, false],
+    choices: [[0, 1], [1, 2]],
+  }
+
+  expect arranged(problem, [0, 1]) == [1, 2]
+  expect arranged(Problem { ..problem, choices: [[0, 1], [0, 1, 2]] }, [0, 1]) == [0, 1]
+}
+
+// File 3 can only make way for file 2 once slot 1, which asks for it, has been completed.
+test "completing a slot with keywords frees a file to complete one without" {
+  choices: List<List<Size>> = [[1, 2], [1, 2], [2, 3], [1, 3, 0]]
+  problem = Problem { counts: [1, 2, 4, 1], has_keywords: [false, true, true, true], choices }
+  expect arranged(problem, [2, 2, 2, 3]) == [1, 1, 3, 0]
 }
 
 // A problem of four slots that's small enough to try every arrangement of. Each file is the set of
@@ -32,9 +54,10 @@ type Count = Int where 1 <= it <= 3
 type SlotBits = Int where 0 <= it < 16
 type FewFiles = List<SlotBits> where it.size <= 6
 
-fn small_problem(counts: [Count; 4], files: [SlotBits]) -> Problem {
+fn small_problem(counts: [Count; 4], has_keywords: [Bool], files: [SlotBits]) -> Problem {
   Problem {
     counts: counts.map(count => Size(count)),
+    has_keywords,
     choices: files.map(bits => indexes_where(4, slot => ((bits >> slot) & 1) == 1)),
   }
 }
@@ -77,8 +100,12 @@ fn arranged_in_turn(problem: Problem) -> List<Size?> {
   placed
 }
 
-test "it fills as many places as trying every arrangement" (counts: [Count; 4], files: FewFiles) {
-  problem = small_problem(counts, files)
+test "it fills as many places as trying every arrangement" (
+  counts: [Count; 4],
+  has_keywords: [Bool; 4],
+  files: FewFiles,
+) {
+  problem = small_problem(counts, has_keywords, files)
   outcomes = every_outcome(problem)
   for placed in [arranged_in_turn(problem), arranged(problem, files.map(_ => none))] {
     outcome = outcome_of(problem, placed)
@@ -88,24 +115,50 @@ test "it fills as many places as trying every arrangement" (counts: [Count; 4], 
   }
 }
 
-test "no other slot can be completed without breaking one" (counts: [Count; 4], files: FewFiles) {
-  problem = small_problem(counts, files)
-  outcome = outcome_of(problem, arranged_in_turn(problem))
-  complete = indexes_where(4, slot => outcome[slot] == counts[slot])
-  for other in every_outcome(problem) {
-    also_complete = indexes_where(4, slot => other[slot] == counts[slot])
-    if complete.all(slot => also_complete.has(slot)) { expect also_complete == complete }
+// The outcomes in which the `complete` slots are full, and no file is hidden from one of the rest.
+fn outcomes_completing(problem: Problem, complete: [Size]) -> List<List<Int>> {
+  var allowed = copy problem
+  for edit choices in allowed.choices {
+    if choices.any(slot => problem.has_keywords[slot] and not complete.has(slot)) {
+      choices.retain(slot => problem.has_keywords[slot])
+    }
+  }
+
+  every_outcome(allowed)
+    .keys()
+    .filter(outcome => complete.all(slot => outcome[slot] == problem.counts[slot]))
+}
+
+test "no other slot can be completed without breaking one or hiding a file" (
+  counts: [Count; 4],
+  files: FewFiles,
+) {
+  for bits in 0..16 {
+    problem = small_problem(counts, List.filled_by(4, slot => ((bits >> slot) & 1) == 1), files)
+    outcome = outcome_of(problem, arranged_in_turn(problem))
+    complete = indexes_where(4, slot => outcome[slot] == counts[slot])
+    for short in indexes_where(4, slot => outcome[slot] < counts[slot]) {
+      expect outcomes_completing(problem, complete + [short]).is_empty()
+    }
   }
 }
 
-test "arranging again shifts nothing" (counts: [Count; 4], files: FewFiles) {
-  problem = small_problem(counts, files)
+test "arranging again shifts nothing" (
+  counts: [Count; 4],
+  has_keywords: [Bool; 4],
+  files: FewFiles,
+) {
+  problem = small_problem(counts, has_keywords, files)
   placed = arranged_in_turn(problem)
   expect arranged(problem, placed) == placed
 }
 
-test "supplying what the gaps ask for fills the problem" (counts: [Count; 4], files: FewFiles) {
-  var problem = small_problem(counts, files)
+test "supplying what the gaps ask for fills the problem" (
+  counts: [Count; 4],
+  has_keywords: [Bool; 4],
+  files: FewFiles,
+) {
+  var problem = small_problem(counts, has_keywords, files)
   for gap in problem.gaps(arranged_in_turn(problem)) {
     for _ in 0..gap.missing {
       expect not every_outcome(problem).has(counts.map(count => Int(count)))
@@ -118,9 +171,10 @@ test "supplying what the gaps ask for fills the problem" (counts: [Count; 4], fi
 
 test "a stand-in is a full slot whose new file would narrow the gap" (
   counts: [Count; 4],
+  has_keywords: [Bool; 4],
   files: FewFiles,
 ) {
-  problem = small_problem(counts, files)
+  problem = small_problem(counts, has_keywords, files)
   placed = arranged_in_turn(problem)
   outcome = outcome_of(problem, placed)
   for gap in problem.gaps(placed) {

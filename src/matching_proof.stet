@@ -10,6 +10,7 @@ pub spec fn places_filled(placed: [Size?]) -> Int { placed.count(at => at is not
 // Each file is in one of its choices or in no slot, and no slot has more files than it wants.
 pub spec fn Problem.allows(self, placed: [Size?]) -> Bool {
   placed.size == @choices.size
+    and @has_keywords.size == @counts.size
     and (every file, at in placed {
       if at is some(slot) { slot < @counts.size and @choices[file].has(slot) }
     })
@@ -24,6 +25,57 @@ pub spec fn Problem.is_satisfied_by(self, placed: [Size?]) -> Bool {
 pub spec fn Problem.is_best(self, placed: [Size?]) -> Bool {
   every other: List<Size?> {
     if @allows(other) { places_filled(other) <= places_filled(placed) }
+  }
+}
+
+// No file is in a slot without keywords while one of its choices has both keywords and room.
+pub spec fn Problem.hides_no_file(self, placed: [Size?]) -> Bool {
+  every file in 0..placed.size { not @is_hidden(placed, file) }
+}
+
+spec fn Problem.is_hidden(self, placed: [Size?], file: Size) -> Bool {
+  file < placed.size
+    and file < @choices.size
+    and placed[file] is some(home)
+    and not is_in(@has_keywords, home)
+    and any slot in @choices[file] { is_in(@has_keywords, slot) and @is_short(placed, slot) }
+}
+
+spec fn Problem.is_short(self, placed: [Size?], slot: Int) -> Bool {
+  0 <= slot < @counts.size and load(placed, slot) < @counts[slot]
+}
+
+// How many of the slots below `end` are short.
+spec fn Problem.short_below(self, placed: [Size?], end: Int) -> Int {
+  claim result >= 0
+
+  if end <= 0 { return 0 }
+  @short_below(placed, end - 1) + if @is_short(placed, end - 1) { 1 } else { 0 }
+}
+
+// Every slot that was complete still is.
+spec fn Problem.keeps_complete(self, before: [Size?], after: [Size?]) -> Bool {
+  every slot in 0..@counts.size {
+    if @is_short(after, slot) { @is_short(before, slot) }
+  }
+}
+
+proof fn completing_leaves_fewer_short(
+  problem: Problem,
+  before: [Size?],
+  after: [Size?],
+  end: Int,
+) {
+  require problem.keeps_complete(before, after), 0 <= end <= problem.counts.size
+  claim problem.short_below(after, end) <= problem.short_below(before, end)
+  claim if any slot in 0..end {
+    problem.is_short(before, slot) and not problem.is_short(after, slot)
+  } {
+    problem.short_below(after, end) < problem.short_below(before, end)
+  }
+
+  if end > 0 {
+    completing_leaves_fewer_short(problem, before, after, end - 1)
   }
 }
 
