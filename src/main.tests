@@ -357,6 +357,25 @@ test "a payslip of the wrong type still fills a slot that takes anything" with s
   })
 }
 
+test "a holiday picture doesn't take an ID's place, nor form 10 that of form 1" with scenarios {
+  with_server(() => {
+    ann = invite(
+      "ann",
+      `
+        [
+          {"name":"ID","keywords":["id"]},
+          {"name":"Form 1","keywords":["form 1"]},
+          {"name":"Form 10","keywords":["form 10"]}
+        ]
+        `,
+    )
+    expect ann.upload("holiday.pdf").text_at("status") == "leftover"
+    expect ann.upload("id.pdf").int_at("slot") == 1
+    expect ann.upload("form 10.pdf").int_at("slot") == 3
+    expect ann.gaps() == "Form 1 1"
+  })
+}
+
 test "the summary lists the gaps, the tidy names and the leftovers" with scenarios {
   with_server(() => {
     ann = invite("ann")

@@ -70,6 +70,43 @@ test "an emoji alone isn't a keyword" {
   expect not Slot { name: "Any", keywords: ["❤\u{fe0f}"] }.accepts(file("✔\u{fe0f}.pdf"))
 }
 
+test "a short keyword isn't found directly after a letter" {
+  slot = Slot { name: "Identity", keywords: ["id"] }
+  expect slot.accepts(
+    file(each("id.pdf", "IDcard.pdf", "photo_id.pdf", "2026id.pdf", "David ID.pdf", "idea.pdf"))
+  )
+  expect not slot.accepts(file(each("holiday.pdf", "David payslip.pdf", "Aïda.pdf", "PhotoID.pdf")))
+}
+
+test "a keyword's number isn't found inside a longer number" {
+  slots = [
+    Slot { name: "Form 1", keywords: ["form 1"] },
+    Slot { name: "Form 10", keywords: ["form 10"] },
+    Slot { name: "Tax return", keywords: ["1040"] },
+  ]
+  expect fitting(slots, file("form 10.pdf")) == [1]
+  expect fitting(slots, file(each("Form_1_2026.pdf", "form 1a.pdf"))) == [0]
+  expect fitting(slots, file("form 10 and form 1.pdf")) == [0, 1]
+  expect fitting(slots, file("f1040.pdf")) == [2]
+  expect fitting(slots, file(each("IMG_21040.jpg", "IMG_10403.jpg"))).is_empty()
+}
+
+test "any other keyword is found inside a word" {
+  (keyword, name) = each(
+    ("passport", "mypassport.pdf"),
+    ("payslip", "payslips2026.pdf"),
+    ("bank", "Citibank.pdf"),
+    ("住民票", "山田住民票.pdf"),
+    ("票", "scan票.pdf"),
+    ("W-2", "formw_2.pdf"),
+  )
+  expect Slot { name: "Any", keywords: [Keyword(keyword)] }.accepts(file(FileName(name)))
+}
+
+test "a keyword is found where it overlaps an occurrence that doesn't count" {
+  expect Slot { name: "Section", keywords: ["1.1"] }.accepts(file("11.1.1.pdf"))
+}
+
 test "the extension isn't searched for keywords" {
   expect not Slot { name: "Doctor's note", keywords: ["doc"] }.accepts(file("lease.doc"))
 }
