@@ -50,7 +50,25 @@ spec fn has_type(file: Description, wanted: Str) -> Bool {
 
 spec fn has_keyword(file: Description, keyword: Str) -> Bool {
   is_searchable(keyword)
-    and file_names.search_form(file_names.stem(file.name)).contains(file_names.search_form(keyword))
+    and is_found(
+      file_names.search_form(keyword),
+      file_names.search_form(file_names.stem(file.name)),
+    )
+}
+
+spec fn is_found(keyword: [u8], name: [u8]) -> Bool {
+  any at in 0..name.size {
+    appears_at(name, keyword, at) and not is_accident(keyword, name, at)
+  }
+}
+
+// One to three letters don't count after another letter, and part of a longer number doesn't
+// either.
+spec fn is_accident(keyword: [u8], name: [u8], at: Int) -> Bool {
+  is_short = keyword.size <= 3 and every byte in keyword { byte is 'a'..='z' }
+  (is_short and name.get(at - 1) is some('a'..='z'))
+    or (keyword.first() is some('0'..='9') and name.get(at - 1) is some('0'..='9'))
+    or (keyword.last() is some('0'..='9') and name.get(at + keyword.size) is some('0'..='9'))
 }
 
 pub fn Slot.accepts(self, file: Description) -> Bool {

@@ -137,7 +137,7 @@ table Piece      | written: Str | means: Char {
 }
 
 type NamePieces = List<Piece> where it.size <= 12
-type KeywordPieces = List<Piece> where it.size <= 3
+type KeywordPieces = List<Piece> where it.size <= 4
 
 fn written(pieces: [Piece]) -> Text { pieces.map(piece => piece.written).join("") }
 
@@ -152,20 +152,31 @@ fn meaning(pieces: [Piece]) -> List<Char> {
   chars
 }
 
-test "a keyword is found just where its letters and breaks are in the name" (
-  name: NamePieces,
-  keyword: KeywordPieces,
-) {
-  (chars, wanted) = (meaning(name), meaning(keyword))
-  expect is_searchable(written(keyword)) == not wanted.is_empty()
-  slot = Slot { name: "Any", keywords: [Keyword(written(keyword))] }
+fn model_finds(wanted: [Char], chars: [Char]) -> Bool {
+  if wanted.is_empty() { return false }
 
-  var is_there = false
+  is_short = wanted.size <= 3 and wanted.all(c => c == 'e')
   for end in wanted.size..=chars.size {
-    if chars[end - wanted.size..end] == wanted { is_there = true }
+    start = end - wanted.size
+    if is_short and chars.get(start - 1) == 'e' { continue }
+    if [start, end].any(edge => chars.get(edge - 1) == '7' and chars.get(edge) == '7') { continue }
+    if chars[start..end] == wanted { return true }
   }
 
-  expect slot.accepts(file(FileName("{written(name)}.e7e"))) == (is_there and not wanted.is_empty())
+  false
+}
+
+test "a keyword is found just where its letters and breaks are in the name, and not by accident" (
+  first: NamePieces,
+  last: NamePieces,
+  keyword: KeywordPieces,
+) {
+  expect is_searchable(written(keyword)) == not meaning(keyword).is_empty()
+  slot = Slot { name: "Any", keywords: [Keyword(written(keyword))] }
+  for name in [copy first, first + keyword + last, first + keyword + keyword + last] {
+    expect slot.accepts(file(FileName("{written(name)}.e7e")))
+      == model_finds(meaning(keyword), meaning(name))
+  }
 }
 
 // Those pieces are few, so this tries every character that Unicode calls a letter or a number.
