@@ -5,9 +5,6 @@
   don't. Say Identity takes a passport or a license, Right to drive a license, and Other anything. After
   license.pdf and then passport.pdf, the license is the identity and the passport is in Other, since no
   slot that names it has room. So the gap is Right to drive, where shifting both would make it Other.
-- **Should a keyword have to be a whole word?** Here it needn't, so "payslip" finds payslips2026.pdf,
-  and scripts without spaces work. But "id" finds holiday.jpg too, and "form 1" finds form 10.pdf, so
-  a request can be reported as fillable with the wrong document.
 
 ## Rules that must always hold
 1. One file fills at most one slot.
@@ -28,8 +25,11 @@
   replace it or delete the request.
 - A request's title and slots can't be edited. One call removes at most one of its files, or withdraws
   one confirmation.
-- A keyword may be anywhere in a file's name before its extension, even inside a word. Case,
-  accents, invisible characters and whether a letter is stored as one character or several are ignored.
+- A keyword may be anywhere in a file's name before its extension, even inside a word, with the two
+  exceptions in README.md: one to three of the letters a to z aren't found directly after such a letter,
+  and a keyword's first or last digit 0 to 9 can't run on into another.
+- In keywords and names, case, accents, invisible characters and whether a letter is stored as one
+  character or several are ignored.
   Any run of spaces, punctuation or symbols counts as one space, so W-2 is found in w_2 but not in W2.
   Numbers such as Ⅱ and ② count as letters do. Half-width kana differ from full-width ones.
 - Which slots a file fits is settled when it arrives, and isn't worked out again after an upgrade.

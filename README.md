@@ -68,6 +68,18 @@ To download every file under its tidy name:
 A slot needs a `name`. It may have `types` (extensions), `keywords` (any one will do), `min_bytes`,
 `max_bytes` and a `count`, which is 1 by default. Slots and files are numbered from 1.
 
+A keyword is looked for in a file's name before its extension, and needn't be a whole word: "bank"
+takes Citibank.pdf. Case, accents and invisible characters are ignored, and a run of punctuation counts
+as one space. After that, there are two exceptions:
+- A keyword that is just one to three of the letters a to z isn't found directly after one of those
+  letters. So "id" takes photo_id.pdf and IDcard.pdf, but not holiday.pdf.
+- A keyword that begins with a digit 0 to 9 isn't found directly after such a digit, and one that ends
+  with such a digit isn't found directly before one. So "form 1" takes "form 1a.pdf", but not
+  "form 10.pdf".
+
+One good occurrence anywhere in the name is enough. The rule has its limit: "id" still takes idea.pdf,
+and misses PhotoID.pdf. A saved file keeps the slots that it fitted when it came.
+
 A request is `fillable` when its files can satisfy every slot, and `complete` when they're all
 confirmed too. A gap's `or_slots` are full slots that a new file could be for instead, since it would
 free a guess that fits the gap. If that guess fits several gaps, those with keywords come first.
@@ -82,7 +94,8 @@ checking tokens.
 
 Fitting (src/slots.stet):
 - A file fits a slot exactly when its size is within the slot's limits, it has one of the slot's types,
-  and its name before the extension has one of the keywords. A new file may go in just those slots.
+  and its name before the extension has one of the keywords, somewhere that neither exception rules
+  out. A new file may go in just those slots.
   How case, accents, punctuation and invisible characters are ignored is only tested, and so are
   telling a type from bytes and refusing a keyword that has no letter or number.
 

@@ -87,8 +87,35 @@ fn Slot.allows_name(self, name: Str) -> Bool {
   words = file_names.search_form(file_names.stem(name))
   @keywords.is_empty() or @keywords.any(keyword => {
     wanted = file_names.search_form(keyword)
-    not wanted.is_empty() and words.contains(wanted)
+    not wanted.is_empty() and mentions(words, wanted)
   })
+}
+
+// Both are in search form, where a byte that looks like a letter or a digit always is one.
+fn mentions(name: [u8], keyword: [u8]) -> Bool {
+  require not keyword.is_empty()
+  claim result == is_found(keyword, name)
+
+  is_short = keyword.size <= 3 and keyword.all(byte => byte is 'a'..='z')
+  var from = 0
+  while name[from..].find_bytes(keyword) is some(offset) {
+    invariant from <= name.size
+    invariant every at in 0..from {
+      not appears_at(name, keyword, at) or is_accident(keyword, name, at)
+    }
+
+    start = from + offset
+    is_mid_word = is_short and name.get(start - 1) is some('a'..='z')
+    is_mid_number = splits_number(name, start) or splits_number(name, start + keyword.size)
+    if not is_mid_word and not is_mid_number { return true }
+    from = start + 1  // The next occurrence may overlap this one.
+  }
+
+  false
+}
+
+fn splits_number(name: [u8], at: Size) -> Bool {
+  0 < at < name.size and name[at - 1].is_digit() and name[at].is_digit()
 }
 
 // Returns the slots that the file fits. Those with keywords come first, since a name that has one
