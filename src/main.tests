@@ -92,6 +92,15 @@ test "staff are told which keyword has nothing to search for" with scenarios {
   })
 }
 
+test "a keyword with nothing to search for is refused even if a good one follows" with scenarios {
+  with_server(() => {
+    body = `{"title":"t","slots":[{"name":"a","keywords":["--","passport"]}]}`
+    reply = staff().post("/requests", body)
+    expect reply.status() == 400 and reply.text_at("field") == "slots[0].keywords[0]"
+    expect staff().get("/requests").int_at("requests.size") == 0
+  })
+}
+
 test "a guest sees their own request, and another's looks as if it didn't exist" with scenarios {
   with_server(() => {
     (ann, bo) = (invite("ann"), invite("bo"))
