@@ -18,6 +18,7 @@
 8. A slot with keywords is never reported short while a file of mine that fits it is only guessed into
    a slot without keywords. A request that an earlier version saved follows this from the next upload,
    removal, confirmation or withdrawal that changes it.
+9. No new request has a keyword without a letter or a number. A saved one that has still opens.
 
 ## Other rules
 - There is one office. All staff may see and change every request.
@@ -31,7 +32,8 @@
 - In keywords and names, case, accents, invisible characters and whether a letter is stored as one
   character or several are ignored.
   Any run of spaces, punctuation or symbols counts as one space, so W-2 is found in w_2 but not in W2.
-  Numbers such as Ⅱ and ② count as letters do. Half-width kana differ from full-width ones.
+  Numbers such as Ⅱ and ② count as letters do, and so do marks other than accents, such as Hindi's
+  vowels. Half-width kana differ from full-width ones.
 - Which slots a file fits is settled when it arrives, and isn't worked out again after an upgrade.
 - A file named .pdf, .png, .jpg, .jpeg, .gif or .webp has to begin as one of those does, or it gets
   415, and its bytes say which it is. Any other file's type is its extension, which isn't checked

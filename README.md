@@ -97,7 +97,9 @@ Fitting (src/slots.stet):
   and its name before the extension has one of the keywords, somewhere that neither exception rules
   out. A new file may go in just those slots.
   How case, accents, punctuation and invisible characters are ignored is only tested, and so are
-  telling a type from bytes and refusing a keyword that has no letter or number.
+  telling a type from bytes and which characters count as letters or numbers.
+- The check on a new request's keywords (src/requests.stet) refuses it exactly when one has no letter
+  or number. The 400, and the field that it names, are only tested.
 
 The checklist (src/checklist.stet, src/matching.stet):
 - A file is in at most one slot, which it fits, and no slot has more files than it asks for.
@@ -116,10 +118,11 @@ The checklist (src/checklist.stet, src/matching.stet):
 - No two files of a request share a number, and a number is never used again.
 
 Every route, staff's included, and any that's added later (src/state.stet, src/changes.stet):
-- A new request has no files. An edit keeps its title and slots. It keeps every file, unless it
-  removes one that isn't confirmed and adds none. It keeps every confirmed placement, unless it
-  withdraws one and confirms, adds and removes nothing. A token goes with its request. These are also
-  checked as the server runs, and src/state.tests breaks each on purpose.
+- A new request has no files, and no keyword without a letter or a number. An edit keeps its title and
+  slots. It keeps every file, unless it removes one that isn't confirmed and adds none. It keeps every
+  confirmed placement, unless it withdraws one and confirms, adds and removes nothing. A token goes
+  with its request. These are also checked as the server runs, and src/state.tests breaks each on
+  purpose.
 - Every stored request is as full as it can be, so `fillable` is exact for all of them.
 - Only one route each can make a checklist, add a file, remove one, confirm one or withdraw a
   confirmation.

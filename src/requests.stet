@@ -45,6 +45,8 @@ fn create(staff: Staff<Text>, call: http.Request, new: NewRequest) -> Response {
 }
 
 fn check_keywords(all_slots: Slots) {
+  claim succeeds == slots.are_searchable(all_slots)
+
   for index, slot in all_slots {
     at = slot.keywords.find_where(keyword => not slots.is_searchable(keyword)) else continue
     refusal = error.bad_request("must have a letter or a digit")

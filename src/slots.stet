@@ -15,6 +15,14 @@ pub type Keyword = Text where it.char_count() <= 60, "must have at most 60 chara
 // part of the type, or a change to `search_form` could make a saved request unreadable.
 pub fn is_searchable(keyword: Str) -> Bool { not file_names.search_form(keyword).is_empty() }
 
+pub fn are_searchable(all_slots: [Slot]) -> Bool {
+  claim result == every slot in all_slots {
+    every keyword in slot.keywords { is_searchable(keyword) }
+  }
+
+  all_slots.all(slot => slot.keywords.all(keyword => is_searchable(keyword)))
+}
+
 pub type FileTypes = List<FileType> where it.size <= 20, "must have at most 20 types"
 pub type Keywords = List<Keyword> where it.size <= 20, "must have at most 20 keywords"
 pub type ByteLimit = Int where 1 <= it <= max_file_bytes

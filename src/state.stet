@@ -5,6 +5,7 @@ import server/saved_state { Tx }
 import server/store
 import ./changes
 import ./checklist { Checklist, Placement }
+import ./slots
 
 pub const staff_role = 1
 
@@ -101,15 +102,16 @@ pub State is saved_state.Stored {
     proved require kept_tokens_have_requests
 
     // Otherwise a request that was copied for a new guest would show them the old one's files.
-    start_empty = requests.all_changes(before.requests, (_, old_row, new_row) => {
-      if old_row is not none { return true }
-      stored = new_row else return true
-      request = stored.read(private_rows.read_as(stored.owner)) else return false
-      request.checklist.files.is_empty()
-    })
-
+    start_empty = all_new(before, after, request => request.checklist.files.is_empty())
     kept_start_empty = tx.keeps_rule("a new request has no files", start_empty)
     proved require kept_start_empty
+
+    // This leaves saved requests alone, since a keyword can stop being searchable after an upgrade.
+    start_searchable =
+      all_new(before, after, request => slots.are_searchable(request.checklist.slots))
+    kept_start_searchable =
+      tx.keeps_rule("a new request's keywords each have a letter or a number", start_searchable)
+    proved require kept_start_searchable
 
     // These are one rule because each `all_changes` copies the rows, which can be large.
     edits_are_fair = all_edits(
@@ -146,6 +148,16 @@ spec fn is_well_matched_row(stored: Private<Request>) -> Bool {
 }
 
 pub proof fn new_state_is_well_matched() { claim State {}.is_well_matched() }
+
+// Whether `holds` is true of each request that was added.
+fn all_new(before: State, after: State, holds: fn(Request) -> Bool) -> Bool {
+  after.requests.all_changes(before.requests, (_, old_row, new_row) => {
+    if old_row is not none { return true }
+    stored = new_row else return true
+    request = stored.read(private_rows.read_as(stored.owner)) else return false
+    holds(request)
+  })
+}
 
 // Whether `holds` is true of each request that was edited, and not added or deleted.
 fn all_edits(before: State, after: State, holds: fn(Request, Request) -> Bool) -> Bool {

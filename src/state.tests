@@ -119,6 +119,16 @@ test "not even staff can make a request that already has files" {
   expect not rules_allow("sam", staff_role, State {}, holding(after_steps(each("+a", "+a 1>0"))))
 }
 
+test "a keyword with nothing to search for can't be in a new request, but a saved one still works" {
+  saved =
+    Checklist([Slot { name: "Identity", keywords: ["--", "passport"] }, Slot { name: "Other" }])
+  expect not rules_allow("sam", staff_role, State {}, holding(saved))
+
+  var edited = copy saved
+  _ = edited.add(Description { name: "a", file_type: none, size: 1 }, attachments.fake_file("a"))
+  expect rules_allow("a", 0, holding(saved), holding(edited))
+}
+
 test "a request's title and slots never change" {
   before = holding(after_steps(""))
   for after in [holding(after_steps(""), "Loan"), holding(Checklist([Slot { name: "Lease" }]))] {
