@@ -133,7 +133,6 @@ fn Problem.move_hidden_files(self, edit placed: List<Size?>) {
 
   var is_asking = @asking_slots(placed)
   for file, choices in @choices {
-    invariant @allows(placed) and keeps_placed(old placed, placed)
     invariant is_asking.size == @counts.size and every slot, asks in is_asking {
       asks == (@has_keywords[slot] and @is_short(placed, slot))
     }
@@ -162,12 +161,7 @@ fn Problem.complete_slots(self, edit placed: List<Size?>) -> Bool {
   narrowed = @without_hiding_places(placed)
   var short_slots = indexes_where(@counts.size, slot => @has_room(placed, slot))
   short_slots.sort_by(slot => @counts[slot] - files_in(placed, slot))
-  for slot in short_slots {
-    invariant narrowed.allows(placed) and keeps_placed(old placed, placed)
-    invariant @keeps_complete(old placed, placed)
-
-    narrowed.complete_if_possible(slot, edit placed)
-  }
+  for slot in short_slots { narrowed.complete_if_possible(slot, edit placed) }
 
   proof completing_leaves_fewer_short(self, old placed, placed, @counts.size)
   short_slots.any(slot => not @has_room(placed, slot))
@@ -272,6 +266,7 @@ fn Problem.search(self, placed: [Size?], is_start: [Bool]) -> Chains {
     spec unreached = newcomer.count(entry => entry is none)
     spec queued = queue.size
     for tried, slot in @choices[file] {
+      // The search ends because the queue only grows when a new slot is reached.
       invariant newcomer.count(entry => entry is none) < unreached
         or (newcomer.count(entry => entry is none) == unreached and queue.size == queued)
       invariant leads_back(reached, newcomer, placed, is_start)

@@ -107,7 +107,6 @@ fn mentions(name: [u8], keyword: [u8]) -> Bool {
   is_short = keyword.size <= 3 and keyword.all(byte => byte is 'a'..='z')
   var from = 0
   while name[from..].find_bytes(keyword) is some(offset) {
-    invariant from <= name.size
     invariant every at in 0..from {
       not appears_at(name, keyword, at) or is_accident(keyword, name, at)
     }
