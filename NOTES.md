@@ -1,31 +1,31 @@
 # Notes
 
 ## Open questions
-- **Should guesses also shift in a chain to get a file out of a slot without keywords?** Here they
-  don't. Say Identity takes a passport or a license, Right to drive a license, and Other anything. After
-  license.pdf and then passport.pdf, the license is the identity and the passport is in Other, since no
-  slot that names it has room. So the gap is Right to drive, where shifting both would make it Other.
+None.
 
 ## Rules that must always hold
 1. One file fills at most one slot.
-2. A slot only holds files that fit it, and no more of them than it asks for.
+2. A slot holds a file that doesn't fit it only while staff have it confirmed there by override, and
+   never holds more files than it asks for.
 3. A confirmed placement never shifts.
-4. No other arrangement of my files that respects the confirmed ones fills more places. So my request
-   is reported as fillable exactly when some such arrangement satisfies every slot.
+4. No other arrangement of my unrejected files that respects the confirmed ones fills more places. So my
+   request is reported as fillable exactly when some such arrangement satisfies every slot.
 5. No other guest can see or change my files.
 6. A file that was accepted is kept, byte for byte, until someone removes it.
 7. My report shows each of my files once, where it's placed, and a file's number always means that file.
 8. A slot with keywords is never reported short while a file of mine that fits it is only guessed into
    a slot without keywords. A request that an earlier version saved follows this from the next upload,
-   removal, confirmation or withdrawal that changes it.
+   removal, confirmation, withdrawal or rejection that changes it.
 9. No new request has a keyword without a letter or a number. A saved one that has still opens.
+10. A file that staff rejected fills no slot until they lift the rejection, and nothing that a guest does
+    makes, alters or ends a rejection.
 
 ## Other rules
 - There is one office. All staff may see and change every request.
 - A guest has one request, and sees all of it. Another guest's gets 404. A token lasts until staff
   replace it or delete the request.
-- A request's title and slots can't be edited. One call removes at most one of its files, or withdraws
-  one confirmation.
+- A request's title and slots can't be edited. One call removes at most one of its files, withdraws
+  one confirmation, or lifts one rejection.
 - A keyword may be anywhere in a file's name before its extension, even inside a word, with the two
   exceptions in README.md: one to three of the letters a to z aren't found directly after such a letter,
   and a keyword's first or last digit 0 to 9 can't run on into another.
@@ -47,17 +47,26 @@
 - A new file goes to a slot that has keywords before one that has none, and otherwise to the first
   with room. Guesses shift only to fill another place, to keep rule 8, to complete a slot, or to make
   way for a confirmation. Confirming a guess where it is shifts nothing.
-- Staff may withdraw a confirmation, and the file is then a guess again. Nothing else moves or removes
-  a confirmed file, short of staff deleting the whole request.
-- Staff can't confirm a file in a slot that it doesn't fit, such as scan001.pdf as the passport. It has
-  to be removed, and uploaded again under a better name.
+- Guesses don't shift in a chain to get a file out of a slot without keywords. Say Identity takes a
+  passport or a license, Right to drive a license, and Other anything. After license.pdf and then
+  passport.pdf, the passport is in Other, and the gap is Right to drive.
+- Staff may withdraw a confirmation, and the file is then guessed again, only where it fits. Nothing
+  else moves, rejects or removes a confirmed file, short of staff deleting the whole request.
+- An override can't place an empty file, or use a slot that the request lacks (409). A slot number that
+  no request could have, below 1 or above 100, gets 400. Repeating a confirmation changes nothing, with
+  or without `override`.
+- Confirming a rejected file gets `file_is_rejected` before any other 409. Withdrawing a confirmation
+  that isn't there changes nothing, and nor does lifting a rejection that isn't.
+- A rejected file counts toward the limits, and a copy of it gets 409. Only staff can remove it, and
+  the same contents may then be sent again.
 - A tidy name is the slot's number and name, as in 01-passport.pdf. If the slot wants several files,
-  it ends in the file's number, as in 03-payslips-7.pdf. A leftover's is like leftover-4-holiday.jpg.
+  it ends in the file's number, as in 03-payslips-7.pdf. A leftover's is like leftover-4-holiday.jpg,
+  and a rejected file's like rejected-4-holiday.jpg.
 - In the summary, a line break, a control character or a mark that changes the direction of text is
-  shown as a space. The JSON has titles and slots as they were sent.
+  shown as a space. The JSON has titles, slots and reasons as they were sent.
 - Files are downloaded one at a time, and there is no archive of a whole request.
 - A request has at most 100 slots, which ask for at most 500 files in all. It holds at most 500 files
   (409) and 1 GiB (403). A file has at most 100 MiB (413) and an hour to arrive, and its name at most
   255 bytes, with no slash, control character or mark that changes the direction of text.
 - A title has at most 200 characters, and a slot's name 100. A slot has at most 20 types, and 20
-  keywords of 60 characters.
+  keywords of 60 characters. A rejection's reason has 1 to 500 characters, and isn't blank.
