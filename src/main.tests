@@ -433,6 +433,30 @@ test "staff list the requests a page at a time, and delete one with its token" w
   })
 }
 
+// The journal of the last version that had no overrides or rejections, without its padding.
+const old_journal: [(Str, [u8])] = embed "../test/saved_before_overrides/"
+
+test "a request that was saved before overrides and rejections opens as it was" with scenarios {
+  scenarios.run(main, settings: ["STAFF_TOKENS=sam:{staff_token}"], files: old_journal, () => {
+    path = "/requests/{staff().get("/requests").text_at("requests.0.id")}"
+    expect staff().get("{path}/summary").body == `
+      Car loan
+      Still missing: 1 file.
+
+      Gaps:
+      - Payslip: 1 of 1 missing ("payslip" in its name)
+
+      Placed:
+      - 01-identity.pdf: sent as "passport.pdf", confirmed
+      - 02-right-to-drive.pdf: sent as "license.pdf", guessed
+
+      Leftovers:
+      - leftover-3-cat.pdf: sent as "cat.pdf", fits no slot
+
+      `
+  })
+}
+
 // This runs many times, with a crash, a power loss, a full disk or a failed sync at each step.
 test "whatever fails, an acknowledged file is kept and a retry doesn't save it twice"
     with scenarios {
