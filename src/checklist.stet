@@ -28,6 +28,8 @@ pub data Upload {
   placement: Placement = :leftover,
 }
 
+pub fn Upload.is_overridden(self) -> Bool { @placement is :confirmed(slot) and not @fits.has(slot) }
+
 pub type Refusal =
   | no_such_file
   | duplicate_file
@@ -203,12 +205,14 @@ pub fn Checklist.remove(edit self, number: Int) {
 }
 
 // Fixes a file in any slot that it fits, whether or not that was the guess. Other guesses make way.
-pub fn Checklist.confirm(edit self, number: Int, slot: Size) {
+// With `override` it needn't fit the slot, so long as it isn't empty.
+pub fn Checklist.confirm(edit self, number: Int, slot: Size, override: Bool = false) {
   claim match numbered(old @files, number) {
     none => fails :no_such_file
     some(file) => if file.placement is :confirmed(current) {
       if current == slot { succeeds } else { fails :file_is_confirmed }
-    } else if not file.fits.has(slot) {
+    } else if not file.fits.has(slot)
+        and (not override or file.description.size == 0 or slot >= @slots.size) {
       fails :does_not_fit
     } else if slot < @slots.size and confirmed_in(old @files, slot) == @slots[slot].count {
       fails :slot_is_full
@@ -233,7 +237,8 @@ pub fn Checklist.confirm(edit self, number: Int, slot: Size) {
     fail Refusal.file_is_confirmed
   }
 
-  if not @files[index].fits.has(slot) { fail Refusal.does_not_fit }
+  may_override = override and slot < @slots.size and @files[index].description.size > 0
+  if not @files[index].fits.has(slot) and not may_override { fail Refusal.does_not_fit }
 
   proof guesses_make_up_the_load(@files, slot)
   is_moving = @files[index].placement != :guessed(slot)
@@ -247,7 +252,8 @@ pub fn Checklist.confirm(edit self, number: Int, slot: Size) {
   rematch(@slots, edit @files)
 }
 
-// Makes a confirmed file a guess again, which may then shift like any other.
+// Makes a confirmed file a guess again, which may then shift like any other. One that doesn't fit
+// its slot has to leave it.
 pub fn Checklist.withdraw_confirmation(edit self, number: Int) {
   claim if numbered(old @files, number) is none { fails :no_such_file } else { succeeds }
   claim every file in @files {
@@ -260,7 +266,7 @@ pub fn Checklist.withdraw_confirmation(edit self, number: Int) {
 
   index = @index_of(number)
   :confirmed(slot) = @files[index].placement else return
-  @files[index].placement = :guessed(slot)
+  @files[index].placement = if @files[index].is_overridden() { :leftover } else { :guessed(slot) }
   rematch(@slots, edit @files)
 }
 

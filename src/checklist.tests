@@ -103,7 +103,14 @@ fn lettered_slot(letter: Str, count: slots.Count, has_keyword: Bool) -> Slot {
 
 type Index = Int where 0 <= it < 3
 type Number = Int where 1 <= it <= 6
-type Step = add(Bool, Bool, Bool) | remove(Number) | confirm(Number, Index) | withdraw(Number)
+
+type Step =
+  | add(Bool, Bool, Bool)
+  | remove(Number)
+  | confirm(Number, Index)
+  | override(Number, Index)
+  | withdraw(Number)
+
 type Steps = List<Step> where it.size <= 30
 
 // What the spec says of a file, with no guesses.
@@ -136,11 +143,12 @@ fn model_step(edit files: List<ModelFile>, step: Step, next_number: Int) -> Bool
         else return false
       _ = files.remove(at)
     }
-    :confirm(number, slot) => {
+    :confirm(number, slot) | :override(number, slot) => {
       at = files.find_where(file => file.number == number) else return false
       if files[at].confirmed is some(fixed) { return fixed == slot }
       taken = files.count(file => file.confirmed == slot)
-      if not files[at].fits[slot] or taken == model_counts[slot] { return false }
+      if not (files[at].fits[slot] or step is :override(_, _)) { return false }
+      if taken == model_counts[slot] { return false }
       files[at].confirmed = slot
     }
     :withdraw(number) => {
@@ -161,6 +169,7 @@ fn Checklist.take_step(edit self, step: Step) -> Bool {
       }
       :remove(number) => @remove(number)
       :confirm(number, slot) => @confirm(number, slot)
+      :override(number, slot) => @confirm(number, slot, override: true)
       :withdraw(number) => @withdraw_confirmation(number)
     }
   } catch _ {
@@ -191,6 +200,7 @@ fn check_history(steps: Steps, take list: Checklist) {
     for i, file in list.files {
       confirmed: Int? = if file.placement is :confirmed(slot) { slot } else { none }
       expect (file.number, confirmed) == (files[i].number, files[i].confirmed)
+      if file.placement is :guessed(slot) { expect files[i].fits[slot] }
     }
 
     // No slot with keywords is short of a file that's only guessed into one without.

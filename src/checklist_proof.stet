@@ -2,18 +2,27 @@
 part of checklist
 
 // An assignment has each file's slot, or none for a leftover. It's valid if confirmed files are
-// where they were confirmed, each file fits its slot, and no slot has more files than it wants.
+// where they were confirmed, each file may be in its slot, and no slot has more files than it
+// wants.
 spec fn is_valid(all_slots: [Slot], files: [Upload], assignment: [Size?]) -> Bool {
   assignment.size == files.size
     and (every index, file in files {
       (if file.placement is :confirmed(slot) { assignment[index] == some(slot) } else { true })
         and (if assignment[index] is some(slot) {
-          slot < all_slots.size and file.fits.has(slot)
+          slot < all_slots.size and may_be_in(file, slot)
         } else {
           true
         })
     })
     and (every index, slot in all_slots { load(assignment, index) <= slot.count })
+}
+
+// Only a confirmation holds a file in a slot that it doesn't fit, and never an empty file.
+spec fn may_be_in(file: Upload, slot: Size) -> Bool {
+  match file.placement {
+    :leftover | :guessed(_) => file.fits.has(slot)
+    :confirmed(_) => file.fits.has(slot) or file.description.size > 0
+  }
 }
 
 spec fn satisfies(all_slots: [Slot], assignment: [Size?]) -> Bool {

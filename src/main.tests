@@ -55,6 +55,11 @@ fn confirm(guest: Guest, file: Int, slot: Int) -> Reply {
   staff().put("{guest.path}/files/{file}/confirmation", json.object().put("slot", slot).finish())
 }
 
+fn override(guest: Guest, file: Int, slot: Int) -> Reply {
+  body = json.object().put("slot", slot).put("override", true).finish()
+  staff().put("{guest.path}/files/{file}/confirmation", body)
+}
+
 test "only staff can make a request" with scenarios {
   with_server(() => {
     body = `{"title":"Mortgage","slots":[{"name":"Lease"}]}`
@@ -310,6 +315,17 @@ fn Guest.gaps(self) -> Text {
     .join(", ")
 }
 
+// Each file's number, status and slot, in the report's order.
+fn Guest.placements(self) -> Text {
+  json.decode<Seen>(@report().body)
+    .files()
+    .map(file => {
+      place = file.slot.map(slot => " in {slot}") else ""
+      "{file.number} {file.status}{place}"
+    })
+    .join(", ")
+}
+
 const payslips_and_other = `[{"name":"Payslips","keywords":["payslip"],"count":2},{"name":"Other"}]`
 
 test "a guest who sends two payslips isn't asked for a third" with scenarios {
@@ -433,12 +449,91 @@ test "staff list the requests a page at a time, and delete one with its token" w
   })
 }
 
+fn jpeg(name: Str) -> List<u8> { concat([[0xff, 0xd8, 0xff, 0xe0], name]) }
+
+test "an override confirms a file whatever its name, type or size" with scenarios {
+  with_server(() => {
+    ann = invite(
+      "ann",
+      `
+        [
+          {"name":"Photo ID","keywords":["passport"]},
+          {"name":"Gift letter","keywords":["gift"],"types":["pdf"],"max_bytes":1000}
+        ]
+        `,
+    )
+    expect ann.upload_bytes("IMG_4412.jpg", jpeg("1")).text_at("status") == "leftover"
+    expect ann.upload_bytes("gift letter.docx", "PK".repeat(1000)).text_at("status") == "leftover"
+
+    confirmation = "{ann.path}/files/1/confirmation"
+    expect confirm(ann, 1, 1).text_at("error") == "does_not_fit"
+    expect staff().put(confirmation, `{"slot":1,"override":false}`).text_at("error")
+      == "does_not_fit"
+    expect ann.client.put(confirmation, `{"slot":1,"override":true}`).status() == 403
+
+    reply = override(ann, 1, 1)
+    expect reply.status() == 200 and reply.text_at("status") == "confirmed"
+    expect reply.json_at("overridden") == "true" and reply.json_at("fits") == "[]"
+    expect staff()
+      .get("{ann.path}/summary").body
+      .contains("- 01-photo-id.jpg: sent as \"IMG_4412.jpg\", confirmed by override\n")
+
+    expect override(ann, 2, 2).status() == 200
+    report = ann.report()
+    expect report.json_at("fillable") == "true" and report.json_at("complete") == "true"
+    expect confirm(ann, 1, 1).body == reply.body and override(ann, 1, 1).body == reply.body
+    expect override(ann, 1, 2).text_at("error") == "file_is_confirmed"
+    expect ann.client.delete("{ann.path}/files/1").text_at("error") == "file_is_confirmed"
+
+    power_loss()
+    start([])
+    expect ann.report().body == report.body
+    download = staff().get("{ann.path}/files/2")
+    expect download.header("content-disposition").contains(`filename="02-gift-letter.docx"`)
+  })
+}
+
+test "a guess makes way for an override, and comes back when it's withdrawn" with scenarios {
+  with_server(() => {
+    ann = invite(
+      "ann",
+      `[{"name":"Passport","keywords":["passport"]},{"name":"Other","types":["pdf"]}]`,
+    )
+    _ = ann.upload("passport.pdf")
+    _ = ann.upload_bytes("IMG_1.jpg", jpeg("1"))
+    expect override(ann, 2, 1).status() == 200
+    expect ann.placements() == "2 confirmed in 1, 1 guessed in 2"
+    expect ann.report().json_at("fillable") == "true"
+    expect override(ann, 1, 1).text_at("error") == "slot_is_full"
+
+    expect staff().delete("{ann.path}/files/2/confirmation").json_at("overridden") == "false"
+    expect ann.placements() == "1 guessed in 1, 2 leftover" and ann.gaps() == "Other 1"
+    expect override(ann, 1, 1).json_at("overridden") == "false"
+    expect ann.placements() == "1 confirmed in 1, 2 leftover"
+  })
+}
+
+const just_passport = `[{"name":"Passport","keywords":["passport"]}]`
+
+test "an override can't place an empty file, or use a slot that isn't there" with scenarios {
+  with_server(() => {
+    ann = invite("ann", just_passport)
+    _ = ann.upload("scan.pdf")
+    _ = ann.upload_bytes("notes.txt", "")
+    for reply in [override(ann, 1, 2), override(ann, 2, 1)] {
+      expect reply.status() == 409 and reply.text_at("error") == "does_not_fit"
+    }
+  })
+}
+
 // The journal of the last version that had no overrides or rejections, without its padding.
 const old_journal: [(Str, [u8])] = embed "../test/saved_before_overrides/"
 
 test "a request that was saved before overrides and rejections opens as it was" with scenarios {
   scenarios.run(main, settings: ["STAFF_TOKENS=sam:{staff_token}"], files: old_journal, () => {
     path = "/requests/{staff().get("/requests").text_at("requests.0.id")}"
+    seen = json.decode<Seen>(staff().get(path).body)
+    expect seen.files().map(file => file.overridden) == [false, false, false]
     expect staff().get("{path}/summary").body == `
       Car loan
       Still missing: 1 file.
@@ -547,6 +642,7 @@ type Action =
   | upload(Kind)
   | remove(FileNumber)
   | confirm(FileNumber, UsualSlot)
+  | override(FileNumber, UsualSlot)
   | withdraw(FileNumber)
   | lose_power
 
@@ -589,11 +685,19 @@ fn Model.act(edit self, action: Action) {
       expect status == if @files[at].confirmed is none { 204 } else { 409 }
       if status == 204 { _ = @files.remove(at) }
     }
-    :confirm(number, slot) => {
-      status = confirm(@guest, number, slot).status()
+    :confirm(number, slot) | :override(number, slot) => {
+      is_override = action is :override(_, _)
+      reply = if is_override {
+        override(@guest, number, slot)
+      } else {
+        confirm(@guest, number, slot)
+      }
+
+      status = reply.status()
       at = @position(number, status) else return
       others = @files.count(file => file.number != number and file.confirmed == slot)
-      is_fair = @files[at].may_go_in(slot) and others < usual_counts[slot - 1]
+      may_go = @files[at].may_go_in(slot) or (is_override and @files[at].confirmed is none)
+      is_fair = may_go and others < usual_counts[slot - 1]
       expect status == if is_fair { 200 } else { 409 }
       if is_fair { @files[at].confirmed = slot }
     }
@@ -618,7 +722,16 @@ fn Model.position(self, number: Int, status: Int) -> Size? {
 }
 
 // The report as a client reads it.
-data SeenFile { number: Int, name: Text, tidy_name: Text, bytes: Int, status: Text, slot: Int? }
+data SeenFile {
+  number: Int,
+  name: Text,
+  tidy_name: Text,
+  bytes: Int,
+  status: Text,
+  slot: Int?,
+  overridden: Bool,
+}
+
 data SeenSlot { files: List<SeenFile> }
 data SeenGap { slot: Int, missing: Int }
 
@@ -629,6 +742,8 @@ data Seen is json.Json {
   gaps: List<SeenGap>,
   leftovers: List<SeenFile>,
 }
+
+fn Seen.files(self) -> List<SeenFile> { @slots.flat_map(slot => slot.files) + @leftovers }
 
 fn Model.check_report(self) {
   seen = json.decode<Seen>(@guest.report().body)
@@ -647,7 +762,7 @@ fn Model.check_report(self) {
   expect seen.complete == (@files.count(file => file.confirmed is not none) == 4)
 
   summary = @guest.client.get("{@guest.path}/summary").body
-  shown = (placed + seen.leftovers).sorted_by(file => file.number)
+  shown = seen.files().sorted_by(file => file.number)
   expect shown.size == @files.size and summary.count("sent as") == @files.size
   expect summary.contains("Still missing: {4 - placed.size} file") == not seen.fillable
   for index, file in @files {
@@ -655,6 +770,7 @@ fn Model.check_report(self) {
     expect (view.number, view.name, view.bytes)
       == (file.number, Text(file.kind.file_name), file.contents.size)
     expect (view.status == "confirmed") == (file.confirmed is not none)
+    expect view.overridden == (file.confirmed is some(at) and not file.kind.fits.contains("{at}"))
     expect if view.slot is some(slot) { file.may_go_in(slot) } else { view.status == "leftover" }
     expect summary.count("- {view.tidy_name}: sent as \"{view.name}\"") == 1
 

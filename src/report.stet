@@ -33,7 +33,8 @@ pub data FileView is Json {
   bytes: Int,
   status: Status,
   slot: Int?,
-  fits: List<Int>,  // A leftover that fits some slots is only left over because they're full.
+  fits: List<Int>,   // A leftover that fits some slots is only left over because they're full.
+  overridden: Bool,  // It's confirmed in a slot that it doesn't fit.
 }
 
 pub fn of_request(id: Str, request: Request) -> Report {
@@ -116,5 +117,6 @@ pub fn of_file(list: Checklist, file: Upload) -> FileView {
     },
     slot: file.placement.slot().map(slot => slot + 1),
     fits: file.fits.map(slot => slot + 1),
+    overridden: file.is_overridden(),
   }
 }

@@ -13,6 +13,7 @@ spec fn shows(view: FileView, file: Upload) -> Bool {
       :confirmed(slot) =>
         view.status is :confirmed and view.slot is some(number) and number == slot + 1
     }
+    and view.overridden == (file.placement is :confirmed(at) and not file.fits.has(at))
     and view.fits.size == file.fits.size
     and every index, slot in file.fits { view.fits[index] == slot + 1 }
 }

@@ -7,7 +7,7 @@ pub fn of(view: Report) -> Text {
   sections = [
     "{one_line(view.title)}\n{verdict(view)}\n",
     section("Gaps", view.gaps.map(gap => gap_line(view, gap))),
-    section("Placed", placed.map(file => "{file_line(file)}, {file.status}")),
+    section("Placed", placed.map(file => "{file_line(file)}, {how_placed(file)}")),
     section(
       "Leftovers",
       view.leftovers.map(file => "{file_line(file)}, {why_left_over(view, file)}"),
@@ -60,6 +60,10 @@ fn requirements(slot: Slot) -> Text {
 }
 
 fn file_line(file: FileView) -> Text { "{file.tidy_name}: sent as \"{file.name}\"" }
+
+fn how_placed(file: FileView) -> Text {
+  if file.overridden { "confirmed by override" } else { "{file.status}" }
+}
 
 fn why_left_over(view: Report, file: FileView) -> Text {
   if file.fits.is_empty() { "fits no slot" } else { "no room in {slot_names(view, file.fits)}" }

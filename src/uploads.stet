@@ -184,7 +184,7 @@ pub fn remove_file(edit state: State, caller: SignedIn<Text>, id: Str, number: I
 }
 
 type SlotNumber = Int where 1 <= it <= slots.max_slots
-data Confirmation is Json { slot: SlotNumber }
+data Confirmation is Json { slot: SlotNumber, override: Bool = false }
 
 fn confirm(
   staff: Staff<Text>,
@@ -195,7 +195,7 @@ fn confirm(
 ) -> Response {
   database.write(call, staff, (state, _) => {
     change_checklist(edit state, http.caller_of_staff(staff), id, list => {
-      list.confirm(number, confirmation.slot - 1)
+      list.confirm(number, confirmation.slot - 1, confirmation.override)
       http.json_of(200, report.of_file(list, list.file(number)))
     })
   })
