@@ -62,6 +62,9 @@ pub fn request(state: State, caller: SignedIn<Text>, id: Str) -> Request {
   error.found(open(caller, error.found(state.requests.get(id))))
 }
 
+// A guest who could remove a rejected file could send it again as new.
+pub fn may_remove_rejected(caller: SignedIn<Text>) -> Bool { caller.role >= staff_role }
+
 spec fn is_inside(request: Request, stored: Private<Request>) -> Bool {
   stored.read(private_rows.read_as(stored.owner)) is some(inside) and identical(inside, request)
 }

@@ -8,15 +8,21 @@ import ./changes
 import ./matching { Gap, Problem, load, places_filled }
 import ./slots { Description, Slot, Slots, max_files }
 
+pub type Reason = Text
+  where not it.is_blank() and it.char_count() <= 500, "must have 1 to 500 characters"
+
 // A slot is named by its index in the checklist.
-pub type Placement = leftover | guessed(Size) | confirmed(Size)
+pub type Placement = leftover | guessed(Size) | confirmed(Size) | rejected(Reason)
 
 pub fn Placement.slot(self) -> Size? {
   match self {
-    :leftover => none
+    :leftover | :rejected(_) => none
     :guessed(slot) | :confirmed(slot) => slot
   }
 }
+
+// Whether staff chose it, and not the matcher.
+pub fn Placement.is_decided(self) -> Bool { self is :confirmed(_) | :rejected(_) }
 
 pub data Upload {
   number: Int,  // counts from 1 in each request, and is never used again
@@ -35,6 +41,7 @@ pub type Refusal =
   | duplicate_file
   | too_many_files
   | file_is_confirmed
+  | file_is_rejected
   | does_not_fit
   | slot_is_full
 
@@ -70,6 +77,20 @@ pub type Checklist {
   claim every pub method except [confirm] {
     every file in @files {
       if file.placement is :confirmed(_) { is_kept_in_place(file, old @files) }
+    }
+  }
+
+  // A rejection lasts, with its reason, until it's lifted or replaced or its file is removed.
+  claim every pub method except [reject, lift_rejection, remove] {
+    every file in old @files {
+      if file.placement is :rejected(_) { is_kept_in_place(file, @files) }
+    }
+  }
+
+  // Only rejecting makes a file rejected.
+  claim every pub method except [reject] {
+    every file in @files {
+      if file.placement is :rejected(_) { is_kept_in_place(file, old @files) }
     }
   }
 
@@ -187,18 +208,23 @@ pub fn Checklist.add(edit self, description: Description, contents: attachments.
   @last_number
 }
 
-pub fn Checklist.remove(edit self, number: Int) {
+pub fn Checklist.remove(edit self, number: Int, even_if_rejected: Bool = false) {
   claim match numbered(old @files, number)?.placement {
     none => fails :no_such_file
     some(:confirmed(_)) => fails :file_is_confirmed
+    some(:rejected(_)) => if even_if_rejected { succeeds } else { fails :file_is_rejected }
     else => succeeds
   }
 
   claim if succeeds { numbered(@files, number) is none }
   claim every file in old @files { file.number == number or is_kept(file, @files) }
+  claim keeps_other_rejections(old @files, @files, number)
 
   index = @index_of(number)
   if @files[index].placement is :confirmed(_) { fail Refusal.file_is_confirmed }
+  if @files[index].placement is :rejected(_) and not even_if_rejected {
+    fail Refusal.file_is_rejected
+  }
 
   _ = @files.remove(index)
   rematch(@slots, edit @files)
@@ -209,7 +235,9 @@ pub fn Checklist.remove(edit self, number: Int) {
 pub fn Checklist.confirm(edit self, number: Int, slot: Size, override: Bool = false) {
   claim match numbered(old @files, number) {
     none => fails :no_such_file
-    some(file) => if file.placement is :confirmed(current) {
+    some(file) => if file.placement is :rejected(_) {
+      fails :file_is_rejected
+    } else if file.placement is :confirmed(current) {
       if current == slot { succeeds } else { fails :file_is_confirmed }
     } else if not file.fits.has(slot)
         and (not override or file.description.size == 0 or slot >= @slots.size) {
@@ -232,6 +260,7 @@ pub fn Checklist.confirm(edit self, number: Int, slot: Size, override: Bool = fa
   }
 
   index = @index_of(number)
+  if @files[index].placement is :rejected(_) { fail Refusal.file_is_rejected }
   if @files[index].placement is :confirmed(current) {
     if current == slot { return }
     fail Refusal.file_is_confirmed
@@ -270,6 +299,50 @@ pub fn Checklist.withdraw_confirmation(edit self, number: Int) {
   rematch(@slots, edit @files)
 }
 
+// Keeps a file out of every slot, or replaces the reason if it's already rejected.
+pub fn Checklist.reject(edit self, number: Int, reason: Reason) {
+  claim match numbered(old @files, number)?.placement {
+    none => fails :no_such_file
+    some(:confirmed(_)) => fails :file_is_confirmed
+    else => succeeds
+  }
+
+  claim if succeeds {
+    any file in @files {
+      file.number == number and file.placement == :rejected(reason)
+    }
+  }
+
+  claim keeps_other_rejections(old @files, @files, number)
+  claim keeps_other_rejections(@files, old @files, number)
+
+  index = @index_of(number)
+  if @files[index].placement is :confirmed(_) { fail Refusal.file_is_confirmed }
+
+  @files[index].placement = :rejected(reason)
+  rematch(@slots, edit @files)
+}
+
+// Matches a rejected file again, as if it had just come.
+pub fn Checklist.lift_rejection(edit self, number: Int) {
+  claim match numbered(old @files, number)?.placement {
+    none => fails :no_such_file
+    some(:rejected(_)) => succeeds
+    else => succeeds and identical(self, old self)
+  }
+
+  claim every file in @files {
+    if file.number == number { file.placement is not :rejected(_) }
+  }
+
+  claim keeps_other_rejections(old @files, @files, number)
+
+  index = @index_of(number)
+  if @files[index].placement is not :rejected(_) { return }
+  @files[index].placement = :leftover
+  rematch(@slots, edit @files)
+}
+
 pub fn Checklist.file(self, number: Int) -> Upload {
   claim if numbered(@files, number) is some(file) {
     succeeds and identical(result, file)
@@ -286,7 +359,11 @@ fn Checklist.index_of(self, number: Int) -> Size {
 
 // A confirmed file has just one choice. The matcher never unplaces a file, so it can't shift.
 fn Upload.choices(self) -> List<Size> {
-  if @placement is :confirmed(slot) { [slot] } else { @fits }
+  match @placement {
+    :leftover | :guessed(_) => @fits
+    :confirmed(slot) => [slot]
+    :rejected(_) => []
+  }
 }
 
 fn problem_of(all_slots: [Slot], files: [Upload]) -> Problem {
@@ -309,7 +386,7 @@ fn rematch(all_slots: [Slot], edit files: List<Upload>) {
   var placed = arrangement_of(files)
   problem_of(all_slots, files).arrange(edit placed)
   for index in 0..files.size {
-    if files[index].placement is :confirmed(_) { continue }
+    if files[index].placement.is_decided() { continue }
     files[index].placement = if placed[index] is some(slot) { :guessed(slot) } else { :leftover }
   }
 }

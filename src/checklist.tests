@@ -46,6 +46,8 @@ test "a request holds 500 files" {
   var list = two_documents()
   for i in 0..500 { _ = list.add_named(FileName("{i}.txt")) }
   expect list.add_named("passport.pdf") fails :too_many_files
+  list.reject(1, "Blurred")
+  expect list.add_named("passport.pdf") fails :too_many_files
 }
 
 test "a confirmed file doesn't shift, even though that would fill the request" {

@@ -22,6 +22,7 @@ spec fn may_be_in(file: Upload, slot: Size) -> Bool {
   match file.placement {
     :leftover | :guessed(_) => file.fits.has(slot)
     :confirmed(_) => file.fits.has(slot) or file.description.size > 0
+    :rejected(_) => false
   }
 }
 
@@ -72,7 +73,7 @@ pub spec fn hides_no_file(all_slots: [Slot], files: [Upload]) -> Bool {
   }
 }
 
-// The two lists are the same, apart from where their unconfirmed files are.
+// The two lists are the same, apart from where their guesses and leftovers are.
 spec fn differ_in_guesses(before: [Upload], after: [Upload]) -> Bool {
   before.size == after.size
     and every index, file in before { only_guess_differs(file, after[index]) }
@@ -81,7 +82,8 @@ spec fn differ_in_guesses(before: [Upload], after: [Upload]) -> Bool {
 spec fn only_guess_differs(before: Upload, after: Upload) -> Bool {
   identical(after, Upload { ..before, placement: after.placement })
     and (after.placement == before.placement
-      or (before.placement is not :confirmed(_) and after.placement is not :confirmed(_)))
+      or (before.placement is :leftover | :guessed(_)
+        and after.placement is :leftover | :guessed(_)))
 }
 
 // Whether the file is still there with the same name and contents, wherever it's placed.
@@ -93,6 +95,13 @@ spec fn is_kept(file: Upload, files: [Upload]) -> Bool {
 
 spec fn is_kept_in_place(file: Upload, files: [Upload]) -> Bool {
   any later in files { identical(later, file) }
+}
+
+// Every rejected file in `from`, but for the numbered one, is rejected for the same reason in `to`.
+spec fn keeps_other_rejections(from: [Upload], to: [Upload], number: Int) -> Bool {
+  every file in from {
+    if file.number != number and file.placement is :rejected(_) { is_kept_in_place(file, to) }
+  }
 }
 
 spec fn has_guess(files: [Upload], slot: Int) -> Bool {

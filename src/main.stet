@@ -24,6 +24,8 @@ claim never uses Checklist.add except [uploads.upload]
 claim never uses Checklist.remove except [uploads.remove]
 claim never uses Checklist.confirm except [uploads.confirm]
 claim never uses Checklist.withdraw_confirmation except [uploads.withdraw_confirmation]
+claim never uses Checklist.reject except [uploads.reject]
+claim never uses Checklist.lift_rejection except [uploads.lift_rejection]
 
 fn add_routes(edit router: http.Router<Text>) {
   requests.add_routes(edit router)

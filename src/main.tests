@@ -60,6 +60,12 @@ fn override(guest: Guest, file: Int, slot: Int) -> Reply {
   staff().put("{guest.path}/files/{file}/confirmation", body)
 }
 
+fn reject(guest: Guest, file: Int, reason: Str) -> Reply {
+  staff().put("{guest.path}/files/{file}/rejection", json.object().put("reason", reason).finish())
+}
+
+fn lift(guest: Guest, file: Int) -> Reply { staff().delete("{guest.path}/files/{file}/rejection") }
+
 test "only staff can make a request" with scenarios {
   with_server(() => {
     body = `{"title":"Mortgage","slots":[{"name":"Lease"}]}`
@@ -526,6 +532,141 @@ test "an override can't place an empty file, or use a slot that isn't there" wit
   })
 }
 
+const just_contract = `[{"name":"Purchase contract","keywords":["contract"]}]`
+
+test "a rejected file fills no slot, and the guest is told why" with scenarios {
+  with_server(() => {
+    ann = invite("ann", just_contract)
+    expect ann.upload("Employment contract.pdf").int_at("slot") == 1
+    reply = reject(ann, 1, "We need the contract for the house.")
+    expect reply.status() == 200 and reply.json_at("fits") == "[1]"
+
+    for _ in 0..2 {
+      expect ann.placements() == "1 rejected" and ann.report().json_at("fillable") == "false"
+      expect ann.report().json_at("rejected.0") == reply.body
+      expect ann.client.get("{ann.path}/summary").body == `
+        Loan for ann
+        Still missing: 1 file.
+
+        Gaps:
+        - Purchase contract: 1 of 1 missing ("contract" in its name)
+
+        Rejected:
+        - rejected-1-employment-contract.pdf: sent as "Employment contract.pdf", reason: We need the contract for the house.
+
+        Placed: none
+
+        Leftovers: none
+
+        `
+      power_loss()
+      start([])
+    }
+  })
+}
+
+test "a rejected file is kept, and only staff can lift the rejection or remove it" with scenarios {
+  with_server(() => {
+    ann = invite("ann", just_contract)
+    (file, contents) = ("{ann.path}/files/1", pdf("Employment contract.pdf"))
+    _ = ann.upload("Employment contract.pdf")
+    _ = reject(ann, 1, "We need the contract for the house.")
+    report = ann.report()
+
+    download = ann.client.get(file)
+    expect download.body == contents
+    expect download.header("content-disposition").contains("rejected-1-employment-contract.pdf")
+    expect ann.upload_bytes("house contract.pdf", contents).text_at("error") == "duplicate_file"
+    expect ann.client.put("{file}/rejection", `{"reason":"It's fine"}`).status() == 403
+    expect ann.client.delete("{file}/rejection").status() == 403
+    for reply in [
+      ann.client.delete(file),
+      confirm(ann, 1, 1),
+      override(ann, 1, 1),
+      confirm(ann, 1, 2),
+    ] {
+      expect reply.status() == 409 and reply.text_at("error") == "file_is_rejected"
+    }
+
+    expect staff().delete("{file}/confirmation").status() == 200
+    expect ann.report().body == report.body
+
+    expect staff().delete(file).status() == 204
+    expect not ann.client.get("{ann.path}/summary").body.contains("Rejected")
+    _ = ann.upload_bytes("house contract.pdf", contents)
+    expect ann.placements() == "2 guessed in 1"
+  })
+}
+
+test "a leftover takes a rejected file's place, and keeps it when the rejection is lifted"
+    with scenarios {
+  with_server(() => {
+    ann = invite(
+      "ann",
+      `
+        [
+          {"name":"Identity","keywords":["passport","license"]},
+          {"name":"Right to drive","keywords":["license"]}
+        ]
+        `,
+    )
+    for name in ["license.pdf", "passport.pdf", "passport new.pdf"] { _ = ann.upload(name) }
+    expect ann.placements() == "2 guessed in 1, 1 guessed in 2, 3 leftover"
+
+    _ = reject(ann, 2, "Expired")
+    rejected = ann.report()
+    expect ann.placements() == "3 guessed in 1, 1 guessed in 2, 2 rejected"
+    expect rejected.json_at("fillable") == "true"
+    expect reject(ann, 2, "Expired in 2025").text_at("reason") == "Expired in 2025"
+    expect ann.report().body == rejected.body.replace("Expired", "Expired in 2025")
+
+    for _ in 0..2 {
+      expect lift(ann, 2).status() == 200 and not ann.report().body.contains("reason")
+      expect ann.placements() == "3 guessed in 1, 1 guessed in 2, 2 leftover"
+    }
+  })
+}
+
+test "a guess leaves Other for a rejected file's slot, and can't be rejected once confirmed"
+    with scenarios {
+  with_server(() => {
+    ann = invite("ann", `[{"name":"Passport","keywords":["passport"]},{"name":"Other"}]`)
+    for name in ["passport old.pdf", "passport new.pdf"] { _ = ann.upload(name) }
+    _ = reject(ann, 1, "Expired")
+    expect ann.placements() == "2 guessed in 1, 1 rejected" and ann.gaps() == "Other 1"
+
+    _ = confirm(ann, 2, 1)
+    refusal = reject(ann, 2, "Blurred")
+    expect refusal.status() == 409 and refusal.text_at("error") == "file_is_confirmed"
+    expect lift(ann, 2).text_at("status") == "confirmed"
+
+    expect lift(ann, 1).status() == 200
+    expect ann.placements() == "2 confirmed in 1, 1 guessed in 2"
+    expect ann.report().json_at("fillable") == "true"
+  })
+}
+
+test "a reason has 1 to 500 characters, and takes one line of the summary" with scenarios {
+  with_server(() => {
+    ann = invite("ann", just_passport)
+    _ = ann.upload("scan.pdf")
+    expect reject(ann, 9, "Expired").status() == 404 and lift(ann, 9).status() == 404
+    for reply in [
+      staff().put("{ann.path}/files/1/rejection", `{}`),
+      staff().put("{ann.path}/files/1/rejection", `{"reason":null}`),
+      reject(ann, 1, ""),
+      reject(ann, 1, "   "),
+      reject(ann, 1, "a".repeat(501)),
+    ] {
+      expect reply.status() == 400 and reply.text_at("field") == "reason"
+    }
+
+    expect reject(ann, 1, "é".repeat(500)).status() == 200
+    expect reject(ann, 1, "Page 2\nis missing").text_at("reason") == "Page 2\nis missing"
+    expect ann.client.get("{ann.path}/summary").body.contains("reason: Page 2 is missing\n")
+  })
+}
+
 // The journal of the last version that had no overrides or rejections, without its padding.
 const old_journal: [(Str, [u8])] = embed "../test/saved_before_overrides/"
 
@@ -534,6 +675,7 @@ test "a request that was saved before overrides and rejections opens as it was" 
     path = "/requests/{staff().get("/requests").text_at("requests.0.id")}"
     seen = json.decode<Seen>(staff().get(path).body)
     expect seen.files().map(file => file.overridden) == [false, false, false]
+    expect seen.rejected.is_empty()
     expect staff().get("{path}/summary").body == `
       Car loan
       Still missing: 1 file.
@@ -741,9 +883,12 @@ data Seen is json.Json {
   slots: List<SeenSlot>,
   gaps: List<SeenGap>,
   leftovers: List<SeenFile>,
+  rejected: List<SeenFile>,
 }
 
-fn Seen.files(self) -> List<SeenFile> { @slots.flat_map(slot => slot.files) + @leftovers }
+fn Seen.files(self) -> List<SeenFile> {
+  @slots.flat_map(slot => slot.files) + @leftovers + @rejected
+}
 
 fn Model.check_report(self) {
   seen = json.decode<Seen>(@guest.report().body)
@@ -799,6 +944,8 @@ fn set_up_customer(name: Str) -> Customer {
   for kind in ["license", "passport", "payslip"] { _ = guest.upload("{name} {kind}.pdf") }
   _ = guest.upload_bytes("{name} notes.txt", "from {name}")
   _ = confirm(guest, 3, 3)
+  _ = guest.upload("{name} old passport.pdf")
+  _ = reject(guest, 5, "It has expired, {name}.")
   Customer {
     people: [guest.client],
     staff: [staff()],
@@ -807,6 +954,7 @@ fn set_up_customer(name: Str) -> Customer {
       "DELETE /requests/:id",
       "/requests/:id/token",
       "/requests/:id/files/:number/confirmation",
+      "/requests/:id/files/:number/rejection",
     ],
   }
 }
@@ -825,6 +973,8 @@ fn try_as_outsider(outsider: TestClient, victim: Guest) {
   _ = outsider.post("/requests", `{"title":"Loan for ann","slots":[{"name":"Identity"}]}`)
   _ = outsider.post("{victim.path}/token", "")
   _ = outsider.delete("{victim.path}/files/1/confirmation")
+  _ = outsider.put("{victim.path}/files/1/rejection", `{"reason":"Expired"}`)
+  _ = outsider.delete("{victim.path}/files/1/rejection")
   _ = outsider.delete("{victim.path}/files/1")
   _ = outsider.delete(victim.path)
 }

@@ -16,6 +16,7 @@ pub data Report is Json {
   slots: List<SlotView>,
   gaps: List<GapView>,
   leftovers: List<FileView>,
+  rejected: List<FileView>,
 }
 
 pub data SlotView { number: Int, wanted: Slot, files: List<FileView> }
@@ -23,7 +24,7 @@ pub data SlotView { number: Int, wanted: Slot, files: List<FileView> }
 // A file for one of `or_slots` would do too, since an earlier guess would then shift to this slot.
 pub data GapView { slot: Int, name: Text, missing: Int, or_slots: List<Int> }
 
-pub type Status = leftover | guessed | confirmed
+pub type Status = leftover | guessed | confirmed | rejected
 
 pub data FileView is Json {
   number: Int,
@@ -35,6 +36,7 @@ pub data FileView is Json {
   slot: Int?,
   fits: List<Int>,   // A leftover that fits some slots is only left over because they're full.
   overridden: Bool,  // It's confirmed in a slot that it doesn't fit.
+  reason: Text?,     // why it's rejected
 }
 
 pub fn of_request(id: Str, request: Request) -> Report {
@@ -46,10 +48,11 @@ pub fn of_request(id: Str, request: Request) -> Report {
   claim result.slots.size == request.checklist.slots.size and every index, view in result.slots {
     view.number == index + 1
       and view.wanted == request.checklist.slots[index]
-      and lists_files_at(view.files, request.checklist.files, index)
+      and lists_files_at(view.files, request.checklist.files, :slot(index))
   }
 
-  claim lists_files_at(result.leftovers, request.checklist.files, none)
+  claim lists_files_at(result.leftovers, request.checklist.files, :leftovers)
+  claim lists_files_at(result.rejected, request.checklist.files, :rejected)
 
   // What it shows agrees with what it says.
   claim every view in result.slots { view.files.size <= view.wanted.count }
@@ -69,7 +72,7 @@ pub fn of_request(id: Str, request: Request) -> Report {
     fillable: list.is_fillable(),
     complete: list.is_complete(),
     slots: List.filled_by(list.slots.size, slot => {
-      SlotView { number: slot + 1, wanted: list.slots[slot], files: files_at(list, slot) }
+      SlotView { number: slot + 1, wanted: list.slots[slot], files: files_at(list, :slot(slot)) }
     }),
     gaps: list.gaps().map(gap => GapView {
       slot: gap.slot + 1,
@@ -77,7 +80,8 @@ pub fn of_request(id: Str, request: Request) -> Report {
       missing: gap.missing,
       or_slots: gap.stand_ins.map(slot => slot + 1),
     }),
-    leftovers: files_at(list, none),
+    leftovers: files_at(list, :leftovers),
+    rejected: files_at(list, :rejected),
   }
 }
 
@@ -93,12 +97,23 @@ pub fn overview(id: Str, request: Request) -> Overview {
   Overview { id, title, fillable: checklist.is_fillable(), complete: checklist.is_complete() }
 }
 
-fn files_at(list: Checklist, slot: Size?) -> List<FileView> {
-  claim lists_files_at(result, list.files, slot)
-  claim if slot is some(index) { result.size == load(assigned(list.files), index) }
+// Where in the report a file is listed.
+type Section = slot(Size) | leftovers | rejected
 
-  proof filter_finds_the_load(list.files, slot)
-  list.files.filter(file => file.placement.slot() == slot).map(file => of_file(list, file))
+fn section_of(file: Upload) -> Section {
+  match file.placement {
+    :guessed(slot) | :confirmed(slot) => :slot(slot)
+    :leftover => :leftovers
+    :rejected(_) => :rejected
+  }
+}
+
+fn files_at(list: Checklist, section: Section) -> List<FileView> {
+  claim lists_files_at(result, list.files, section)
+  claim if section is :slot(index) { result.size == load(assigned(list.files), index) }
+
+  proof filter_finds_the_load(list.files, section)
+  list.files.filter(file => section_of(file) == section).map(file => of_file(list, file))
 }
 
 pub fn of_file(list: Checklist, file: Upload) -> FileView {
@@ -114,9 +129,11 @@ pub fn of_file(list: Checklist, file: Upload) -> FileView {
       :leftover => :leftover
       :guessed(_) => :guessed
       :confirmed(_) => :confirmed
+      :rejected(_) => :rejected
     },
     slot: file.placement.slot().map(slot => slot + 1),
     fits: file.fits.map(slot => slot + 1),
     overridden: file.is_overridden(),
+    reason: if file.placement is :rejected(reason) { reason } else { none },
   }
 }

@@ -12,19 +12,29 @@ spec fn shows(view: FileView, file: Upload) -> Bool {
       :guessed(slot) => view.status is :guessed and view.slot is some(number) and number == slot + 1
       :confirmed(slot) =>
         view.status is :confirmed and view.slot is some(number) and number == slot + 1
+      :rejected(reason) => view.status is :rejected and view.slot is none and view.reason == reason
     }
+    and (view.reason is none or view.status is :rejected)
     and view.overridden == (file.placement is :confirmed(at) and not file.fits.has(at))
     and view.fits.size == file.fits.size
     and every index, slot in file.fits { view.fits[index] == slot + 1 }
 }
 
-// Whether the views are of just the files in that slot, or the leftovers if it's none, once each.
-spec fn lists_files_at(views: [FileView], files: [Upload], slot: Size?) -> Bool {
+spec fn belongs_in(file: Upload, section: Section) -> Bool {
+  match section {
+    :slot(index) => file.placement.slot() == index
+    :leftovers => file.placement is :leftover
+    :rejected => file.placement is :rejected(_)
+  }
+}
+
+// Whether the views are of just the files that belong in that section, once each.
+spec fn lists_files_at(views: [FileView], files: [Upload], section: Section) -> Bool {
   (every view in views {
-    any file in files { file.placement.slot() == slot and shows(view, file) }
+    any file in files { belongs_in(file, section) and shows(view, file) }
   })
     and (every file in files {
-      if file.placement.slot() == slot {
+      if belongs_in(file, section) {
         any view in views { shows(view, file) }
       }
     })
@@ -60,10 +70,10 @@ spec fn is_already_sent(gap: GapView, views: [SlotView]) -> Bool {
     }
 }
 
-proof fn filter_finds_the_load(files: [Upload], slot: Size?) {
-  claim if slot is some(index) {
-    files.count(file => file.placement.slot() == slot) == load(assigned(files), index)
+proof fn filter_finds_the_load(files: [Upload], section: Section) {
+  claim if section is :slot(index) {
+    files.count(file => section_of(file) == section) == load(assigned(files), index)
   }
 
-  if not files.is_empty() { filter_finds_the_load(files[..files.size - 1], slot) }
+  if not files.is_empty() { filter_finds_the_load(files[..files.size - 1], section) }
 }

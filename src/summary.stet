@@ -4,15 +4,21 @@ import ./slots { Slot, max_file_bytes }
 
 pub fn of(view: Report) -> Text {
   placed = view.slots.flat_map(slot => slot.files)
-  sections = [
+  var sections: List<Text> = [
     "{one_line(view.title)}\n{verdict(view)}\n",
     section("Gaps", view.gaps.map(gap => gap_line(view, gap))),
+  ]
+  if not view.rejected.is_empty() {
+    sections.push(section("Rejected", view.rejected.map(file => rejected_line(file))))
+  }
+
+  sections.extend([
     section("Placed", placed.map(file => "{file_line(file)}, {how_placed(file)}")),
     section(
       "Leftovers",
       view.leftovers.map(file => "{file_line(file)}, {why_left_over(view, file)}"),
     ),
-  ]
+  ])
   sections.join("\n")
 }
 
@@ -60,6 +66,11 @@ fn requirements(slot: Slot) -> Text {
 }
 
 fn file_line(file: FileView) -> Text { "{file.tidy_name}: sent as \"{file.name}\"" }
+
+fn rejected_line(file: FileView) -> Text {
+  reason = file.reason else panic("a rejected file has a reason")
+  "{file_line(file)}, reason: {reason}"
+}
 
 fn how_placed(file: FileView) -> Text {
   if file.overridden { "confirmed by override" } else { "{file.status}" }

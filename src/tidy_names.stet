@@ -17,7 +17,8 @@ pub fn of(all_slots: [Slot], file: Upload) -> Text {
     position = (index + 1).zero_pad(max("{all_slots.size}".size, 2))
     [position, slug(slot.name), if slot.count > 1 { "{file.number}" } else { "" }]
   } else {
-    ["leftover", "{file.number}", slug(file_names.stem(file.description.name))]
+    status = if file.placement is :rejected(_) { "rejected" } else { "leftover" }
+    [status, "{file.number}", slug(file_names.stem(file.description.name))]
   }
 
   stem = parts.filter(part => not part.is_empty()).join("-")

@@ -7,11 +7,11 @@ import server/private_rows { Private }
 import server/verbs { Verbs }
 import ./access
 import ./changes
-import ./checklist { Checklist, Refusal }
+import ./checklist { Checklist, Reason, Refusal }
 import ./file_names { FileName, FileType }
 import ./report
 import ./slots { Description, max_file_bytes }
-import ./state { database, State }
+import ./state { database, State, staff_role }
 import ./tidy_names
 
 pub fn add_routes(edit router: http.Router<Text>) {
@@ -24,6 +24,8 @@ pub fn add_routes(edit router: http.Router<Text>) {
   router.write("DELETE /requests/:id/files/:number", remove)
   router.write("PUT /requests/:id/files/:number/confirmation", confirm)
   router.write("DELETE /requests/:id/files/:number/confirmation", withdraw_confirmation)
+  router.write("PUT /requests/:id/files/:number/rejection", reject)
+  router.write("DELETE /requests/:id/files/:number/rejection", lift_rejection)
 }
 
 data Named is http.Query { name: FileName }
@@ -170,7 +172,9 @@ fn remove(caller: SignedIn<Text>, call: http.Request, id: Str, number: Int) -> R
 pub fn remove_file(edit state: State, caller: SignedIn<Text>, id: Str, number: Int) -> Response {
   claim succeeds
     == (access.request(old state, caller, id) returns was and any file in was.checklist.files {
-      file.number == number and file.placement is not :confirmed(_)
+      file.number == number
+        and file.placement is not :confirmed(_)
+        and (file.placement is not :rejected(_) or caller.role >= staff_role)
     })
 
   claim if succeeds {
@@ -178,7 +182,7 @@ pub fn remove_file(edit state: State, caller: SignedIn<Text>, id: Str, number: I
   }
 
   change_checklist(edit state, caller, id, list => {
-    list.remove(number)
+    list.remove(number, even_if_rejected: access.may_remove_rejected(caller))
     http.empty(204)
   })
 }
@@ -210,6 +214,32 @@ fn withdraw_confirmation(staff: Staff<Text>, call: http.Request, id: Str, number
   })
 }
 
+data Rejection is Json { reason: Reason }
+
+fn reject(
+  staff: Staff<Text>,
+  call: http.Request,
+  id: Str,
+  number: Int,
+  rejection: Rejection,
+) -> Response {
+  database.write(call, staff, (state, _) => {
+    change_checklist(edit state, http.caller_of_staff(staff), id, list => {
+      list.reject(number, rejection.reason)
+      http.json_of(200, report.of_file(list, list.file(number)))
+    })
+  })
+}
+
+fn lift_rejection(staff: Staff<Text>, call: http.Request, id: Str, number: Int) -> Response {
+  database.write(call, staff, (state, _) => {
+    change_checklist(edit state, http.caller_of_staff(staff), id, list => {
+      list.lift_rejection(number)
+      http.json_of(200, report.of_file(list, list.file(number)))
+    })
+  })
+}
+
 fn change_checklist(
   edit state: State,
   caller: SignedIn<Text>,
@@ -227,6 +257,7 @@ fn error_for(refusal: Refusal) -> error.Error {
     :no_such_file => error.not_found()
     :file_is_confirmed =>
       error.conflict("Staff have confirmed where this file goes.", code: "{refusal}")
+    :file_is_rejected => error.conflict("Staff have rejected this file.", code: "{refusal}")
     :does_not_fit => error.conflict("The file doesn't fit that slot.", code: "{refusal}")
     :slot_is_full => error.conflict("That slot is full of confirmed files.", code: "{refusal}")
     :duplicate_file =>
