@@ -8,6 +8,7 @@ pub spec fn may_become(before: Checklist, after: Checklist) -> Bool {
   before.slots == after.slots
     and keeps_files(before, after)
     and keeps_confirmations(before, after)
+    and keeps_rejections(before, after)
     and keeps_numbers(before, after)
 }
 
@@ -17,6 +18,7 @@ pub fn is_fair(before: Checklist, after: Checklist) -> Bool {
   before.slots == after.slots
     and keeps_files(before, after)
     and keeps_confirmations(before, after)
+    and keeps_rejections(before, after)
     and keeps_numbers(before, after)
 }
 
@@ -30,11 +32,25 @@ pub fn keeps_files(before: Checklist, after: Checklist) -> Bool {
 }
 
 // Every confirmed file is where it was, unless the change withdraws one confirmation, and makes no
-// other, and neither adds nor removes a file.
+// other, and neither adds nor removes a file. Rejecting a file is no way to withdraw it.
 pub fn keeps_confirmations(before: Checklist, after: Checklist) -> Bool {
   withdrawn = before.files.first_where(file => is_unmatched(file, after.files)) else return true
   before.files.all(file => file.number == withdrawn.number or not is_unmatched(file, after.files))
-    and not after.files.any(file => is_unmatched(file, before.files))
+    and not after.files.any(
+      file => file.number == withdrawn.number and file.placement is :rejected(_)
+    )
+    and confirms_adds_and_removes_nothing(before, after)
+}
+
+// Every rejected file is still rejected or is gone, unless the change lifts one rejection.
+pub fn keeps_rejections(before: Checklist, after: Checklist) -> Bool {
+  lifted = before.files.first_where(file => is_lifted(file, after.files)) else return true
+  before.files.all(file => file.number == lifted.number or not is_lifted(file, after.files))
+    and confirms_adds_and_removes_nothing(before, after)
+}
+
+fn confirms_adds_and_removes_nothing(before: Checklist, after: Checklist) -> Bool {
+  not after.files.any(file => is_unmatched(file, before.files))
     and before.files.all(file => is_among(file, after.files))
     and after.last_number == before.last_number
 }
@@ -58,4 +74,10 @@ fn is_among(file: Upload, files: [Upload]) -> Bool {
 fn is_unmatched(file: Upload, files: [Upload]) -> Bool {
   file.placement is :confirmed(_)
     and not files.any(other => other.number == file.number and other.placement == file.placement)
+}
+
+// Whether the file is rejected, and `files` has it without a rejection.
+fn is_lifted(file: Upload, files: [Upload]) -> Bool {
+  file.placement is :rejected(_)
+    and files.any(other => other.number == file.number and other.placement is not :rejected(_))
 }

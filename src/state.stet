@@ -67,15 +67,15 @@ pub State is saved_state.Stored {
       is_staff or requests.all_changes(before.requests, (id, _, _) => id == tx.user_id)
     tx.guard_rule("a guest can change only their own request", only_own_request)
 
-    guests_keep_confirmations = is_staff
+    guests_keep_decisions = is_staff
       or requests.all_changes(before.requests, (_, old_row, new_row) => {
-        confirmations(old_row, private_rows.read_as(tx.user_id))
-          == confirmations(new_row, private_rows.read_as(tx.user_id))
+        decisions(old_row, private_rows.read_as(tx.user_id))
+          == decisions(new_row, private_rows.read_as(tx.user_id))
       })
 
     tx.guard_rule(
-      "a guest can't make, shift or remove a confirmed placement",
-      guests_keep_confirmations,
+      "a guest can't make, alter or end a confirmation or a rejection",
+      guests_keep_decisions,
     )
 
     only_staff_invite = token_hashes.all_changes(before.token_hashes, (_, _, _) => is_staff)
@@ -120,7 +120,7 @@ pub State is saved_state.Stored {
       (was, now) => was.title == now.title and changes.is_fair(was.checklist, now.checklist),
     )
     kept_edits_are_fair = tx.keeps_rule(
-      "an edit keeps a request's terms, files, confirmations and numbers",
+      "an edit keeps a request's terms, files, confirmations, rejections and numbers",
       edits_are_fair,
     )
     proved require kept_edits_are_fair
@@ -170,10 +170,10 @@ fn all_edits(before: State, after: State, holds: fn(Request, Request) -> Bool) -
   })
 }
 
-// Each confirmed file's number and placement.
-fn confirmations(row: Private<Request>?, reader: Reader) -> List<(Int, Placement)>? {
+// Each confirmed or rejected file's number, with its slot or its reason.
+fn decisions(row: Private<Request>?, reader: Reader) -> List<(Int, Placement)>? {
   request = try (try row).read(reader)
   request.checklist.files
-    .filter(file => file.placement is :confirmed(_))
+    .filter(file => file.placement.is_decided())
     .map(file => (file.number, file.placement))
 }

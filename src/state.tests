@@ -82,10 +82,23 @@ test "a guest can't make, shift or remove a confirmed placement" {
   expect not rules_allow("a", 0, holding(after_steps("+a 1>0")), holding(after_steps("+a -1")))
 }
 
+test "a guest can't make, alter or end a rejection" {
+  (before, after) =
+    each(("+a", "+a 1!old"), ("+a 1!old", "+a 1!torn"), ("+a 1!old", "+a"), ("+a 1!old", "+a -1"))
+  expect staff_may_replace(before, after)
+  expect not rules_allow("a", 0, holding(after_steps(before)), holding(after_steps(after)))
+}
+
+test "a guest can add and remove files beside a rejected one" {
+  after = after_steps(each("+a +b 2!old +c", "+a +b 2!old -1"))
+  expect rules_allow("a", 0, holding(after_steps("+a +b 2!old")), holding(after))
+}
+
 // Returns a checklist of two slots that take anything, after steps such as these:
 // - +a adds a file that's named a and holds "a", and +a=b adds one that holds "b".
 // - -1 removes file 1.
 // - 1>0 confirms file 1 in slot 0.
+// - 1!old rejects file 1 with the reason "old".
 fn after_steps(steps: Str) -> Checklist {
   var list = Checklist([Slot { name: "Lease" }, Slot { name: "Deed" }])
   for step in steps.words() {
@@ -95,6 +108,8 @@ fn after_steps(steps: Str) -> Checklist {
       _ = list.add(description, attachments.fake_file(contents else name))
     } else if step.starts_with("-") {
       list.remove(step[1].to_digit(10) else panic("not a number"))
+    } else if step[1] == '!' {
+      list.reject(step[0].to_digit(10) else panic("not a number"), checklist.Reason(step[2..]))
     } else {
       (number, slot) = (step[0].to_digit(10), step[2].to_digit(10))
       list.confirm(number else panic("not a number"), slot else panic("not a slot"))
@@ -161,8 +176,23 @@ test "not even staff can shift a confirmed file, except by withdrawing its confi
     ("+a +b 1>0", "+a +b 2>0"),
     ("+a +b 1>0", "+a +b -2"),
     ("+a 1>0", "+a +b"),
+    ("+a 1>0", "+a 1!old"),
   ] {
     expect not changes.keeps_confirmations(after_steps(before), after_steps(after))
+    expect not staff_may_replace(before, after)
+  }
+}
+
+test "not even staff can place a rejected file, except by lifting its rejection" {
+  expect staff_may_replace("+a +b 1!old", each("+a +b 1!old 2>0", "+a +b 1!old 2!old", "+a +b"))
+  for (before, after) in [
+    ("+a 1!old", "+a 1>0"),
+    ("+a +b 1!old 2!old", "+a +b"),
+    ("+a +b 1!old", "+a +b 2>0"),
+    ("+a +b 1!old", "+a +b -2"),
+    ("+a 1!old", "+a +b"),
+  ] {
+    expect not changes.keeps_rejections(after_steps(before), after_steps(after))
     expect not staff_may_replace(before, after)
   }
 }
