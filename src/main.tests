@@ -66,6 +66,9 @@ fn reject(guest: Guest, file: Int, reason: Str) -> Reply {
 
 fn lift(guest: Guest, file: Int) -> Reply { staff().delete("{guest.path}/files/{file}/rejection") }
 
+// How many files await staff in the newest request.
+fn to_review() -> Int { staff().get("/requests").int_at("requests.0.to_review") }
+
 test "only staff can make a request" with scenarios {
   with_server(() => {
     body = `{"title":"Mortgage","slots":[{"name":"Lease"}]}`
@@ -470,6 +473,7 @@ test "an override confirms a file whatever its name, type or size" with scenario
     )
     expect ann.upload_bytes("IMG_4412.jpg", jpeg("1")).text_at("status") == "leftover"
     expect ann.upload_bytes("gift letter.docx", "PK".repeat(1000)).text_at("status") == "leftover"
+    expect to_review() == 2
 
     confirmation = "{ann.path}/files/1/confirmation"
     expect confirm(ann, 1, 1).text_at("error") == "does_not_fit"
@@ -494,6 +498,7 @@ test "an override confirms a file whatever its name, type or size" with scenario
     power_loss()
     start([])
     expect ann.report().body == report.body
+    expect to_review() == 0
     download = staff().get("{ann.path}/files/2")
     expect download.header("content-disposition").contains(`filename="02-gift-letter.docx"`)
   })
@@ -543,7 +548,7 @@ test "a rejected file fills no slot, and the guest is told why" with scenarios {
 
     for _ in 0..2 {
       expect ann.placements() == "1 rejected" and ann.report().json_at("fillable") == "false"
-      expect ann.report().json_at("rejected.0") == reply.body
+      expect ann.report().json_at("rejected.0") == reply.body and to_review() == 0
       expect ann.client.get("{ann.path}/summary").body == `
         Loan for ann
         Still missing: 1 file.
@@ -616,13 +621,13 @@ test "a leftover takes a rejected file's place, and keeps it when the rejection 
     _ = reject(ann, 2, "Expired")
     rejected = ann.report()
     expect ann.placements() == "3 guessed in 1, 1 guessed in 2, 2 rejected"
-    expect rejected.json_at("fillable") == "true"
+    expect rejected.json_at("fillable") == "true" and to_review() == 2
     expect reject(ann, 2, "Expired in 2025").text_at("reason") == "Expired in 2025"
     expect ann.report().body == rejected.body.replace("Expired", "Expired in 2025")
 
     for _ in 0..2 {
       expect lift(ann, 2).status() == 200 and not ann.report().body.contains("reason")
-      expect ann.placements() == "3 guessed in 1, 1 guessed in 2, 2 leftover"
+      expect ann.placements() == "3 guessed in 1, 1 guessed in 2, 2 leftover" and to_review() == 3
     }
   })
 }
@@ -675,7 +680,7 @@ test "a request that was saved before overrides and rejections opens as it was" 
     path = "/requests/{staff().get("/requests").text_at("requests.0.id")}"
     seen = json.decode<Seen>(staff().get(path).body)
     expect seen.files().map(file => file.overridden) == [false, false, false]
-    expect seen.rejected.is_empty()
+    expect seen.rejected.is_empty() and to_review() == 2
     expect staff().get("{path}/summary").body == `
       Car loan
       Still missing: 1 file.

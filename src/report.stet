@@ -86,15 +86,23 @@ pub fn of_request(id: Str, request: Request) -> Report {
 }
 
 // One line of the staff's list of requests.
-pub data Overview { id: Text, title: Text, fillable: Bool, complete: Bool }
+pub data Overview { id: Text, title: Text, fillable: Bool, complete: Bool, to_review: Int }
 
 pub fn overview(id: Str, request: Request) -> Overview {
   claim result.id == id and result.title == request.title
   claim result.fillable == request.checklist.is_fillable()
     and result.complete == request.checklist.is_complete()
+  claim result.to_review
+    == request.checklist.files.count(file => file.placement is :leftover | :guessed(_))
 
   Request { title, checklist } = request
-  Overview { id, title, fillable: checklist.is_fillable(), complete: checklist.is_complete() }
+  Overview {
+    id,
+    title,
+    fillable: checklist.is_fillable(),
+    complete: checklist.is_complete(),
+    to_review: checklist.files.count(file => not file.placement.is_decided()),
+  }
 }
 
 // Where in the report a file is listed.
