@@ -103,20 +103,31 @@ fn lettered_slot(letter: Str, count: slots.Count, has_keyword: Bool) -> Slot {
   Slot { name: "By type", count, types: lettered_types.filter(letters => letters.contains(letter)) }
 }
 
+fn lettered_checklist(keyword_bits: Int) -> Checklist {
+  Checklist([
+    lettered_slot("a", 1, (keyword_bits & 1) != 0),
+    lettered_slot("b", 2, (keyword_bits & 2) != 0),
+    lettered_slot("c", 1, (keyword_bits & 4) != 0),
+  ])
+}
+
 type Index = Int where 0 <= it < 3
 type Number = Int where 1 <= it <= 6
 
 type Step =
   | add(Bool, Bool, Bool)
   | remove(Number)
+  | remove_as_staff(Number)
   | confirm(Number, Index)
   | override(Number, Index)
   | withdraw(Number)
+  | reject(Number)
+  | lift(Number)
 
-type Steps = List<Step> where it.size <= 30
+type Steps = List<Step> where it.size <= 60
 
 // What the spec says of a file, with no guesses.
-data ModelFile { number: Int, fits: List<Bool>, confirmed: Int? = none }
+data ModelFile { number: Int, fits: List<Bool>, confirmed: Int? = none, is_rejected: Bool = false }
 
 const model_counts: List<Int> = [1, 2, 1]
 
@@ -140,13 +151,15 @@ fn model_can_fill(files: [ModelFile], wanted: [Int]) -> Bool {
 fn model_step(edit files: List<ModelFile>, step: Step, next_number: Int) -> Bool {
   match step {
     :add(a, b, c) => files.push(ModelFile { number: next_number, fits: [a, b, c] })
-    :remove(number) => {
+    :remove(number) | :remove_as_staff(number) => {
       at = files.find_where(file => file.number == number and file.confirmed is none)
         else return false
+      if files[at].is_rejected and step is :remove(_) { return false }
       _ = files.remove(at)
     }
     :confirm(number, slot) | :override(number, slot) => {
       at = files.find_where(file => file.number == number) else return false
+      if files[at].is_rejected { return false }
       if files[at].confirmed is some(fixed) { return fixed == slot }
       taken = files.count(file => file.confirmed == slot)
       if not (files[at].fits[slot] or step is :override(_, _)) { return false }
@@ -156,6 +169,15 @@ fn model_step(edit files: List<ModelFile>, step: Step, next_number: Int) -> Bool
     :withdraw(number) => {
       at = files.find_where(file => file.number == number) else return false
       files[at].confirmed = none
+    }
+    :reject(number) => {
+      at = files.find_where(file => file.number == number and file.confirmed is none)
+        else return false
+      files[at].is_rejected = true
+    }
+    :lift(number) => {
+      at = files.find_where(file => file.number == number) else return false
+      files[at].is_rejected = false
     }
   }
 
@@ -170,9 +192,12 @@ fn Checklist.take_step(edit self, step: Step) -> Bool {
         _ = @add_named(FileName("{letters.join(" ")}{@last_number}.{letters.join("")}"))
       }
       :remove(number) => @remove(number)
+      :remove_as_staff(number) => @remove(number, even_if_rejected: true)
       :confirm(number, slot) => @confirm(number, slot)
       :override(number, slot) => @confirm(number, slot, override: true)
       :withdraw(number) => @withdraw_confirmation(number)
+      :reject(number) => @reject(number, "Expired")
+      :lift(number) => @lift_rejection(number)
     }
   } catch _ {
     return false
@@ -182,13 +207,7 @@ fn Checklist.take_step(edit self, step: Step) -> Bool {
 }
 
 test "any history agrees with a model that tries every assignment" (steps: Steps) {
-  for keyword_bits in 0..8 {
-    check_history(steps, Checklist([
-      lettered_slot("a", 1, (keyword_bits & 1) != 0),
-      lettered_slot("b", 2, (keyword_bits & 2) != 0),
-      lettered_slot("c", 1, (keyword_bits & 4) != 0),
-    ]))
-  }
+  for keyword_bits in 0..8 { check_history(steps, lettered_checklist(keyword_bits)) }
 }
 
 fn check_history(steps: Steps, take list: Checklist) {
@@ -196,12 +215,14 @@ fn check_history(steps: Steps, take list: Checklist) {
   for step in steps {
     is_allowed = model_step(edit files, step, list.last_number + 1)
     expect list.take_step(step) == is_allowed
-    expect list.is_fillable() == model_can_fill(files, model_counts)
+    expect list.is_fillable()
+      == model_can_fill(files.filter(file => not file.is_rejected), model_counts)
     expect list.is_complete() == (files.count(file => file.confirmed is not none) == 4)
     expect list.files.size == files.size
     for i, file in list.files {
       confirmed: Int? = if file.placement is :confirmed(slot) { slot } else { none }
       expect (file.number, confirmed) == (files[i].number, files[i].confirmed)
+      expect (file.placement is :rejected(_)) == files[i].is_rejected
       if file.placement is :guessed(slot) { expect files[i].fits[slot] }
     }
 
@@ -219,6 +240,19 @@ fn check_history(steps: Steps, take list: Checklist) {
       var confirming = copy list
       confirming.confirm(file.number, file.placement.slot() else continue)
       expect arrangement_of(confirming.files) == arrangement_of(list.files)
+    }
+  }
+}
+
+test "the guesses and gaps are the same as if each rejected file had been removed" (steps: Steps) {
+  for keyword_bits in 0..8 {
+    var list = lettered_checklist(keyword_bits), without = lettered_checklist(keyword_bits)
+    for step in steps {
+      if step is :lift(_) { continue }  // A removed file can't come back under its number.
+      _ = list.take_step(step)
+      _ = without.take_step(if step is :reject(number) { :remove(number) } else { step })
+      expect list.files.filter(file => file.placement is not :rejected(_)) == without.files
+      expect list.gaps() == without.gaps()
     }
   }
 }

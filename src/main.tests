@@ -788,18 +788,31 @@ type UsualSlot = Int where 1 <= it <= 3
 type Action =
   | upload(Kind)
   | remove(FileNumber)
+  | remove_as_staff(FileNumber)
   | confirm(FileNumber, UsualSlot)
   | override(FileNumber, UsualSlot)
   | withdraw(FileNumber)
+  | reject(FileNumber, checklist.Reason)
+  | lift(FileNumber)
   | lose_power
 
 type Kinds = List<Kind> where it.size <= 5
-type Actions = List<(Bool, Action)> where it.size <= 12  // Each says whether it's on Bo's request.
+type Actions = List<(Bool, Action)> where it.size <= 20  // Each says whether it's on Bo's request.
 
-data ModelFile { number: Int, kind: Kind, contents: Text, confirmed: Int? = none }
+data ModelFile {
+  number: Int,
+  kind: Kind,
+  contents: Text,
+  confirmed: Int? = none,
+  reason: Text? = none,
+}
+
 data Model { guest: Guest, files: List<ModelFile> = [], uploads: Int = 0 }
 
+fn ModelFile.awaits_review(self) -> Bool { @confirmed is none and @reason is none }
+
 fn ModelFile.may_go_in(self, slot: Int) -> Bool {
+  if @reason is not none { return false }
   if @confirmed is some(fixed) { fixed == slot } else { @kind.fits.contains("{slot}") }
 }
 
@@ -826,10 +839,13 @@ fn Model.act(edit self, action: Action) {
       expect @guest.upload_bytes(kind.file_name, contents).int_at("number") == @uploads
       @files.push(ModelFile { number: @uploads, kind, contents })
     }
-    :remove(number) => {
-      status = @guest.client.delete("{@guest.path}/files/{number}").status()
+    :remove(number) | :remove_as_staff(number) => {
+      is_staff = action is :remove_as_staff(_)
+      client = if is_staff { staff() } else { @guest.client }
+      status = client.delete("{@guest.path}/files/{number}").status()
       at = @position(number, status) else return
-      expect status == if @files[at].confirmed is none { 204 } else { 409 }
+      is_fair = @files[at].confirmed is none and (is_staff or @files[at].reason is none)
+      expect status == if is_fair { 204 } else { 409 }
       if status == 204 { _ = @files.remove(at) }
     }
     :confirm(number, slot) | :override(number, slot) => {
@@ -843,7 +859,7 @@ fn Model.act(edit self, action: Action) {
       status = reply.status()
       at = @position(number, status) else return
       others = @files.count(file => file.number != number and file.confirmed == slot)
-      may_go = @files[at].may_go_in(slot) or (is_override and @files[at].confirmed is none)
+      may_go = @files[at].may_go_in(slot) or (is_override and @files[at].awaits_review())
       is_fair = may_go and others < usual_counts[slot - 1]
       expect status == if is_fair { 200 } else { 409 }
       if is_fair { @files[at].confirmed = slot }
@@ -853,6 +869,18 @@ fn Model.act(edit self, action: Action) {
       at = @position(number, status) else return
       expect status == 200
       @files[at].confirmed = none
+    }
+    :reject(number, reason) => {
+      status = reject(@guest, number, reason).status()
+      at = @position(number, status) else return
+      expect status == if @files[at].confirmed is none { 200 } else { 409 }
+      if status == 200 { @files[at].reason = reason }
+    }
+    :lift(number) => {
+      status = lift(@guest, number).status()
+      at = @position(number, status) else return
+      expect status == 200
+      @files[at].reason = none
     }
     :lose_power => {
       power_loss()
@@ -877,6 +905,7 @@ data SeenFile {
   status: Text,
   slot: Int?,
   overridden: Bool,
+  reason: Text?,
 }
 
 data SeenSlot { files: List<SeenFile> }
@@ -906,7 +935,10 @@ fn Model.check_report(self) {
 
   placed = seen.slots.flat_map(slot => slot.files)
   expect seen.slots.size == 3 and seen.gaps == gaps
-  expect seen.leftovers.all(file => file.slot is none)
+  expect seen.leftovers.all(file => file.slot is none and file.status == "leftover")
+  expect seen.rejected.all(file => file.slot is none and file.status == "rejected")
+  expect seen.rejected.map(file => file.number)
+    == @files.filter(file => file.reason is not none).map(file => file.number)
   expect placed.size == most_places(@files, usual_counts)
   expect seen.fillable == (placed.size == 4)
   expect seen.complete == (@files.count(file => file.confirmed is not none) == 4)
@@ -921,7 +953,8 @@ fn Model.check_report(self) {
       == (file.number, Text(file.kind.file_name), file.contents.size)
     expect (view.status == "confirmed") == (file.confirmed is not none)
     expect view.overridden == (file.confirmed is some(at) and not file.kind.fits.contains("{at}"))
-    expect if view.slot is some(slot) { file.may_go_in(slot) } else { view.status == "leftover" }
+    expect view.reason == file.reason
+    if view.slot is some(slot) { expect file.may_go_in(slot) }
     expect summary.count("- {view.tidy_name}: sent as \"{view.name}\"") == 1
 
     download = staff().get("{@guest.path}/files/{file.number}")
@@ -939,6 +972,8 @@ test "the server agrees with a model that tries every assignment" (first: Kinds,
     for (is_bos, action) in actions {
       models[if is_bos { 1 } else { 0 }].act(action)
       for model in models { model.check_report() }
+      expect staff().get("/requests").int_at("requests.1.to_review")
+        == models[0].files.count(file => file.awaits_review())
     }
   })
 }
