@@ -651,6 +651,26 @@ test "a guess leaves Other for a rejected file's slot, and can't be rejected onc
   })
 }
 
+test "of a rejection, an override and a guest's removal of one file, just one succeeds"
+    with scenarios {
+  with_server(() => {
+    ann = invite("ann", just_passport)
+    _ = ann.upload("scan.pdf")
+    statuses = simulate(only: [], () => tasks.map_index(3, i => match i {
+      0 => reject(ann, 1, "Blurred").status()
+      1 => override(ann, 1, 1).status()
+      else => ann.client.delete("{ann.path}/files/1").status()
+    }))
+
+    expect match statuses {
+      [200, 409, 409] => ann.placements() == "1 rejected"
+      [409, 200, 409] => ann.placements() == "1 confirmed in 1"
+      [404, 404, 204] => ann.placements() == ""
+      else => false
+    }
+  })
+}
+
 test "a reason has 1 to 500 characters, and takes one line of the summary" with scenarios {
   with_server(() => {
     ann = invite("ann", just_passport)
@@ -749,6 +769,30 @@ test "whatever fails, an acknowledged confirmation or removal stays done" with s
     expect staff().get("{ann.path}/files/2").body == pdf("passport.pdf")
     payslip = staff().get("{ann.path}/files/3")
     expect if is_removed { payslip.status() == 404 } else { payslip.body == pdf("payslip.pdf") }
+  })
+}
+
+test "whatever fails, an acknowledged override, rejection or lifting stays done" with scenarios {
+  set_time_limit(5m)
+  with_server(() => {
+    ann = invite("ann")
+    for name in ["scan.pdf", "passport.pdf", "payslip.pdf"] { _ = ann.upload(name) }
+    _ = reject(ann, 3, "Blurred")
+    replies = simulate(() => tasks.map_index(3, i => match i {
+      0 => override(ann, 1, 2)
+      1 => reject(ann, 2, "Expired")
+      else => lift(ann, 3)
+    }))
+
+    power_loss()
+    start([])
+    files = json.decode<Seen>(ann.report().body).files().sorted_by(file => file.number)
+    if replies[0].end is :status(200) { expect files[0].overridden and files[0].slot == 2 }
+    if replies[1].end is :status(200) { expect files[1].reason == "Expired" }
+    if replies[2].end is :status(200) { expect files[2].slot == 3 }
+    for file in files[1..] {
+      expect file.status == if file.reason is none { "guessed" } else { "rejected" }
+    }
   })
 }
 
