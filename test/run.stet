@@ -86,6 +86,37 @@ fn try_size_limits(staff: web.Client) {
   _ = staff.request("/requests/{id}", web.Request { method: "DELETE" })
 }
 
+// Rejects every file with the longest reason, and then places the last one by override.
+fn overrule_every_file(staff: web.Client, id: Str, file_count: Int) {
+  delete = web.Request { method: "DELETE" }
+  _ = staff.request("/requests/{id}/files/1/confirmation", delete)
+  rejection = json.object().put("reason", "𐐀".repeat(500)).finish()
+  for number in 1..=file_count {
+    _ = staff.request("/requests/{id}/files/{number}/rejection", web.Request {
+      method: "PUT",
+      body: :json(rejection),
+    })
+  }
+
+  if staff.get_json<Report>("/requests/{id}").gaps.sum(gap => gap.missing) != file_count {
+    panic("every file should be missing")
+  }
+
+  if not staff.get("/requests/{id}/summary").body.contains("- rejected-{file_count}-") {
+    panic("the summary lacks a rejected file")
+  }
+
+  _ = staff.request("/requests/{id}/files/{file_count}/rejection", delete)
+  _ = staff.request("/requests/{id}/files/{file_count}/confirmation", web.Request {
+    method: "PUT",
+    body: :json(`{"slot":100,"override":true}`),
+  })
+
+  if not staff.get("/requests/{id}/summary").body.contains("confirmed by override") {
+    panic("the summary lacks the override")
+  }
+}
+
 fn main() {
   var server = start()
   staff = client(staff_token)
@@ -130,6 +161,7 @@ fn main() {
     panic("the summary lacks a file")
   }
 
+  overrule_every_file(staff, id, file_count)
   _ = staff.request("/requests/{id}", web.Request { method: "DELETE" })
   try_size_limits(staff)
   if exec.stop(server, :term, 10s) is not :exited(0) { panic("the server didn't stop cleanly") }
