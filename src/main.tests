@@ -989,7 +989,8 @@ fn Model.check_report(self) {
 
   summary = @guest.client.get("{@guest.path}/summary").body
   shown = seen.files().sorted_by(file => file.number)
-  expect shown.size == @files.size and summary.count("sent as") == @files.size
+  expect shown.size == @files.size
+    and summary.lines().count(line => line.contains("sent as")) == @files.size
   expect summary.contains("Still missing: {4 - placed.size} file") == not seen.fillable
   for index, file in @files {
     view = shown[index]

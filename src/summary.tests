@@ -40,3 +40,13 @@ test "the summary has one printable line for each gap and file" (
   expect text.lines()[1..].map(line => line.cut(' ').0)
     == ["Still", "", "Gaps:", "-", "", "Placed:", "-", "", "Leftovers:", "-"]
 }
+
+test "any reason takes one printable line" (reason: checklist.Reason) {
+  var list = Checklist([Slot { name: "Lease" }])
+  number = list.add(Description { name: "a", file_type: none, size: 1 }, attachments.fake_file("a"))
+  list.reject(number, reason)
+  text = of(report.of_request("a", Request { title: "Loan", checklist: list }))
+  expect text.char_list().all(c => c == '\n' or not c.is_unsafe_to_print())
+  expect text.lines()[3..].map(line => line.cut(' ').0)
+    == ["Gaps:", "-", "", "Rejected:", "-", "", "Placed:", "", "Leftovers:"]
+}
