@@ -63,7 +63,7 @@ pub fn request(state: State, caller: SignedIn<Text>, id: Str) -> Request {
 }
 
 // A guest who could remove a rejected file could send it again as new.
-pub fn may_remove_rejected(caller: SignedIn<Text>) -> Bool { caller.role >= staff_role }
+pub fn may_remove_rejected(role: Int) -> Bool { role >= staff_role }
 
 spec fn is_inside(request: Request, stored: Private<Request>) -> Bool {
   stored.read(private_rows.read_as(stored.owner)) is some(inside) and identical(inside, request)

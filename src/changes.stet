@@ -61,6 +61,28 @@ pub fn keeps_numbers(before: Checklist, after: Checklist) -> Bool {
     and after.files.all(file => file.number > before.last_number or is_among(file, before.files))
 }
 
+// `has_same_decisions` as proofs see it.
+pub spec fn decides_nothing(before: Checklist, after: Checklist) -> Bool {
+  opaque
+  has_decisions_of(before, after) and has_decisions_of(after, before)
+}
+
+// The same files are confirmed in the same slots, and rejected for the same reasons.
+pub fn has_same_decisions(before: Checklist, after: Checklist) -> Bool {
+  claim result == decides_nothing(before, after)
+
+  has_decisions_of(before, after) and has_decisions_of(after, before)
+}
+
+fn has_decisions_of(list: Checklist, other: Checklist) -> Bool {
+  other.files.all(decided => {
+    not decided.placement.is_decided()
+      or list.files.any(
+        file => file.number == decided.number and file.placement == decided.placement
+      )
+  })
+}
+
 // Whether one of `files` is this file, wherever it's placed.
 fn is_among(file: Upload, files: [Upload]) -> Bool {
   files.any(other => {

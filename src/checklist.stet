@@ -197,6 +197,8 @@ pub fn Checklist.add(edit self, description: Description, contents: attachments.
       and every index, slot in @slots { file.fits.has(index) == slots.fits(description, slot) }
   }
 
+  claim changes.decides_nothing(old self, self)
+
   // A second copy would let one document fill two places.
   if @files.any(file => file.contents.sha256 == contents.sha256) { fail Refusal.duplicate_file }
   if @files.size >= max_files { fail Refusal.too_many_files }
@@ -219,6 +221,7 @@ pub fn Checklist.remove(edit self, number: Int, even_if_rejected: Bool = false) 
   claim if succeeds { numbered(@files, number) is none }
   claim every file in old @files { file.number == number or is_kept(file, @files) }
   claim keeps_other_rejections(old @files, @files, number)
+  claim even_if_rejected or changes.decides_nothing(old self, self)
 
   index = @index_of(number)
   if @files[index].placement is :confirmed(_) { fail Refusal.file_is_confirmed }
@@ -238,7 +241,11 @@ pub fn Checklist.confirm(edit self, number: Int, slot: Size, override: Bool = fa
     some(file) => if file.placement is :rejected(_) {
       fails :file_is_rejected
     } else if file.placement is :confirmed(current) {
-      if current == slot { succeeds } else { fails :file_is_confirmed }
+      if current == slot {
+        succeeds and identical(self, old self)
+      } else {
+        fails :file_is_confirmed
+      }
     } else if not file.fits.has(slot)
         and (not override or file.description.size == 0 or slot >= @slots.size) {
       fails :does_not_fit

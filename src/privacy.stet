@@ -33,7 +33,7 @@ fn outcome_of(edit state: State, caller: SignedIn<Text>, id: Str, call: Call) ->
       :begin_upload => :charged_to(uploads.quota_owner(state, caller, id))
       :finish_upload(name, file_type, contents) =>
         :replied(uploads.add_file(edit state, caller, id, name, file_type, contents))
-      :remove(number) => :replied(uploads.remove_file(edit state, caller, id, number))
+      :remove(number) => :replied(uploads.remove_file(edit state, caller, caller.role, id, number))
     }
   } catch refusal {
     :refused(refusal)

@@ -4,7 +4,7 @@ import server/private_rows { Private, Reader }
 import server/saved_state { Tx }
 import server/store
 import ./changes
-import ./checklist { Checklist, Placement }
+import ./checklist { Checklist }
 import ./slots
 
 pub const staff_role = 1
@@ -68,15 +68,16 @@ pub State is saved_state.Stored {
     tx.guard_rule("a guest can change only their own request", only_own_request)
 
     guests_keep_decisions = is_staff
-      or requests.all_changes(before.requests, (_, old_row, new_row) => {
-        decisions(old_row, private_rows.read_as(tx.user_id))
-          == decisions(new_row, private_rows.read_as(tx.user_id))
-      })
-
-    tx.guard_rule(
+      or all_edits(
+        before,
+        after,
+        (was, now) => changes.has_same_decisions(was.checklist, now.checklist),
+      )
+    kept_guests_keep_decisions = tx.keeps_rule(
       "a guest can't make, alter or end a confirmation or a rejection",
       guests_keep_decisions,
     )
+    proved require kept_guests_keep_decisions
 
     only_staff_invite = token_hashes.all_changes(before.token_hashes, (_, _, _) => is_staff)
     kept_only_staff_invite =
@@ -168,12 +169,4 @@ fn all_edits(before: State, after: State, holds: fn(Request, Request) -> Bool) -
     now = new_stored.read(private_rows.read_as(new_stored.owner)) else return false
     holds(was, now)
   })
-}
-
-// Each confirmed or rejected file's number, with its slot or its reason.
-fn decisions(row: Private<Request>?, reader: Reader) -> List<(Int, Placement)>? {
-  request = try (try row).read(reader)
-  request.checklist.files
-    .filter(file => file.placement.is_decided())
-    .map(file => (file.number, file.placement))
 }

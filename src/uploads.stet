@@ -166,15 +166,22 @@ pub fn file_to_send(
 }
 
 fn remove(caller: SignedIn<Text>, call: http.Request, id: Str, number: Int) -> Response {
-  database.write(call, caller, (state, _) => remove_file(edit state, caller, id, number))
+  database.write(call, caller, (state, tx) => remove_file(edit state, caller, tx.role, id, number))
 }
 
-pub fn remove_file(edit state: State, caller: SignedIn<Text>, id: Str, number: Int) -> Response {
+// `role` is the caller's as `State.rules` sees it, which a proof can't tell is `caller.role`.
+pub fn remove_file(
+  edit state: State,
+  caller: SignedIn<Text>,
+  role: Int,
+  id: Str,
+  number: Int,
+) -> Response {
   claim succeeds
     == (access.request(old state, caller, id) returns was and any file in was.checklist.files {
       file.number == number
         and file.placement is not :confirmed(_)
-        and (file.placement is not :rejected(_) or caller.role >= staff_role)
+        and (file.placement is not :rejected(_) or role >= staff_role)
     })
 
   claim if succeeds {
@@ -182,7 +189,7 @@ pub fn remove_file(edit state: State, caller: SignedIn<Text>, id: Str, number: I
   }
 
   change_checklist(edit state, caller, id, list => {
-    list.remove(number, even_if_rejected: access.may_remove_rejected(caller))
+    list.remove(number, even_if_rejected: access.may_remove_rejected(role))
     http.empty(204)
   })
 }
