@@ -86,12 +86,13 @@ fn try_size_limits(staff: web.Client) {
   _ = staff.request("/requests/{id}", web.Request { method: "DELETE" })
 }
 
-// Rejects every file with the longest reason, and then places the last one by override.
-fn overrule_every_file(staff: web.Client, id: Str, file_count: Int) {
+// Rejects that many files with the longest reason, and then places the last of them by override.
+fn overrule_files(staff: web.Client, id: Str, file_count: Int) {
   delete = web.Request { method: "DELETE" }
   _ = staff.request("/requests/{id}/files/1/confirmation", delete)
+  last = slot_count * files_per_slot
   rejection = json.object().put("reason", "𐐀".repeat(500)).finish()
-  for number in 1..=file_count {
+  for number in last - file_count + 1..=last {
     _ = staff.request("/requests/{id}/files/{number}/rejection", web.Request {
       method: "PUT",
       body: :json(rejection),
@@ -99,15 +100,15 @@ fn overrule_every_file(staff: web.Client, id: Str, file_count: Int) {
   }
 
   if staff.get_json<Report>("/requests/{id}").gaps.sum(gap => gap.missing) != file_count {
-    panic("every file should be missing")
+    panic("each rejected file should be missing")
   }
 
-  if not staff.get("/requests/{id}/summary").body.contains("- rejected-{file_count}-") {
+  if not staff.get("/requests/{id}/summary").body.contains("- rejected-{last}-") {
     panic("the summary lacks a rejected file")
   }
 
-  _ = staff.request("/requests/{id}/files/{file_count}/rejection", delete)
-  _ = staff.request("/requests/{id}/files/{file_count}/confirmation", web.Request {
+  _ = staff.request("/requests/{id}/files/{last}/rejection", delete)
+  _ = staff.request("/requests/{id}/files/{last}/confirmation", web.Request {
     method: "PUT",
     body: :json(`{"slot":100,"override":true}`),
   })
@@ -161,7 +162,8 @@ fn main() {
     panic("the summary lacks a file")
   }
 
-  overrule_every_file(staff, id, file_count)
+  // Rejecting them all takes this script over a minute, so that's left to slow/reject_all.sh.
+  overrule_files(staff, id, if Env.get("REJECT_ALL") is none { 10 } else { file_count })
   _ = staff.request("/requests/{id}", web.Request { method: "DELETE" })
   try_size_limits(staff)
   if exec.stop(server, :term, 10s) is not :exited(0) { panic("the server didn't stop cleanly") }
