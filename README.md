@@ -2,8 +2,8 @@
 
 An HTTP service that fits a guest's unsorted uploads to a checklist of requested documents, and says
 what is still missing. Staff define the slots, and a guest uploads into their own request. Each new
-file is matched to a slot, and earlier guesses shift to make room. Staff then confirm the placements,
-and download the files under tidy names.
+file is matched to a slot, and earlier guesses shift to make room. Staff then confirm the placements
+or overrule them, and download the files under tidy names.
 
 ## Running it
 
@@ -44,9 +44,37 @@ That prints:
 
     Leftovers: none
 
+A name is only a hint. Here a payslip comes under a name that says nothing, so staff confirm it by
+override. Another file only passes for a payslip, so they reject it:
+
+    echo '%PDF-1.7 March' | curl "$REQUEST/files?name=scan001.pdf" -H "$GUEST" --data-binary @-
+    echo '%PDF-1.7 blank' | curl "$REQUEST/files?name=payslip_form.pdf" -H "$GUEST" --data-binary @-
+    curl -X PUT $REQUEST/files/3/confirmation -H "$STAFF" --json '{"slot": 3, "override": true}'
+    curl -X PUT $REQUEST/files/4/rejection -H "$STAFF" --json '{"reason": "This form is blank."}'
+    curl $REQUEST/summary -H "$GUEST"
+
+The guest then sees:
+
+    Car loan
+    Still missing: 1 file.
+
+    Gaps:
+    - Payslips: 1 of 2 missing ("payslip" in its name; at most 5,000,000 bytes)
+
+    Rejected:
+    - rejected-4-payslip-form.pdf: sent as "payslip_form.pdf", reason: This form is blank.
+
+    Placed:
+    - 01-identity.pdf: sent as "passport_2.pdf", confirmed
+    - 02-right-to-drive.pdf: sent as "License.pdf", guessed
+    - 03-payslips-3.pdf: sent as "scan001.pdf", confirmed by override
+
+    Leftovers: none
+
 To download every file under its tidy name:
 
-    curl -s $REQUEST -H "$STAFF" | jq -r '.slots[].files[], .leftovers[] | "\(.number) \(.tidy_name)"' |
+    curl -s $REQUEST -H "$STAFF" |
+      jq -r '.slots[].files[], .leftovers[], .rejected[] | "\(.number) \(.tidy_name)"' |
       while read -r number name; do curl -sf $REQUEST/files/$number -H "$STAFF" -o "$name"; done
 
 ## Routes
@@ -55,15 +83,17 @@ To download every file under its tidy name:
 |-|-|-|
 | `POST /requests` | staff | Makes a request, and returns its `id` and, just this once, its `guest_token` |
 | `GET /requests` | staff | Lists them, newest first. Takes `limit`, and `from`, which is the last page's `next` |
-| `GET /requests/:id` | both | The report: `fillable`, `complete`, `slots` with their files, `gaps` and `leftovers` |
+| `GET /requests/:id` | both | The report: `fillable`, `complete`, `slots` with their files, `gaps`, `leftovers` and `rejected` |
 | `GET /requests/:id/summary` | both | The report as a text file |
 | `DELETE /requests/:id` | staff | Deletes it with all of its files |
 | `POST /requests/:id/token` | staff | Replaces the guest's token |
 | `POST /requests/:id/files?name=…` | both | Uploads the body as a file |
 | `GET /requests/:id/files/:number` | both | Downloads a file under its tidy name |
-| `DELETE /requests/:id/files/:number` | both | Removes a file that isn't confirmed |
-| `PUT /requests/:id/files/:number/confirmation` | staff | Confirms it in `{"slot": n}`, which may be any slot that it fits |
-| `DELETE /requests/:id/files/:number/confirmation` | staff | Makes it a guess again |
+| `DELETE /requests/:id/files/:number` | both | Removes a file that isn't confirmed. Only staff can remove a rejected one |
+| `PUT /requests/:id/files/:number/confirmation` | staff | Confirms it in `{"slot": n}`, which may be any slot that it fits. With `"override": true` it needn't fit, but can't be empty |
+| `DELETE /requests/:id/files/:number/confirmation` | staff | Matches it again, only where it fits |
+| `PUT /requests/:id/files/:number/rejection` | staff | Rejects a file that isn't confirmed, with `{"reason": "…"}`, or replaces its reason |
+| `DELETE /requests/:id/files/:number/rejection` | staff | Lifts the rejection, and matches it again |
 
 A slot needs a `name`. It may have `types` (extensions), `keywords` (any one will do), `min_bytes`,
 `max_bytes` and a `count`, which is 1 by default. Slots and files are numbered from 1.
@@ -83,6 +113,11 @@ and misses PhotoID.pdf. A saved file keeps the slots that it fitted when it came
 A request is `fillable` when its files can satisfy every slot, and `complete` when they're all
 confirmed too. A gap's `or_slots` are full slots that a new file could be for instead, since it would
 free a guess that fits the gap. If that guess fits several gaps, those with keywords come first.
+
+A file is `overridden` while it's confirmed in a slot that it doesn't fit. A rejected file is kept and
+shown with its `reason`, and the others are matched as if it weren't there. In the staff's list,
+`to_review` counts a request's files that are neither confirmed nor rejected.
+
 NOTES.md has the finer rules and the limits.
 
 ## How sure it is
@@ -95,43 +130,51 @@ checking tokens.
 Fitting (src/slots.stet):
 - A file fits a slot exactly when its size is within the slot's limits, it has one of the slot's types,
   and its name before the extension has one of the keywords, somewhere that neither exception rules
-  out. A new file may go in just those slots.
+  out. A new file may be guessed in just those slots.
   How case, accents, punctuation and invisible characters are ignored is only tested, and so are
   telling a type from bytes and which characters count as letters or numbers.
 - The check on a new request's keywords (src/requests.stet) refuses it exactly when one has no letter
   or number. The 400, and the field that it names, are only tested.
 
 The checklist (src/checklist.stet, src/matching.stet):
-- A file is in at most one slot, which it fits, and no slot has more files than it asks for.
-- Matching always finishes, and then no assignment that respects the confirmed placements fills more
-  places. A request is fillable exactly when some such assignment satisfies every slot, and complete
-  exactly when confirmed files alone do.
+- A file is in at most one slot, and no slot has more files than it asks for. A file is in a slot that
+  it doesn't fit only while it's confirmed there by override, and a rejected file is in none.
+- Matching always finishes, and then no assignment of the unrejected files that respects the confirmed
+  placements fills more places. A request is fillable exactly when some such assignment satisfies every
+  slot, and complete exactly when confirmed files alone do.
 - After any change, no guess is in a slot without keywords while a slot with keywords that it fits has
   room. So the report doesn't ask for that file again. A request that an earlier version saved may do
   so until its next change.
 - An upload is refused just for being a copy or the 501st file. A removal is refused just for a file
-  that's missing or confirmed, and a withdrawal for one that's missing. A confirmation is refused
-  just if the file is missing, is confirmed elsewhere or doesn't fit, or the slot is full of
-  confirmed files. A refused change leaves the checklist as it was.
+  that's missing or confirmed, or for a guest, rejected. A rejection is refused just for one that's
+  missing or confirmed, and a withdrawal or a lifting for one that's missing. A confirmation is refused
+  just if the file is missing, rejected or confirmed elsewhere, or doesn't fit, or the slot is full of
+  confirmed files. An override excuses not fitting, unless the file is empty or there's no such slot.
+  A refused change leaves the checklist as it was, and so does a repeated confirmation.
 - A removed file is gone, and no other is. A withdrawn confirmation is gone, and no other confirmed
   file ever shifts. Only confirming a file makes it confirmed.
+- A rejection lasts, with its reason, until that file is rejected again, has it lifted or is removed.
+  Only rejecting a file makes it rejected. No change alters which slots a file fits.
 - No two files of a request share a number, and a number is never used again.
 
 Every route, staff's included, and any that's added later (src/state.stet, src/changes.stet):
 - A new request has no files, and no keyword without a letter or a number. An edit keeps its title and
   slots. It keeps every file, unless it removes one that isn't confirmed and adds none. It keeps every
-  confirmed placement, unless it withdraws one and confirms, adds and removes nothing. A token goes
-  with its request. These are also checked as the server runs, and src/state.tests breaks each on
-  purpose.
+  confirmed placement, unless it withdraws one and confirms, adds and removes nothing. The same goes
+  for the rejections of the files that it keeps, and lifting one. It never rejects a confirmed file.
+  A token goes with its request.
+- Nothing that a guest does makes, alters or ends a confirmation or a rejection. This and the rules just
+  above are also checked as the server runs, and src/state.tests breaks each on purpose.
 - Every stored request is as full as it can be, so `fillable` is exact for all of them.
-- Only one route each can make a checklist, add a file, remove one, confirm one or withdraw a
-  confirmation.
+- Only one route each can make a checklist, add a file, remove one, confirm one, withdraw a
+  confirmation, reject a file or lift a rejection.
 - Only staff add or delete a request, or change a token. package.stet lets only the routes in
   src/requests.stet remove a row. That just `DELETE /requests/:id` deletes a request is only tested.
 
 What's reported (src/report.stet, src/uploads.stet):
-- The report shows each file exactly once, in its own slot or among the leftovers, with its true
-  name, type, size and status. It and the staff's list have the checklist's `fillable` and `complete`.
+- The report shows each file exactly once, in its own slot, among the leftovers or among the rejected,
+  in order of number, with its true name, type, size, status, `overridden` and `reason`. It and the
+  staff's list have the checklist's `fillable` and `complete`, and the list has the true `to_review`.
 - The gaps are just the slots that the report shows short, once each, with the number of files that
   they lack. There are none exactly when it's fillable.
 - Once an upload's bytes have arrived, it's stored in the request with their true size, unless it's
@@ -149,7 +192,7 @@ Privacy (src/access.stet, src/privacy.stet):
 
 ### Checked as the server runs
 
-At every change: a guest changes only their own request and never a confirmation.
+At every change: a guest changes only their own request.
 
 ### Only tested
 
@@ -158,6 +201,8 @@ At every change: a guest changes only their own request and never a confirmation
 - That no reply of any route, byte for byte, tells one guest about another's files, and that a guest
   can't use the routes for staff.
 - That the token which is handed out works, and that a replaced one doesn't.
-- That accepted files, confirmations and removals survive crashes, power failures and a full disk.
+- That accepted files, confirmations, overrides, rejections, liftings and removals survive crashes,
+  power failures and a full disk, and that a request which was saved before overrides opens as it was.
 - Which slot is guessed, the preference for complete slots, `or_slots`, tidy names and the limits on
-  sizes.
+  sizes. slow/reject_all.sh, which the gate doesn't run, rejects every file of the largest request.
+- That rejecting a file leaves the same guesses and gaps as removing it would.
