@@ -1,7 +1,9 @@
 # Notes
 
 ## Open questions
-None.
+- What should happen when staff set a slot's count below the number of files that are confirmed in it?
+  The ticket on counts allows any count from 0 to 500, but that one would break rule 2 or rule 3. So it
+  gets 409 `count_below_confirmed` and changes nothing, and staff have to withdraw a confirmation first.
 
 ## Rules that must always hold
 1. One file fills at most one slot.
@@ -15,17 +17,30 @@ None.
 7. My report shows each of my files once, where it's placed, and a file's number always means that file.
 8. A slot with keywords is never reported short while a file of mine that fits it is only guessed into
    a slot without keywords. A request that an earlier version saved follows this from the next upload,
-   removal, confirmation, withdrawal or rejection that changes it.
+   removal, confirmation, withdrawal, rejection or new count that changes it.
 9. No new request has a keyword without a letter or a number. A saved one that has still opens.
 10. A file that staff rejected fills no slot until they lift the rejection, and nothing that a guest does
     makes, alters or ends a rejection.
+11. Only staff change a count. Doing so loses no file, and changes no other slot and nothing else that
+    the slot asks for.
+12. After a count changes, my request fills as many places as its files can, and its gaps are exact for
+    the new counts.
+13. No new request has a count of 0.
 
 ## Other rules
 - There is one office. All staff may see and change every request.
 - A guest has one request, and sees all of it. Another guest's gets 404. A token lasts until staff
   replace it or delete the request.
-- A request's title and slots can't be edited. One call removes at most one of its files, withdraws
-  one confirmation, or lifts one rejection.
+- A request's title and slots can't be edited, apart from the slots' counts. One call removes at most
+  one of its files, withdraws one confirmation, lifts one rejection, or changes one count.
+- Where a lower count makes guesses leave a slot, the highest-numbered go first. The files are matched
+  again after any new count, so one that left may come back by shifting another. Setting the count that
+  a slot already has changes nothing.
+- A count that isn't a whole number from 0 to 500 gets 400, even if the request or the slot doesn't
+  exist (404). So does one that makes the slots ask for more than 500 files in all.
+- A slot with a count of 0 keeps its number and its place in the report, is never a gap, and counts as
+  full, so nothing can be confirmed in it (`slot_is_full`). A file's `fits` still lists it. A request
+  whose counts are all 0 is complete.
 - A keyword may be anywhere in a file's name before its extension, even inside a word, with the two
   exceptions in README.md: one to three of the letters a to z aren't found directly after such a letter,
   and a keyword's first or last digit 0 to 9 can't run on into another.
@@ -61,7 +76,8 @@ None.
   the same contents may then be sent again.
 - A tidy name is the slot's number and name, as in 01-passport.pdf. If the slot wants several files,
   it ends in the file's number, as in 03-payslips-7.pdf. A leftover's is like leftover-4-holiday.jpg,
-  and a rejected file's like rejected-4-holiday.jpg.
+  and a rejected file's like rejected-4-holiday.jpg. Names follow the slot's present count, so a new
+  count can rename even a confirmed file.
 - In the summary, a line break, a control character or a mark that changes the direction of text is
   shown as a space. The JSON has titles, slots and reasons as they were sent.
 - Files are downloaded one at a time, and there is no archive of a whole request.
