@@ -96,6 +96,17 @@ test "a request is refused if its title or a slot makes no sense" with scenarios
   })
 }
 
+test "staff are told that a new request's counts start at 1" with scenarios {
+  with_server(() => {
+    for count in [-1, 0, 501] {
+      body = `{"title":"t","slots":[{"name":"a"},{"name":"b","count":N}]}`.replace("N", "{count}")
+      reply = staff().post("/requests", body)
+      expect reply.status() == 400 and reply.text_at("field") == "slots[1].count"
+      expect reply.text_at("message") == "slots[1].count: must be 1 to 500"
+    }
+  })
+}
+
 test "staff are told which keyword has nothing to search for" with scenarios {
   with_server(() => {
     body = `{"title":"t","slots":[{"name":"a"},{"name":"b","keywords":["b","c",""]}]}`

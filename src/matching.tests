@@ -50,7 +50,7 @@ test "completing a slot with keywords frees a file to complete one without" {
 
 // A problem of four slots that's small enough to try every arrangement of. Each file is the set of
 // slots that it fits, as bits.
-type Count = Int where 1 <= it <= 3
+type Count = Int where 0 <= it <= 3
 type SlotBits = Int where 0 <= it < 16
 type FewFiles = List<SlotBits> where it.size <= 6
 

@@ -9,7 +9,7 @@ import server/verbs { Verbs }
 import ./access
 import ./checklist { Checklist }
 import ./report { Overview, Report }
-import ./slots { Slots }
+import ./slots { Slot, Slots }
 import ./state { database, Request, State, Title }
 import ./summary
 
@@ -24,17 +24,39 @@ pub fn add_routes(edit router: http.Router<Text>) {
   router.write("POST /requests/:id/token", replace_token)
 }
 
-data NewRequest is Json { title: Title, slots: Slots }
+type NewCount = Int where 1 <= it <= slots.max_files
+
+// A slot as staff first ask for it. It differs from a Slot in that its count can't be 0.
+data NewSlot {
+  name: slots.SlotName,
+  count: NewCount = 1,
+  types: slots.FileTypes = [],
+  keywords: slots.Keywords = [],
+  min_bytes: slots.ByteLimit = 1,
+  max_bytes: slots.ByteLimit = slots.max_file_bytes,
+} where min_bytes <= max_bytes, "can't have min_bytes above max_bytes"
+
+fn NewSlot.to_slot(self) -> Slot {
+  NewSlot { name, count, types, keywords, min_bytes, max_bytes } = self
+  Slot { name, count, types, keywords, min_bytes, max_bytes }
+}
+
+type NewSlots = List<NewSlot>
+  where 1 <= it.size <= slots.max_slots and it.sum(slot => slot.count) <= slots.max_files,
+    "must have 1 to 100 slots, which ask for at most 500 files in all"
+
+data NewRequest is Json { title: Title, slots: NewSlots }
 data Invitation is Json { id: Text }  // The guest's token is added as the response is sent.
 
 fn create(staff: Staff<Text>, call: http.Request, new: NewRequest) -> Response {
-  check_keywords(new.slots)
+  all_slots = Slots(new.slots.map(slot => slot.to_slot()))
+  check_keywords(all_slots)
   token = auth.new_token()
   response = database.write(call, staff, (state, tx) => {
     id = tx.new_id()
     state.requests.insert(id, Private(id, Request {
       title: new.title,
-      checklist: Checklist(new.slots),
+      checklist: Checklist(all_slots),
     }))
 
     state.token_hashes.insert(id, codec.hex(token.hash))

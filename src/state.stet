@@ -107,12 +107,18 @@ pub State is saved_state.Stored {
     kept_start_empty = tx.keeps_rule("a new request has no files", start_empty)
     proved require kept_start_empty
 
-    // This leaves saved requests alone, since a keyword can stop being searchable after an upgrade.
-    start_searchable =
-      all_new(before, after, request => slots.are_searchable(request.checklist.slots))
-    kept_start_searchable =
-      tx.keeps_rule("a new request's keywords each have a letter or a number", start_searchable)
-    proved require kept_start_searchable
+    // This leaves saved requests alone, since staff may set a count to 0, and a keyword can stop
+    // being searchable after an upgrade.
+    start_sensible = all_new(before, after, request => {
+      request.checklist.slots.all(slot => slot.count > 0)
+        and slots.are_searchable(request.checklist.slots)
+    })
+
+    kept_start_sensible = tx.keeps_rule(
+      "a new request has no count of 0, and its keywords each have a letter or a number",
+      start_sensible,
+    )
+    proved require kept_start_sensible
 
     // These are one rule because each `all_changes` copies the rows, which can be large.
     edits_are_fair = all_edits(

@@ -134,6 +134,15 @@ test "not even staff can make a request that already has files" {
   expect not rules_allow("sam", staff_role, State {}, holding(after_steps(each("+a", "+a 1>0"))))
 }
 
+test "a count of 0 can't be in a new request, but a saved one works" {
+  saved = Checklist([Slot { name: "Lease" }, Slot { name: "Deed", count: 0 }])
+  expect not rules_allow("sam", staff_role, State {}, holding(saved))
+
+  var edited = copy saved
+  _ = edited.add(Description { name: "a", file_type: none, size: 1 }, attachments.fake_file("a"))
+  expect rules_allow("a", 0, holding(saved), holding(edited))
+}
+
 test "a keyword with nothing to search for can't be in a new request, but a saved one still works" {
   saved =
     Checklist([Slot { name: "Identity", keywords: ["--", "passport"] }, Slot { name: "Other" }])
