@@ -6,7 +6,7 @@ import server/attachments
 import server/store
 import ./changes
 import ./matching { Gap, Problem, load, places_filled }
-import ./slots { Description, Slot, Slots, max_files }
+import ./slots { Count, Description, Slot, Slots, max_files }
 
 pub type Reason = Text
   where not it.is_blank() and it.char_count() <= 500, "must have 1 to 500 characters"
@@ -44,6 +44,8 @@ pub type Refusal =
   | file_is_rejected
   | does_not_fit
   | slot_is_full
+
+pub type CountRefusal = no_such_slot | too_many_wanted | count_below_confirmed
 
 pub type Checklist {
   pub readonly slots: Slots,
@@ -103,8 +105,9 @@ pub type Checklist {
     every file in old @files { is_kept(file, @files) }
   }
 
+  claim every pub method except [set_count] { @slots == old @slots }
   claim every pub method {
-    @slots == old @slots and if fails { identical(self, old self) }
+    if fails { identical(self, old self) }
   }
 
   // Each method passes the rules on stored data, so a route that calls one needs no proof.
@@ -348,6 +351,33 @@ pub fn Checklist.lift_rejection(edit self, number: Int) {
   if @files[index].placement is not :rejected(_) { return }
   @files[index].placement = :leftover
   rematch(@slots, edit @files)
+}
+
+// Changes how many files a slot asks for. Confirmed files can't leave it, so it can't ask for fewer
+// than those.
+pub fn Checklist.set_count(edit self, slot: Size, count: Count) {
+  if slot >= @slots.size { fail CountRefusal.no_such_slot }
+  if count == @slots[slot].count { return }
+  if @slots.sum(each => each.count) - @slots[slot].count + count > max_files {
+    fail CountRefusal.too_many_wanted
+  }
+
+  if @files.count(file => file.placement == :confirmed(slot)) > count {
+    fail CountRefusal.count_below_confirmed
+  }
+
+  evict_guesses(edit @files, slot, count)
+  @slots[slot].count = count
+  rematch(@slots, edit @files)
+}
+
+// Makes leftovers of a slot's highest-numbered guesses, until it holds at most `count` files.
+fn evict_guesses(edit files: List<Upload>, slot: Size, count: Count) {
+  while matching.files_in(arrangement_of(files), slot) > count {
+    last = files.find_last_where(file => file.placement == :guessed(slot))
+      else panic("the slot has room for its confirmed files")
+    files[last].placement = :leftover
+  }
 }
 
 pub fn Checklist.file(self, number: Int) -> Upload {

@@ -91,6 +91,51 @@ test "a checklist that was saved with a hidden file is put right by its next upl
   expect list.files[0].placement == :guessed(0)
 }
 
+fn with_payslips(count: Count) -> Checklist {
+  var list = Checklist([Slot { name: "Payslips", keywords: ["payslip"], count }])
+  for i in 0..count { _ = list.add_named(FileName("payslip {i}.pdf")) }
+  list
+}
+
+test "a lower count sends the highest-numbered guesses away, and a higher one brings them back" {
+  var list = with_payslips(4)
+  list.confirm(4, 0)
+  list.set_count(0, 2)
+  expect list.placements() == [:guessed(0), :leftover, :leftover, :confirmed(0)]
+  list.set_count(0, 3)
+  expect list.placements() == [:guessed(0), :guessed(0), :leftover, :confirmed(0)]
+}
+
+test "a count can go down to the slot's confirmed files, and no lower" {
+  var list = with_payslips(3)
+  for number in [2, 3] { list.confirm(number, 0) }
+  before = copy list
+  expect list.set_count(0, each(0, 1)) fails :count_below_confirmed
+  expect list == before
+  list.set_count(0, 2)
+  expect list.placements() == [:leftover, :confirmed(0), :confirmed(0)] and list.is_complete()
+}
+
+test "a count needs a slot, and the slots ask for at most 500 files in all" {
+  var list = two_documents()
+  expect list.set_count(2, 1) fails :no_such_slot
+  expect list.set_count(0, 500) fails :too_many_wanted
+  list.set_count(1, 0)
+  list.set_count(0, 500)
+  expect list.set_count(1, 1) fails :too_many_wanted
+}
+
+test "a checklist that was saved with a hidden file is put right by a new count, but not its own" {
+  var list = Checklist([Slot { name: "Passport", keywords: ["passport"] }, Slot { name: "Other" }])
+  _ = list.add_named("passport.pdf")
+  list.files[0].placement = :guessed(1)
+
+  list.set_count(1, 1)
+  expect list.placements() == [:guessed(1)]
+  list.set_count(1, 2)
+  expect list.placements() == [:guessed(0)]
+}
+
 // Slot 0 wants a file with "a" in its name, slot 1 two with "b", and slot 2 one with "c". A file's
 // type has the same letters, so that a slot without keywords can take the same files.
 const lettered_types: List<file_names.FileType> = ["a", "b", "c", "ab", "ac", "bc", "abc"]
@@ -113,6 +158,7 @@ fn lettered_checklist(keyword_bits: Int) -> Checklist {
 
 type Index = Int where 0 <= it < 3
 type Number = Int where 1 <= it <= 6
+type SmallCount = Int where 0 <= it <= 3
 
 type Step =
   | add(Bool, Bool, Bool)
@@ -123,13 +169,12 @@ type Step =
   | withdraw(Number)
   | reject(Number)
   | lift(Number)
+  | set_count(Index, SmallCount)
 
 type Steps = List<Step> where it.size <= 60
 
 // What the spec says of a file, with no guesses.
 data ModelFile { number: Int, fits: List<Bool>, confirmed: Int? = none, is_rejected: Bool = false }
-
-const model_counts: List<Int> = [1, 2, 1]
 
 // Whether some assignment of these files leaves no slot wanting.
 fn model_can_fill(files: [ModelFile], wanted: [Int]) -> Bool {
@@ -148,7 +193,12 @@ fn model_can_fill(files: [ModelFile], wanted: [Int]) -> Bool {
 }
 
 // Returns whether the spec allows the step, and takes it if so.
-fn model_step(edit files: List<ModelFile>, step: Step, next_number: Int) -> Bool {
+fn model_step(
+  edit files: List<ModelFile>,
+  edit counts: List<Int>,
+  step: Step,
+  next_number: Int,
+) -> Bool {
   match step {
     :add(a, b, c) => files.push(ModelFile { number: next_number, fits: [a, b, c] })
     :remove(number) | :remove_as_staff(number) => {
@@ -163,7 +213,7 @@ fn model_step(edit files: List<ModelFile>, step: Step, next_number: Int) -> Bool
       if files[at].confirmed is some(fixed) { return fixed == slot }
       taken = files.count(file => file.confirmed == slot)
       if not (files[at].fits[slot] or step is :override(_, _)) { return false }
-      if taken == model_counts[slot] { return false }
+      if taken == counts[slot] { return false }
       files[at].confirmed = slot
     }
     :withdraw(number) => {
@@ -178,6 +228,10 @@ fn model_step(edit files: List<ModelFile>, step: Step, next_number: Int) -> Bool
     :lift(number) => {
       at = files.find_where(file => file.number == number) else return false
       files[at].is_rejected = false
+    }
+    :set_count(slot, count) => {
+      if files.count(file => file.confirmed == slot) > count { return false }
+      counts[slot] = count
     }
   }
 
@@ -198,6 +252,7 @@ fn Checklist.take_step(edit self, step: Step) -> Bool {
       :withdraw(number) => @withdraw_confirmation(number)
       :reject(number) => @reject(number, "Expired")
       :lift(number) => @lift_rejection(number)
+      :set_count(slot, count) => @set_count(slot, count)
     }
   } catch _ {
     return false
@@ -211,13 +266,13 @@ test "any history agrees with a model that tries every assignment" (steps: Steps
 }
 
 fn check_history(steps: Steps, take list: Checklist) {
-  var files = List<ModelFile>()
+  var files = List<ModelFile>(), counts: List<Int> = [1, 2, 1]
   for step in steps {
-    is_allowed = model_step(edit files, step, list.last_number + 1)
+    is_allowed = model_step(edit files, edit counts, step, list.last_number + 1)
     expect list.take_step(step) == is_allowed
-    expect list.is_fillable()
-      == model_can_fill(files.filter(file => not file.is_rejected), model_counts)
-    expect list.is_complete() == (files.count(file => file.confirmed is not none) == 4)
+    expect list.slots.map(slot => Int(slot.count)) == counts
+    expect list.is_fillable() == model_can_fill(files.filter(file => not file.is_rejected), counts)
+    expect list.is_complete() == (files.count(file => file.confirmed is not none) == counts.sum())
     expect list.files.size == files.size
     for i, file in list.files {
       confirmed: Int? = if file.placement is :confirmed(slot) { slot } else { none }
