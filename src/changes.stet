@@ -1,11 +1,12 @@
 // How a stored checklist may change. `State.rules` asks these of every route, so they compare the
 // checklists before and after, and call none of the methods that made the change.
 import ./checklist { Checklist, Upload }
+import ./slots { Slot }
 
 // `is_fair` as proofs see it. It's opaque so that a route's proof doesn't get lost in the details.
 pub spec fn may_become(before: Checklist, after: Checklist) -> Bool {
   opaque
-  before.slots == after.slots
+  keeps_slots(before, after)
     and keeps_files(before, after)
     and keeps_confirmations(before, after)
     and keeps_rejections(before, after)
@@ -15,11 +16,30 @@ pub spec fn may_become(before: Checklist, after: Checklist) -> Bool {
 pub fn is_fair(before: Checklist, after: Checklist) -> Bool {
   claim result == may_become(before, after)
 
-  before.slots == after.slots
+  keeps_slots(before, after)
     and keeps_files(before, after)
     and keeps_confirmations(before, after)
     and keeps_rejections(before, after)
     and keeps_numbers(before, after)
+}
+
+// The slots are as they were, unless the change sets one count, and does nothing else but shift
+// guesses.
+pub fn keeps_slots(before: Checklist, after: Checklist) -> Bool {
+  if before.slots == after.slots { return true }
+
+  differ_in_one_count(before.slots, after.slots)
+    and before.files.all(file => is_among(file, after.files))
+    and after.last_number == before.last_number
+    and has_decisions_of(before, after)
+    and has_decisions_of(after, before)
+}
+
+fn differ_in_one_count(before: [Slot], after: [Slot]) -> Bool {
+  before.size == after.size and any changed in 0..before.size {
+    after[changed] == Slot { ..before[changed], count: after[changed].count }
+      and every index, slot in before { index == changed or after[index] == slot }
+  }
 }
 
 // Every file is still there, unless the change removes one that isn't confirmed, and adds none.
@@ -64,14 +84,19 @@ pub fn keeps_numbers(before: Checklist, after: Checklist) -> Bool {
 // `has_same_decisions` as proofs see it.
 pub spec fn decides_nothing(before: Checklist, after: Checklist) -> Bool {
   opaque
-  has_decisions_of(before, after) and has_decisions_of(after, before)
+  before.slots == after.slots
+    and has_decisions_of(before, after)
+    and has_decisions_of(after, before)
 }
 
-// The same files are confirmed in the same slots, and rejected for the same reasons.
+// The slots ask for as many files, and the same files are confirmed in the same slots, and rejected
+// for the same reasons.
 pub fn has_same_decisions(before: Checklist, after: Checklist) -> Bool {
   claim result == decides_nothing(before, after)
 
-  has_decisions_of(before, after) and has_decisions_of(after, before)
+  before.slots == after.slots
+    and has_decisions_of(before, after)
+    and has_decisions_of(after, before)
 }
 
 fn has_decisions_of(list: Checklist, other: Checklist) -> Bool {

@@ -74,7 +74,7 @@ pub State is saved_state.Stored {
         (was, now) => changes.has_same_decisions(was.checklist, now.checklist),
       )
     kept_guests_keep_decisions = tx.keeps_rule(
-      "a guest can't make, alter or end a confirmation or a rejection",
+      "a guest can't change a count, or make, alter or end a confirmation or a rejection",
       guests_keep_decisions,
     )
     proved require kept_guests_keep_decisions

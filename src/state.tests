@@ -89,6 +89,12 @@ test "a guest can't make, alter or end a rejection" {
   expect not rules_allow("a", 0, holding(after_steps(before)), holding(after_steps(after)))
 }
 
+test "only staff can change a count" {
+  after = each("+a 0#0", "+a 0#2", "+a 1#0")
+  expect staff_may_replace("+a", after)
+  expect not rules_allow("a", 0, holding(after_steps("+a")), holding(after_steps(after)))
+}
+
 test "a guest can add and remove files beside a rejected one" {
   after = after_steps(each("+a +b 2!old +c", "+a +b 2!old -1"))
   expect rules_allow("a", 0, holding(after_steps("+a +b 2!old")), holding(after))
@@ -99,6 +105,7 @@ test "a guest can add and remove files beside a rejected one" {
 // - -1 removes file 1.
 // - 1>0 confirms file 1 in slot 0.
 // - 1!old rejects file 1 with the reason "old".
+// - 0#2 sets slot 0's count to 2.
 fn after_steps(steps: Str) -> Checklist {
   var list = Checklist([Slot { name: "Lease" }, Slot { name: "Deed" }])
   for step in steps.words() {
@@ -110,6 +117,9 @@ fn after_steps(steps: Str) -> Checklist {
       list.remove(step[1].to_digit(10) else panic("not a number"))
     } else if step[1] == '!' {
       list.reject(step[0].to_digit(10) else panic("not a number"), checklist.Reason(step[2..]))
+    } else if step[1] == '#' {
+      (slot, count) = (step[0].to_digit(10), step[2].to_digit(10))
+      list.set_count(slot else panic("not a slot"), count else panic("not a count"))
     } else {
       (number, slot) = (step[0].to_digit(10), step[2].to_digit(10))
       list.confirm(number else panic("not a number"), slot else panic("not a slot"))
@@ -153,10 +163,45 @@ test "a keyword with nothing to search for can't be in a new request, but a save
   expect rules_allow("a", 0, holding(saved), holding(edited))
 }
 
-test "a request's title and slots never change" {
+test "a request's title and slots never change, apart from the counts" {
   before = holding(after_steps(""))
   for after in [holding(after_steps(""), "Loan"), holding(Checklist([Slot { name: "Lease" }]))] {
     expect not rules_allow("sam", staff_role, before, after)
+  }
+}
+
+test "a new count changes no other slot, and nothing else that its slot asks for" {
+  (lease, deed) = (Slot { name: "Lease", count: 2 }, Slot { name: "Deed" })
+  before = holding(after_steps(""))
+  expect rules_allow("sam", staff_role, before, holding(Checklist([copy lease, copy deed])))
+
+  changed: List<slots.Slots> = [
+    [Slot { ..lease, name: "Rent" }, copy deed],
+    [Slot { ..lease, types: ["pdf"] }, copy deed],
+    [Slot { ..lease, keywords: ["lease"] }, copy deed],
+    [Slot { ..lease, min_bytes: 2 }, copy deed],
+    [Slot { ..lease, max_bytes: 2 }, copy deed],
+    [copy lease, Slot { ..deed, count: 2 }],
+    [copy lease, Slot { ..deed, name: "Will" }],
+    [copy lease, copy deed, copy deed],
+  ]
+  for after in changed {
+    expect not rules_allow("sam", staff_role, before, holding(Checklist(after)))
+  }
+}
+
+test "a new count adds and loses no file, and makes and ends no confirmation or rejection" {
+  expect staff_may_replace("+a +b +c 1>0 2!old", "+a +b +c 1>0 2!old 1#0")
+  for (before, after) in [
+    ("+a", "+a -1 0#0"),
+    ("+a", "+a +b 0#2"),
+    ("+a 1>0", "+a 0#0"),
+    ("+a", "+a 1>0 0#2"),
+    ("+a 1!old", "+a 0#2"),
+    ("+a", "+a 1!old 0#0"),
+  ] {
+    expect not changes.keeps_slots(after_steps(before), after_steps(after))
+    expect not staff_may_replace(before, after)
   }
 }
 
