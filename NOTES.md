@@ -36,8 +36,9 @@
 - Where a lower count makes guesses leave a slot, the highest-numbered go first. The files are matched
   again after any new count, so one that left may come back by shifting another. Setting the count that
   a slot already has changes nothing.
-- A count that isn't a whole number from 0 to 500 gets 400, even if the request or the slot doesn't
-  exist (404). So does one that makes the slots ask for more than 500 files in all.
+- A count that isn't a whole number from 0 to 500 gets 400 before the request or the slot is looked
+  for, but a slot number below 1 or above 100 gets 404 first. A body that isn't a JSON object gets 400
+  with no field, as on the other routes.
 - A slot with a count of 0 keeps its number and its place in the report, is never a gap, and counts as
   full, so nothing can be confirmed in it (`slot_is_full`). A file's `fits` still lists it. A request
   whose counts are all 0 is complete.

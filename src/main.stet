@@ -26,6 +26,7 @@ claim never uses Checklist.confirm except [uploads.confirm]
 claim never uses Checklist.withdraw_confirmation except [uploads.withdraw_confirmation]
 claim never uses Checklist.reject except [uploads.reject]
 claim never uses Checklist.lift_rejection except [uploads.lift_rejection]
+claim never uses Checklist.set_count except [requests.set_count]
 
 fn add_routes(edit router: http.Router<Text>) {
   requests.add_routes(edit router)

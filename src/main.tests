@@ -66,6 +66,10 @@ fn reject(guest: Guest, file: Int, reason: Str) -> Reply {
 
 fn lift(guest: Guest, file: Int) -> Reply { staff().delete("{guest.path}/files/{file}/rejection") }
 
+fn set_count(guest: Guest, slot: Int, count: Int) -> Reply {
+  staff().put("{guest.path}/slots/{slot}/count", json.object().put("count", count).finish())
+}
+
 // How many files await staff in the newest request.
 fn to_review() -> Int { staff().get("/requests").int_at("requests.0.to_review") }
 
@@ -703,6 +707,161 @@ test "a reason has 1 to 500 characters, and takes one line of the summary" with 
   })
 }
 
+test "two payslips will do once staff lower the count" with scenarios {
+  with_server(() => {
+    ann = invite("ann", `[{"name":"Payslips","keywords":["payslip"],"count":3}]`)
+    for name in ["payslip oct.pdf", "payslip nov.pdf"] { _ = ann.upload(name) }
+    expect ann.gaps() == "Payslips 1"
+
+    reply = set_count(ann, 1, 2)
+    expect reply.status() == 200 and reply.int_at("slots.0.wanted.count") == 2
+    expect reply.json_at("gaps") == "[]"
+    expect reply.json_at("fillable") == "true" and reply.json_at("complete") == "false"
+    listed = staff().get("/requests")
+    expect listed.json_at("requests.0.fillable") == "true"
+      and listed.json_at("requests.0.complete") == "false"
+
+    repeated = set_count(ann, 1, 2)
+    expect repeated.status() == 200 and repeated.body == reply.body
+    power_loss()
+    start([])
+    expect ann.report().body == reply.body
+  })
+}
+
+test "a higher count reopens a complete request, and renames its confirmed file" with scenarios {
+  with_server(() => {
+    ann = invite("ann", `[{"name":"Photo ID","keywords":["passport"]}]`)
+    for name in ["passport.jpg", "IMG_4412.jpg"] { _ = ann.upload_bytes(name, jpeg(name)) }
+    _ = confirm(ann, 1, 1)
+    expect ann.report().json_at("complete") == "true"
+
+    reply = set_count(ann, 1, 2)
+    expect reply.json_at("fillable") == "false" and reply.json_at("complete") == "false"
+    download = staff().get("{ann.path}/files/1")
+    expect download.header("content-disposition").contains(`filename="01-photo-id-1.jpg"`)
+    summary = staff().get("{ann.path}/summary").body
+    expect summary.lines().has(`- Photo ID: 1 of 2 missing ("passport" in its name)`)
+
+    expect override(ann, 2, 1).text_at("tidy_name") == "01-photo-id-2.jpg"
+    expect ann.report().json_at("complete") == "true"
+  })
+}
+
+test "payslips go to Other as their count falls, and come back when it rises" with scenarios {
+  with_server(() => {
+    ann = invite("ann", `[{"name":"Payslips","keywords":["payslip"],"count":3},{"name":"Other"}]`)
+    for month in ["oct", "nov", "dec"] { _ = ann.upload("payslip {month}.pdf") }
+    expect set_count(ann, 2, 2).status() == 200
+    expect ann.placements() == "1 guessed in 1, 2 guessed in 1, 3 guessed in 1"
+
+    _ = set_count(ann, 1, 2)
+    expect ann.placements() == "1 guessed in 1, 2 guessed in 1, 3 guessed in 2"
+    expect ann.gaps() == "Other 1"
+
+    reply = set_count(ann, 1, 1)
+    expect ann.placements() == "1 guessed in 1, 2 guessed in 2, 3 guessed in 2"
+    expect reply.text_at("slots.0.files.0.tidy_name") == "01-payslips.pdf"
+    expect reply.json_at("fillable") == "true"
+
+    _ = set_count(ann, 1, 3)
+    expect ann.placements() == "1 guessed in 1, 2 guessed in 1, 3 guessed in 1"
+    expect ann.gaps() == "Other 2"
+  })
+}
+
+test "a guess that has to leave its slot comes back if another can make way" with scenarios {
+  with_server(() => {
+    ann = invite(
+      "ann",
+      `
+        [
+          {"name":"Identity","keywords":["passport","license"],"count":2},
+          {"name":"Right to drive","keywords":["license"],"count":2}
+        ]
+        `,
+    )
+    for name in ["license.pdf", "passport.pdf"] { _ = ann.upload(name) }
+    expect ann.placements() == "1 guessed in 1, 2 guessed in 1"
+
+    _ = set_count(ann, 1, 1)
+    expect ann.placements() == "2 guessed in 1, 1 guessed in 2" and ann.gaps() == "Right to drive 1"
+    expect set_count(ann, 2, 1).json_at("fillable") == "true"
+  })
+}
+
+test "a slot with a count of 0 isn't needed, and takes a file when it's raised" with scenarios {
+  with_server(() => {
+    ann = invite(
+      "ann",
+      `[{"name":"Passport","keywords":["passport"]},{"name":"Gift letter","keywords":["gift"]}]`,
+    )
+    _ = ann.upload("passport.pdf")
+    _ = confirm(ann, 1, 1)
+    reply = set_count(ann, 2, 0)
+    expect reply.json_at("complete") == "true" and reply.json_at("gaps") == "[]"
+    expect reply.int_at("slots.1.number") == 2 and reply.int_at("slots.1.wanted.count") == 0
+    expect reply.json_at("slots.1.files") == "[]"
+
+    _ = ann.upload("gift.pdf")
+    for _ in 0..2 {
+      expect ann.placements() == "1 confirmed in 1, 2 leftover"
+      expect ann.report().json_at("leftovers.0.fits") == "[2]"
+      expect staff().get("{ann.path}/summary").body.contains("no room in Gift letter\n")
+      for refusal in [confirm(ann, 2, 2), override(ann, 2, 2)] {
+        expect refusal.status() == 409 and refusal.text_at("error") == "slot_is_full"
+      }
+
+      power_loss()
+      start([])
+    }
+
+    raised = set_count(ann, 2, 1)
+    expect ann.placements() == "1 confirmed in 1, 2 guessed in 2"
+    expect raised.json_at("fillable") == "true" and raised.json_at("complete") == "false"
+  })
+}
+
+test "only staff set a count, from 0 to 500, and for at most 500 files in all" with scenarios {
+  with_server(() => {
+    ann = invite("ann", `[{"name":"Receipts","count":499},{"name":"Other"}]`)
+    (path, report) = ("{ann.path}/slots/2/count", ann.report())
+    for count in ["2", "-1", "501", "1.5", `"two"`, "null"] {
+      reply = staff().put(path, "\{\"count\":{count}}")
+      expect reply.status() == 400 and reply.text_at("field") == "count"
+    }
+
+    missing = staff().put(path, `{}`)
+    expect missing.status() == 400 and missing.text_at("field") == "count"
+    for slot in [3, 0, -1, 101, Int.min_value()] { expect set_count(ann, slot, 1).status() == 404 }
+    expect set_count(Guest { ..ann, path: "/requests/nothing" }, 1, 1).status() == 404
+    expect ann.client.put(path, `{"count":0}`).status() == 403
+    expect anonymous().put(path, `{"count":0}`).status() == 401
+    expect ann.report().body == report.body
+
+    expect set_count(ann, 1, 498).status() == 200 and set_count(ann, 2, 2).status() == 200
+    expect ann.gaps() == "Receipts 498, Other 2"
+  })
+}
+
+test "a count can't go below the slot's confirmed files until one is withdrawn" with scenarios {
+  with_server(() => {
+    ann = invite("ann", payslips_and_other)
+    for name in ["payslip.pdf", "scan.pdf"] { _ = ann.upload(name) }
+    expect confirm(ann, 1, 1).status() == 200 and override(ann, 2, 1).status() == 200
+    report = ann.report()
+    for count in [0, 1] {
+      refusal = set_count(ann, 1, count)
+      expect refusal.status() == 409 and refusal.text_at("error") == "count_below_confirmed"
+    }
+
+    expect ann.report().body == report.body
+    _ = staff().delete("{ann.path}/files/1/confirmation")
+    expect set_count(ann, 1, 1).status() == 200
+    expect ann.placements() == "2 confirmed in 1, 1 guessed in 2"
+  })
+}
+
 // The journal of the last version that had no overrides or rejections, without its padding.
 const old_journal: [(Str, [u8])] = embed "../test/saved_before_overrides/"
 
@@ -1049,6 +1208,7 @@ fn set_up_customer(name: Str) -> Customer {
       "GET POST /requests",
       "DELETE /requests/:id",
       "/requests/:id/token",
+      "/requests/:id/slots/:number/count",
       "/requests/:id/files/:number/confirmation",
       "/requests/:id/files/:number/rejection",
     ],
@@ -1068,6 +1228,7 @@ test "no sequence of calls breaks a rule or panics" (seed: request_search.Seed) 
 fn try_as_outsider(outsider: TestClient, victim: Guest) {
   _ = outsider.post("/requests", `{"title":"Loan for ann","slots":[{"name":"Identity"}]}`)
   _ = outsider.post("{victim.path}/token", "")
+  _ = outsider.put("{victim.path}/slots/1/count", `{"count":0}`)
   _ = outsider.delete("{victim.path}/files/1/confirmation")
   _ = outsider.put("{victim.path}/files/1/rejection", `{"reason":"Expired"}`)
   _ = outsider.delete("{victim.path}/files/1/rejection")

@@ -7,9 +7,9 @@ import server/http { Response, SignedIn, Staff }
 import server/private_rows { Private }
 import server/verbs { Verbs }
 import ./access
-import ./checklist { Checklist }
+import ./checklist { Checklist, CountRefusal }
 import ./report { Overview, Report }
-import ./slots { Slot, Slots }
+import ./slots { Count, Slot, SlotNumber, Slots }
 import ./state { database, Request, State, Title }
 import ./summary
 
@@ -22,6 +22,7 @@ pub fn add_routes(edit router: http.Router<Text>) {
   router.write("DELETE /requests/:id", delete)
   router.read("GET /requests/:id/summary", download_summary)
   router.write("POST /requests/:id/token", replace_token)
+  router.write("PUT /requests/:id/slots/:number/count", set_count)
 }
 
 type NewCount = Int where 1 <= it <= slots.max_files
@@ -106,6 +107,36 @@ fn download_summary(caller: SignedIn<Text>, call: http.Request, id: Str) -> Resp
   // It can run to megabytes, so it's written inside the read, where other calls get their turns.
   text = database.read(call, state => summary.of(report_for(state, caller, id)))
   http.download("summary.txt", text.into_bytes())
+}
+
+data CountChange is Json { count: Count }
+
+fn set_count(
+  staff: Staff<Text>,
+  call: http.Request,
+  id: Str,
+  number: SlotNumber,
+  change: CountChange,
+) -> Response {
+  database.write(call, staff, (state, _) => {
+    var request = access.request(state, http.caller_of_staff(staff), id)
+    request.checklist.set_count(number - 1, change.count) catch refusal { fail error_for(refusal) }
+    response = http.json_of(200, report.of_request(id, request))
+    state.requests.put(id, Private(id, request))
+    response
+  })
+}
+
+fn error_for(refusal: CountRefusal) -> error.Error {
+  match refusal {
+    :no_such_slot => error.not_found()
+    :too_many_wanted => error.with_field(
+      error.bad_request("can't make the slots ask for more than {slots.max_files} files in all"),
+      "count",
+    )
+    :count_below_confirmed =>
+      error.conflict("More files than that are confirmed in the slot.", code: "{refusal}")
+  }
 }
 
 // Its files are deleted with it, whether or not they're confirmed.

@@ -26,6 +26,7 @@ pub fn are_searchable(all_slots: [Slot]) -> Bool {
 pub type FileTypes = List<FileType> where it.size <= 20, "must have at most 20 types"
 pub type Keywords = List<Keyword> where it.size <= 20, "must have at most 20 keywords"
 pub type ByteLimit = Int where 1 <= it <= max_file_bytes
+pub type SlotNumber = Int where 1 <= it <= max_slots
 pub type Count = Int where 0 <= it <= max_files  // 0 means that the slot isn't needed.
 
 // An empty list of types or of keywords allows any.

@@ -10,7 +10,7 @@ import ./changes
 import ./checklist { Checklist, Reason, Refusal }
 import ./file_names { FileName, FileType }
 import ./report
-import ./slots { Description, max_file_bytes }
+import ./slots { Description, SlotNumber, max_file_bytes }
 import ./state { database, State, staff_role }
 import ./tidy_names
 
@@ -194,7 +194,6 @@ pub fn remove_file(
   })
 }
 
-type SlotNumber = Int where 1 <= it <= slots.max_slots
 data Confirmation is Json { slot: SlotNumber, override: Bool = false }
 
 fn confirm(
