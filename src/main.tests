@@ -862,6 +862,35 @@ test "a count can't go below the slot's confirmed files until one is withdrawn" 
   })
 }
 
+test "of a confirmation and a count of 0 for its slot, just one succeeds" with scenarios {
+  with_server(() => {
+    ann = invite("ann", just_passport)
+    _ = ann.upload("passport.pdf")
+    statuses = simulate(only: [], () => tasks.map_index(3, i => match i {
+      0 => confirm(ann, 1, 1).status()
+      1 => set_count(ann, 1, 0).status()
+      else => ann.upload("passport new.pdf").status()
+    }))
+
+    expect match statuses {
+      [200, 409, 201] => ann.placements() == "1 confirmed in 1, 2 leftover"
+      [409, 200, 201] => ann.placements() == "1 leftover, 2 leftover"
+      else => false
+    }
+  })
+}
+
+test "of two counts that can't both fit in 500, just one succeeds" with scenarios {
+  with_server(() => {
+    ann = invite("ann", payslips_and_other)
+    statuses =
+      simulate(only: [], () => { tasks.map_index(2, i => set_count(ann, i + 1, 300).status()) })
+
+    expect (statuses, ann.gaps()) is ([200, 400], "Payslips 300, Other 1")
+      | ([400, 200], "Payslips 2, Other 300")
+  })
+}
+
 // The journal of the last version that had no overrides or rejections, without its padding.
 const old_journal: [(Str, [u8])] = embed "../test/saved_before_overrides/"
 
@@ -886,6 +915,8 @@ test "a request that was saved before overrides and rejections opens as it was" 
       - leftover-3-cat.pdf: sent as "cat.pdf", fits no slot
 
       `
+
+    expect staff().put("{path}/slots/3/count", `{"count":0}`).json_at("fillable") == "true"
   })
 }
 
@@ -966,6 +997,23 @@ test "whatever fails, an acknowledged override, rejection or lifting stays done"
   })
 }
 
+test "whatever fails, an acknowledged count stays set, and the guesses agree with it"
+    with scenarios {
+  set_time_limit(5m)
+  with_server(() => {
+    ann = invite("ann", payslips_and_other)
+    for name in ["payslip oct.pdf", "payslip nov.pdf"] { _ = ann.upload(name) }
+    reply = simulate(() => set_count(ann, 1, 0))
+
+    power_loss()
+    start([])
+    count = ann.report().int_at("slots.0.wanted.count")
+    if reply.end is :status(200) { expect count == 0 }
+    expect (count, ann.placements()) is (0, "1 guessed in 2, 2 leftover")
+      | (2, "1 guessed in 1, 2 guessed in 1")
+  })
+}
+
 test "a file outlasts the removal of another guest's copy of it" with scenarios {
   with_server(() => {
     (ann, bo, cy) = (invite("ann"), invite("bo"), invite("cy"))
@@ -994,10 +1042,9 @@ table Kind     | file_name: Str         | padding: Size | fits: Str {
   too_large    | "payslip.pdf"          | 1000          | ""
 }
 
-const usual_counts: List<Int> = [1, 1, 2]
-
 type FileNumber = Int where 1 <= it <= 4
 type UsualSlot = Int where 1 <= it <= 3
+type SmallCount = Int where 0 <= it <= 3
 
 type Action =
   | upload(Kind)
@@ -1008,6 +1055,7 @@ type Action =
   | withdraw(FileNumber)
   | reject(FileNumber, checklist.Reason)
   | lift(FileNumber)
+  | set_count(UsualSlot, SmallCount)
   | lose_power
 
 type Kinds = List<Kind> where it.size <= 5
@@ -1021,7 +1069,12 @@ data ModelFile {
   reason: Text? = none,
 }
 
-data Model { guest: Guest, files: List<ModelFile> = [], uploads: Int = 0 }
+data Model {
+  guest: Guest,
+  counts: List<Int> = [1, 1, 2],
+  files: List<ModelFile> = [],
+  uploads: Int = 0,
+}
 
 fn ModelFile.awaits_review(self) -> Bool { @confirmed is none and @reason is none }
 
@@ -1074,7 +1127,7 @@ fn Model.act(edit self, action: Action) {
       at = @position(number, status) else return
       others = @files.count(file => file.number != number and file.confirmed == slot)
       may_go = @files[at].may_go_in(slot) or (is_override and @files[at].awaits_review())
-      is_fair = may_go and others < usual_counts[slot - 1]
+      is_fair = may_go and others < @counts[slot - 1]
       expect status == if is_fair { 200 } else { 409 }
       if is_fair { @files[at].confirmed = slot }
     }
@@ -1095,6 +1148,15 @@ fn Model.act(edit self, action: Action) {
       at = @position(number, status) else return
       expect status == 200
       @files[at].reason = none
+    }
+    :set_count(slot, count) => {
+      reply = set_count(@guest, slot, count)
+      is_fair = @files.count(file => file.confirmed == slot) <= count
+      expect reply.status() == if is_fair { 200 } else { 409 }
+      if is_fair {
+        expect reply.body == @guest.report().body
+        @counts[slot - 1] = count
+      }
     }
     :lose_power => {
       power_loss()
@@ -1142,26 +1204,26 @@ fn Model.check_report(self) {
   seen = json.decode<Seen>(@guest.report().body)
   var gaps = List<SeenGap>()
   for index, slot in seen.slots {
-    missing = usual_counts[index] - slot.files.size
+    missing = @counts[index] - slot.files.size
     expect missing >= 0 and slot.files.all(file => file.slot == index + 1)
     if missing > 0 { gaps.push(SeenGap { slot: index + 1, missing }) }
   }
 
-  placed = seen.slots.flat_map(slot => slot.files)
+  (placed, wanted) = (seen.slots.flat_map(slot => slot.files), @counts.sum())
   expect seen.slots.size == 3 and seen.gaps == gaps
   expect seen.leftovers.all(file => file.slot is none and file.status == "leftover")
   expect seen.rejected.all(file => file.slot is none and file.status == "rejected")
   expect seen.rejected.map(file => file.number)
     == @files.filter(file => file.reason is not none).map(file => file.number)
-  expect placed.size == most_places(@files, usual_counts)
-  expect seen.fillable == (placed.size == 4)
-  expect seen.complete == (@files.count(file => file.confirmed is not none) == 4)
+  expect placed.size == most_places(@files, @counts)
+  expect seen.fillable == (placed.size == wanted)
+  expect seen.complete == (@files.count(file => file.confirmed is not none) == wanted)
 
   summary = @guest.client.get("{@guest.path}/summary").body
   shown = seen.files().sorted_by(file => file.number)
   expect shown.size == @files.size
     and summary.lines().count(line => line.contains("sent as")) == @files.size
-  expect summary.contains("Still missing: {4 - placed.size} file") == not seen.fillable
+  expect summary.contains("Still missing: {wanted - placed.size} file") == not seen.fillable
   for index, file in @files {
     view = shown[index]
     expect (view.number, view.name, view.bytes)
