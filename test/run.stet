@@ -86,6 +86,28 @@ fn try_size_limits(staff: web.Client) {
   _ = staff.request("/requests/{id}", web.Request { method: "DELETE" })
 }
 
+// Returns the report that the server answers with.
+fn set_count(staff: web.Client, id: Str, slot: Int, count: Int) -> Report {
+  body = json.object().put("count", count).finish()
+  call = web.Request { method: "PUT", body: :json(body) }
+  json.decode<Report>(staff.request("/requests/{id}/slots/{slot}/count", call).body)
+}
+
+// Has one slot take all the files and give them up, each in one call, and then restores the counts.
+fn change_counts(staff: web.Client, id: Str) {
+  for slot in 1..=slot_count { _ = set_count(staff, id, slot, 0) }
+  if not set_count(staff, id, 1, slot_count * files_per_slot).fillable {
+    panic("the first slot should take every file")
+  }
+
+  if not set_count(staff, id, 1, 0).complete { panic("no slot should be needed") }
+  for slot in 1..=slot_count {
+    if not set_count(staff, id, slot, files_per_slot).fillable {
+      panic("a leftover should fill each new place")
+    }
+  }
+}
+
 // Rejects that many files with the longest reason, and then places the last of them by override.
 fn overrule_files(staff: web.Client, id: Str, file_count: Int) {
   delete = web.Request { method: "DELETE" }
@@ -142,6 +164,7 @@ fn main() {
   }
 
   if try_upload(guest, id, "%PDF-1.7\n501") != 409 { panic("a 501st file should be refused") }
+  change_counts(staff, id)
 
   _ = staff.request("/requests/{id}/files/1/confirmation", web.Request {
     method: "PUT",
