@@ -356,6 +356,29 @@ pub fn Checklist.lift_rejection(edit self, number: Int) {
 // Changes how many files a slot asks for. Confirmed files can't leave it, so it can't ask for fewer
 // than those.
 pub fn Checklist.set_count(edit self, slot: Size, count: Count) {
+  claim if slot >= (old @slots).size {
+    fails :no_such_slot
+  } else if count == (old @slots)[slot].count {
+    succeeds and identical(self, old self)
+  } else if (old @slots).sum(each => each.count) - (old @slots)[slot].count + count > 500 {
+    fails :too_many_wanted
+  } else if confirmed_in(old @files, slot) > count {
+    fails :count_below_confirmed
+  } else {
+    succeeds
+  }
+
+  claim if succeeds {
+    @slots.size == (old @slots).size and every index, was in old @slots {
+      @slots[index] == if index == slot { Slot { ..was, count } } else { was }
+    }
+  }
+
+  claim differ_in_guesses(old @files, @files) and @last_number == old @last_number
+
+  // Even if it wasn't before, the checklist is as full as the new counts allow.
+  claim if @slots != old @slots { is_fullest(@slots, @files) }
+
   if slot >= @slots.size { fail CountRefusal.no_such_slot }
   if count == @slots[slot].count { return }
   if @slots.sum(each => each.count) - @slots[slot].count + count > max_files {
@@ -367,13 +390,26 @@ pub fn Checklist.set_count(edit self, slot: Size, count: Count) {
   }
 
   evict_guesses(edit @files, slot, count)
+
+  // allow(slow-guard): A request has at most 100 slots.
   @slots[slot].count = count
   rematch(@slots, edit @files)
 }
 
 // Makes leftovers of a slot's highest-numbered guesses, until it holds at most `count` files.
 fn evict_guesses(edit files: List<Upload>, slot: Size, count: Count) {
+  proved require confirmed_in(files, slot) <= count
+  claim load(assigned(files), slot) == min(load(assigned(old files), slot), count)
+  claim evicts_last_guesses(old files, files, slot)
+  claim every other: Int {
+    load(assigned(files), other) <= load(assigned(old files), other)
+  }
+
+  claim terminates
+
   while matching.files_in(arrangement_of(files), slot) > count {
+    decreases load(assigned(files), slot)
+
     last = files.find_last_where(file => file.placement == :guessed(slot))
       else panic("the slot has room for its confirmed files")
     files[last].placement = :leftover

@@ -86,6 +86,16 @@ spec fn only_guess_differs(before: Upload, after: Upload) -> Bool {
         and after.placement is :leftover | :guessed(_)))
 }
 
+// The two lists are the same, except that the slot's last few guesses may have become leftovers.
+spec fn evicts_last_guesses(before: [Upload], after: [Upload], slot: Size) -> Bool {
+  before.size == after.size and every index, file in before {
+    identical(after[index], file)
+      or (file.placement == :guessed(slot)
+        and identical(after[index], Upload { ..file, placement: :leftover })
+        and every later in index..after.size { after[later].placement != :guessed(slot) })
+  }
+}
+
 // Whether the file is still there with the same name and contents, wherever it's placed.
 spec fn is_kept(file: Upload, files: [Upload]) -> Bool {
   any later in files {

@@ -37,27 +37,28 @@ data NewSlot {
   max_bytes: slots.ByteLimit = slots.max_file_bytes,
 } where min_bytes <= max_bytes, "can't have min_bytes above max_bytes"
 
-fn NewSlot.to_slot(self) -> Slot {
-  NewSlot { name, count, types, keywords, min_bytes, max_bytes } = self
-  Slot { name, count, types, keywords, min_bytes, max_bytes }
-}
-
 type NewSlots = List<NewSlot>
   where 1 <= it.size <= slots.max_slots and it.sum(slot => slot.count) <= slots.max_files,
     "must have 1 to 100 slots, which ask for at most 500 files in all"
+
+fn to_slots(new_slots: NewSlots) -> Slots {
+  Slots(new_slots.map(slot => {
+    NewSlot { name, count, types, keywords, min_bytes, max_bytes } = slot
+    Slot { name, count, types, keywords, min_bytes, max_bytes }
+  }))
+}
 
 data NewRequest is Json { title: Title, slots: NewSlots }
 data Invitation is Json { id: Text }  // The guest's token is added as the response is sent.
 
 fn create(staff: Staff<Text>, call: http.Request, new: NewRequest) -> Response {
-  all_slots = Slots(new.slots.map(slot => slot.to_slot()))
-  check_keywords(all_slots)
+  check_keywords(new.slots)
   token = auth.new_token()
   response = database.write(call, staff, (state, tx) => {
     id = tx.new_id()
     state.requests.insert(id, Private(id, Request {
       title: new.title,
-      checklist: Checklist(all_slots),
+      checklist: Checklist(to_slots(new.slots)),
     }))
 
     state.token_hashes.insert(id, codec.hex(token.hash))
@@ -67,10 +68,12 @@ fn create(staff: Staff<Text>, call: http.Request, new: NewRequest) -> Response {
   response.with_token("guest_token", token)
 }
 
-fn check_keywords(all_slots: Slots) {
-  claim succeeds == slots.are_searchable(all_slots)
+fn check_keywords(new_slots: NewSlots) {
+  claim succeeds == every slot in new_slots {
+    every keyword in slot.keywords { slots.is_searchable(keyword) }
+  }
 
-  for index, slot in all_slots {
+  for index, slot in new_slots {
     at = slot.keywords.find_where(keyword => not slots.is_searchable(keyword)) else continue
     refusal = error.bad_request("must have a letter or a digit")
     fail error.with_field(refusal, "slots[{index}].keywords[{at}]")
