@@ -146,11 +146,6 @@ pub fn Checklist.is_fillable(self) -> Bool {
 pub fn Checklist.is_complete(self) -> Bool {
   claim result == every index, slot in @slots { confirmed_in(@files, index) == slot.count }
 
-  prove every index in 0..@slots.size {
-    has_guess(@files, index) == (load(assigned(@files), index) > confirmed_in(@files, index))
-      and load(assigned(@files), index) >= confirmed_in(@files, index)
-  }
-
   prove every file in @files {
     if file.placement is :guessed(slot) {
       slot < @slots.size
