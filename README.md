@@ -71,6 +71,14 @@ The guest then sees:
 
     Leftovers: none
 
+Staff decide that one payslip will do, so they change the slot's count:
+
+    curl -X PUT $REQUEST/slots/3/count -H "$STAFF" --json '{"count": 1}'
+
+That answers with the report, which now has no gaps, and file 3 becomes 03-payslips.pdf. A count of 0
+means that the slot isn't needed. A count can't go below the number of files that are confirmed in the
+slot (409), so withdraw a confirmation first.
+
 To download every file under its tidy name:
 
     curl -s $REQUEST -H "$STAFF" |
@@ -87,6 +95,7 @@ To download every file under its tidy name:
 | `GET /requests/:id/summary` | both | The report as a text file |
 | `DELETE /requests/:id` | staff | Deletes it with all of its files |
 | `POST /requests/:id/token` | staff | Replaces the guest's token |
+| `PUT /requests/:id/slots/:number/count` | staff | Sets how many files a slot asks for, with `{"count": n}` from 0 to 500. Matches the files again, and returns the report |
 | `POST /requests/:id/files?name=…` | both | Uploads the body as a file |
 | `GET /requests/:id/files/:number` | both | Downloads a file under its tidy name |
 | `DELETE /requests/:id/files/:number` | both | Removes a file that isn't confirmed. Only staff can remove a rejected one |
@@ -96,7 +105,8 @@ To download every file under its tidy name:
 | `DELETE /requests/:id/files/:number/rejection` | staff | Lifts the rejection, and matches it again |
 
 A slot needs a `name`. It may have `types` (extensions), `keywords` (any one will do), `min_bytes`,
-`max_bytes` and a `count`, which is 1 by default. Slots and files are numbered from 1.
+`max_bytes` and a `count`, which is 1 by default and can't start at 0. Slots and files are numbered
+from 1.
 
 A keyword is looked for in a file's name before its extension, and needn't be a whole word: "bank"
 takes Citibank.pdf. Case, accents and invisible characters are ignored, and a run of punctuation counts
@@ -151,6 +161,12 @@ The checklist (src/checklist.stet, src/matching.stet):
   just if the file is missing, rejected or confirmed elsewhere, or doesn't fit, or the slot is full of
   confirmed files. An override excuses not fitting, unless the file is empty or there's no such slot.
   A refused change leaves the checklist as it was, and so does a repeated confirmation.
+- A count is refused just if there's no such slot, the slots would ask for more than 500 files, or more
+  files than that count are confirmed in the slot. Otherwise the slot gets that count, nothing else
+  about any slot changes, and every file is kept, with only guesses and leftovers moving. No assignment
+  then fills more places under the new counts. Setting the count that a slot has changes nothing.
+- Before the files are matched again, a lower count takes just enough guesses out of the slot, and
+  they're its highest-numbered. Where they end up is only tested.
 - A removed file is gone, and no other is. A withdrawn confirmation is gone, and no other confirmed
   file ever shifts. Only confirming a file makes it confirmed.
 - A rejection lasts, with its reason, until that file is rejected again, has it lifted or is removed.
@@ -158,16 +174,19 @@ The checklist (src/checklist.stet, src/matching.stet):
 - No two files of a request share a number, and a number is never used again.
 
 Every route, staff's included, and any that's added later (src/state.stet, src/changes.stet):
-- A new request has no files, and no keyword without a letter or a number. An edit keeps its title and
-  slots. It keeps every file, unless it removes one that isn't confirmed and adds none. It keeps every
+- A new request has no files, no count of 0, and no keyword without a letter or a number. An edit keeps
+  its title. It keeps the slots, unless it changes one count and keeps every file, confirmation and
+  rejection, and adds none.
+  It keeps every file, unless it removes one that isn't confirmed and adds none. It keeps every
   confirmed placement, unless it withdraws one and confirms, adds and removes nothing. The same goes
   for the rejections of the files that it keeps, and lifting one. It never rejects a confirmed file.
   A token goes with its request.
-- Nothing that a guest does makes, alters or ends a confirmation or a rejection. This and the rules just
-  above are also checked as the server runs, and src/state.tests breaks each on purpose.
+- Nothing that a guest does changes a count, or makes, alters or ends a confirmation or a rejection.
+  This and the rules just above are also checked as the server runs, and src/state.tests breaks each on
+  purpose.
 - Every stored request is as full as it can be, so `fillable` is exact for all of them.
 - Only one route each can make a checklist, add a file, remove one, confirm one, withdraw a
-  confirmation, reject a file or lift a rejection.
+  confirmation, reject a file, lift a rejection or set a count.
 - Only staff add or delete a request, or change a token. package.stet lets only the routes in
   src/requests.stet remove a row. That just `DELETE /requests/:id` deletes a request is only tested.
 
@@ -201,8 +220,9 @@ At every change: a guest changes only their own request.
 - That no reply of any route, byte for byte, tells one guest about another's files, and that a guest
   can't use the routes for staff.
 - That the token which is handed out works, and that a replaced one doesn't.
-- That accepted files, confirmations, overrides, rejections, liftings and removals survive crashes,
-  power failures and a full disk, and that a request which was saved before overrides opens as it was.
+- That accepted files, confirmations, overrides, rejections, liftings, removals and new counts survive
+  crashes, power failures and a full disk, and that a request which was saved before overrides opens as
+  it was.
 - Which slot is guessed, the preference for complete slots, `or_slots`, tidy names and the limits on
   sizes. slow/reject_all.sh, which the gate doesn't run, rejects every file of the largest request.
 - That rejecting a file leaves the same guesses and gaps as removing it would.
