@@ -165,8 +165,8 @@ The checklist (src/checklist.stet, src/matching.stet):
   files than that count are confirmed in the slot. Otherwise the slot gets that count, nothing else
   about any slot changes, and every file is kept, with only guesses and leftovers moving. No assignment
   then fills more places under the new counts. Setting the count that a slot has changes nothing.
-- Before the files are matched again, a lower count takes just enough guesses out of the slot, and
-  they're its highest-numbered. Where they end up is only tested.
+- The step that empties a slot down to a count takes out just enough guesses, and they're its
+  highest-numbered. That it's given the new count, and where those files end up, are only tested.
 - A removed file is gone, and no other is. A withdrawn confirmation is gone, and no other confirmed
   file ever shifts. Only confirming a file makes it confirmed.
 - A rejection lasts, with its reason, until that file is rejected again, has it lifted or is removed.

@@ -106,6 +106,15 @@ test "a lower count sends the highest-numbered guesses away, and a higher one br
   expect list.placements() == [:guessed(0), :guessed(0), :leftover, :confirmed(0)]
 }
 
+test "a guess that needn't leave keeps its place from an earlier leftover" {
+  var list = with_payslips(3)
+  list.reject(1, "Blurred")
+  list.set_count(0, 2)
+  list.lift_rejection(1)
+  list.set_count(0, 1)
+  expect list.placements() == [:leftover, :guessed(0), :leftover]
+}
+
 test "a count can go down to the slot's confirmed files, and no lower" {
   var list = with_payslips(3)
   for number in [2, 3] { list.confirm(number, 0) }
