@@ -1,0 +1,55 @@
+# Reviews
+
+## 2027-01-07, after counts became changeable
+
+I found no bug in the server, and one fault in a command that README.md gives.
+
+### Tried, on the built server
+- 45,000 random uploads, removals, confirmations, overrides, rejections and new counts in 1,500
+  requests, beside a brute-force model. Reports, summaries and the list were the same after a restart.
+- A stranger and another guest on each route of a request, a replaced token, repeats with an idempotency
+  key, 40 copies of one file at once, and 560 uploads from 60 callers into one request.
+- Twelve stops and kills while busy, which lost none of 1,538 accepted files and no count. Uploads that
+  were cut short, seven-minute transfers, damaged and missing stored files, a journal cut short, data
+  behind a link, and two servers on one folder.
+- Odd counts, names and first bytes, keywords with some 5,000 pairs of letters that differ in case,
+  accents or encoding, the 1 GiB quota, and README.md's commands.
+- The largest requests, with long chains of shifts and costly keywords. The slowest call took 0.12 s.
+
+### Fault: README.md's download loop can leave part of a file, and says nothing
+- **Input:** Upload an 8 MiB a.pdf and then a small b.pdf, to slots A and B. Overwrite four bytes of the
+  first one's stored copy, 6 MiB in, so that its download fails midway. Run the loop under "To download
+  every file under its tidy name".
+- **Right answer:** Staff are told that 01-a.pdf failed, since they may next delete the request.
+- **What happened:** The server rightly broke off the download. The loop printed nothing, ended with
+  status 0, and left the first 6 MiB as 01-a.pdf.
+
+### For the owner to decide
+README.md or NOTES.md allows each of these, but it could hurt a user. I saw each one.
+1. **Should a keyword such as W-2 have to begin a word?** With the keywords "W-2", "I-9" and "P&L", the
+   files "interview 2.pdf", "Hawaii 9.jpg" and "shop list.pdf" fill all three slots. The guest is told
+   that every slot is filled. The exception for short keywords doesn't cover one with punctuation.
+2. **Should guesses shift in a chain to get a file out of Other?** In NOTES.md's example, the guest has
+   sent license.pdf and passport.pdf. They're told that a license is missing, and the passport
+   downloads as 03-other.pdf.
+3. **Should it complete the most slots?** SPEC.md says "as many slots as possible". Take Identity
+   ("passport" or "license", count 2), Passport ("passport") and Right to drive ("license"). After
+   passport.pdf and license.pdf, two slots are complete. But if the last two slots have counts of 0
+   when the files come, and then 1 again, only Identity is. Two files are missing either way.
+4. **Should `or_slots` leave out a slot that only helps through another gap?** Take Identity ("passport"
+   or "license"), Address ("license" or "bill", count 2) and Utilities ("bill", count 2). After
+   license.pdf and bill.pdf, both gaps say "A file for Identity would also help", though the license
+   doesn't fit Utilities. passport.pdf then completes Address, and Utilities still lacks 2.
+5. **Should more types be checked?** A Windows program's first bytes, named a.docx, fill a slot for docx,
+   and staff get them as 01-contract.docx.
+6. **Should a guest be able to remove a file that staff uploaded?** They can, until it's confirmed or
+   rejected, and it's gone for good.
+7. **Should a name with a right-to-left mark be accepted?** It gets 400, for a "slash or control
+   character", and the guest can't see the mark.
+8. **A count below the slot's confirmed files** gets 409. That's still the open question in NOTES.md.
+
+### What the proofs permit
+I planted two slips in a copy of the project, and `stet prove` passed with both. The program has neither.
+- A staff route that stores one request's contents over an empty request with the same title and slots.
+  It also passed the checks at run time, and the second guest then downloaded the first one's file.
+- A route for counts that answers 200 and saves nothing.
