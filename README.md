@@ -133,90 +133,98 @@ NOTES.md has the finer rules and the limits.
 ## How sure it is
 
 The proofs are about calls that return, and take the server library's word for storing rows and
-checking tokens.
+checking tokens. They cover the rules, and not the handlers that read a call, apply a rule and save the
+result. So "refused just for" below is about a call that gets as far as the rule. It may also be refused
+for its token, a bad name or body, a file's type or size, the 1 GiB limit or a full disk.
 
 ### Proved
 
-Fitting (src/slots.stet):
+Fitting (src/slots.stet, src/requests.stet):
 - A file fits a slot exactly when its size is within the slot's limits, it has one of the slot's types,
-  and its name before the extension has one of the keywords, somewhere that neither exception rules
-  out. A new file may be guessed in just those slots.
-  How case, accents, punctuation and invisible characters are ignored is only tested, and so are
-  telling a type from bytes and which characters count as letters or numbers.
-- The check on a new request's keywords (src/requests.stet) refuses it exactly when one has no letter
-  or number. The 400, and the field that it names, are only tested.
+  and its name has one of the keywords, by the rule and the two exceptions above. A new file may be
+  guessed in just those slots.
+- The check on a new request's keywords refuses it exactly when one has no letter or number.
+- Both leave some jobs to tests: ignoring case, accents, punctuation and invisible characters, telling
+  which characters are letters or numbers, and telling a type from a file's bytes.
 
-The checklist (src/checklist.stet, src/matching.stet):
+Matching (src/checklist.stet, src/matching.stet):
 - A file is in at most one slot, and no slot has more files than it asks for. A file is in a slot that
   it doesn't fit only while it's confirmed there by override, and a rejected file is in none.
-- Matching always finishes, and then no assignment of the unrejected files that respects the confirmed
-  placements fills more places. A request is fillable exactly when some such assignment satisfies every
-  slot, and complete exactly when confirmed files alone do.
+- Matching always finishes, and places as many of the unrejected files as the confirmed ones allow.
+  Another arrangement may still complete more slots.
+- A request is fillable exactly when some arrangement that keeps the confirmed files in place satisfies
+  every slot. It's complete exactly when confirmed files alone do.
 - After any change, no guess is in a slot without keywords while a slot with keywords that it fits has
-  room. So the report doesn't ask for that file again. A request that an earlier version saved may do
-  so until its next change.
-- An upload is refused just for being a copy or the 501st file. A removal is refused just for a file
-  that's missing or confirmed, or for a guest, rejected. A rejection is refused just for one that's
-  missing or confirmed, and a withdrawal or a lifting for one that's missing. A confirmation is refused
-  just if the file is missing, rejected or confirmed elsewhere, or doesn't fit, or the slot is full of
-  confirmed files. An override excuses not fitting, unless the file is empty or there's no such slot.
-  A refused change leaves the checklist as it was, and so does a repeated confirmation.
-- A count is refused just if there's no such slot, the slots would ask for more than 500 files, or more
-  files than that count are confirmed in the slot. Otherwise the slot gets that count, nothing else
-  about any slot changes, and every file is kept, with only guesses and leftovers moving. No assignment
-  then fills more places under the new counts. Setting the count that a slot has changes nothing.
-- The step that empties a slot down to a count takes out just enough guesses, and they're its
-  highest-numbered. That it's given the new count, and where those files end up, are only tested.
-- A removed file is gone, and no other is. A withdrawn confirmation is gone, and no other confirmed
-  file ever shifts. Only confirming a file makes it confirmed.
-- A rejection lasts, with its reason, until that file is rejected again, has it lifted or is removed.
-  Only rejecting a file makes it rejected. No change alters which slots a file fits.
+  room. A request that an earlier version saved follows this from its next change.
+
+Changing a request's files (src/checklist.stet, src/uploads.stet):
+- An upload is refused just for being a copy or the 501st file. Otherwise it's added with its true size.
+- A removal is refused just for a file that's missing or confirmed, or if a guest asks, rejected. A
+  removed file is gone, and no other is.
+- A confirmation is refused just for a file that's missing, rejected, confirmed elsewhere or doesn't
+  fit, or for a slot that's full of confirmed files. An override excuses not fitting, unless the file
+  is empty or there's no such slot. Repeating a confirmation changes nothing.
+- Only confirming a file makes it confirmed, and it stays in its slot until that's withdrawn.
+- A rejection is refused just for a file that's missing or confirmed. Only rejecting a file makes it
+  rejected. That lasts, with its reason, until it's replaced or lifted, or the file is removed.
+- Withdrawing a confirmation or lifting a rejection is refused just for a missing file, and otherwise
+  ends it.
+- A refused change leaves the request as it was. No change alters which slots a file fits.
 - No two files of a request share a number, and a number is never used again.
 
+Changing a count (src/checklist.stet):
+- A count is refused just if there's no such slot, the slots would ask for more than 500 files, or more
+  files than that count are confirmed in the slot. Setting the count that a slot has changes nothing.
+- Otherwise the slot gets that count, and nothing else about any slot changes. Every file is kept, only
+  guesses and leftovers move, and as many files are placed as the new counts allow.
+- Where guesses have to leave the slot, the highest-numbered go first. That's proved just of the step
+  which takes them out. That no more leave than have to, and where they end up, are only tested.
+
 Every route, staff's included, and any that's added later (src/state.stet, src/changes.stet):
-- A new request has no files, no count of 0, and no keyword without a letter or a number. An edit keeps
-  its title. It keeps the slots, unless it changes one count and keeps every file, confirmation and
-  rejection, and adds none.
-  It keeps every file, unless it removes one that isn't confirmed and adds none. It keeps every
-  confirmed placement, unless it withdraws one and confirms, adds and removes nothing. The same goes
-  for the rejections of the files that it keeps, and lifting one. It never rejects a confirmed file.
-  A token goes with its request.
+- A new request has no files, no count of 0, and no keyword without a letter or a number.
+- A request's title never changes, and nor do its slots, apart from one count at a time. A new count
+  adds no file, and keeps every file, confirmation and rejection.
+- Short of deleting the request, a change removes at most one file, which isn't confirmed. It then adds
+  none.
+- A change withdraws at most one confirmation, and lifts at most one rejection. If it does either, it
+  confirms, adds and removes nothing. A confirmed file is never rejected.
 - Nothing that a guest does changes a count, or makes, alters or ends a confirmation or a rejection.
-  This and the rules just above are also checked as the server runs, and src/state.tests breaks each on
-  purpose.
-- Every stored request is as full as it can be, so `fillable` is exact for all of them.
-- Only one route each can make a checklist, add a file, remove one, confirm one, withdraw a
-  confirmation, reject a file, lift a rejection or set a count.
-- Only staff add or delete a request, or change a token. package.stet lets only the routes in
-  src/requests.stet remove a row. That just `DELETE /requests/:id` deletes a request is only tested.
+- Only staff add or delete a request, or change a token. Deleting a request ends its token.
+- Every stored request has as many files placed as it can, so `fillable` is exact for all of them.
+- Just one route each runs the code that makes a checklist, adds or removes a file, sets a count, or
+  makes or ends a confirmation or a rejection. Only src/requests.stet can delete a request. That just
+  `DELETE /requests/:id` does so is only tested.
 
 What's reported (src/report.stet, src/uploads.stet):
 - The report shows each file exactly once, in its own slot, among the leftovers or among the rejected,
-  in order of number, with its true name, type, size, status, `overridden` and `reason`. It and the
-  staff's list have the checklist's `fillable` and `complete`, and the list has the true `to_review`.
+  in order of number, with its true name, type, size, status, `overridden` and `reason`.
+- The report and the staff's list have the true `fillable` and `complete`, and the list has the true
+  `to_review`.
 - The gaps are just the slots that the report shows short, once each, with the number of files that
   they lack. There are none exactly when it's fillable.
-- Once an upload's bytes have arrived, it's stored in the request with their true size, unless it's
-  refused as above. A download picks the contents that were stored under that number.
+- A download picks the contents that were stored under that number.
 
 Privacy (src/access.stet, src/privacy.stet):
 - Only a token from `STAFF_TOKENS` signs someone in as staff. Anyone else who signs in is the guest
-  of a request that was found by its token's hash. That the hash which is looked up is the one of
-  the caller's token, and that a good token is accepted, are only tested.
-- A route can look inside a stored request only for staff or for that guest.
-- Whether another request exists, and whatever it holds, makes no difference to the report, download,
-  upload or removal that a guest asks for, or to its refusal, and none of those changes the other
-  request. This covers the functions that src/privacy.stet lists, and trusts each handler to pass
-  them the real caller. It says nothing of timing, or of the library's file storage and quotas.
+  of a request that was found by its token's hash. That the hash is of the caller's own token, and that
+  a good token is accepted, are only tested.
+- A route can look inside a stored request only for staff or for that request's guest.
+- Another request, whatever it holds, makes no difference to what a guest gets from a report, download,
+  upload or removal, and none of those changes it. This trusts each handler to pass on the real caller,
+  and says nothing of timing, or of the library's file storage and quotas.
+- The proofs don't stop a route for staff from copying one guest's files into another's request. No
+  route does that today.
 
 ### Checked as the server runs
 
-At every change: a guest changes only their own request.
+Every change is checked for this: a guest changes only their own request. The rules under "Every route",
+apart from the last two, are checked then as well, and src/state.tests breaks each on purpose.
 
 ### Only tested
 
-- That no call panics, that each handler passes on what it was sent, and the statuses, JSON and text
-  that it sends back. Generated histories go through the real server beside a brute-force model.
+- That no call panics, that each handler passes on what it was sent and saves the result, and the
+  statuses, JSON and text that it sends back. Generated histories go through the real server beside a
+  brute-force model.
 - That no reply of any route, byte for byte, tells one guest about another's files, and that a guest
   can't use the routes for staff.
 - That the token which is handed out works, and that a replaced one doesn't.
