@@ -53,3 +53,47 @@ I planted two slips in a copy of the project, and `stet prove` passed with both.
 - A staff route that stores one request's contents over an empty request with the same title and slots.
   It also passed the checks at run time, and the second guest then downloaded the first one's file.
 - A route for counts that answers 200 and saves nothing.
+
+## 2027-01-07, again, where the last review didn't look
+
+I found no bug. README.md's download loop, above, is unchanged.
+
+### Tried, on the built server
+- Upgrades: 1,700 requests saved by five earlier builds, opened directly and through each build in turn,
+  after a stop and after a kill. Every file, token, confirmation and rejection was kept. The build before
+  counts refuses data with a count of 0, and harms nothing.
+- The unproved rules of matching, by brute force over 60,000 changes. No slot that NOTES.md says is
+  completed was left short, no guess shifted needlessly, and no two files shared a tidy name. An upload
+  cut the number missing exactly when it fitted a gap or one of the `or_slots`.
+- A change during a transfer: a replaced token, a deleted request, a removed file and a new count.
+  Resumed downloads, chunked, gzipped and multipart uploads, and one idempotency key for two files.
+- Uploads of 100 MiB racing for the quota, the quota after a kill, and the disk being freed after a kill
+  during a deletion. A data folder swapped while in use, an older or missing journal, 256 file
+  descriptors for 200 callers, and a member of staff taken out of `STAFF_TOKENS`.
+- Paging through 3,000 requests made across restarts, while others were made and deleted. A store of
+  120,000 files started in 0.6 s, and 50 of the largest requests were listed in 0.01 s. With 40 callers
+  fetching a 20 MB summary, another guest waited at most 0.02 s.
+- A PDF inside a zip, a mail or a picture, odd JSON, and names as phones and browsers write them.
+
+I didn't try a disk that's really full, or a clock that's set back.
+
+### For the owner to decide
+The rules allow each of these, or don't mention it, but it could hurt a user. I saw each one.
+1. **Should the closer keyword win?** Take Passport ("passport") and Passport photo ("passport photo").
+   After "passport photo.pdf", the guest is told that the photo is missing, with "A file for Passport
+   would also help", and it downloads as 01-passport.pdf. "Part II.pdf" goes to Part I in the same way.
+2. **Should a guest be able to resend a file under a better name?** scan001.pdf is a leftover, and the gap
+   asks for "passport" in the name. The same file as passport.pdf gets 409, which doesn't say which file
+   it copies, or that removing that one first would work.
+3. **Should an apostrophe part two words?** The keyword "driver's license" misses drivers_license.pdf, and
+   "drivers license" misses "Driver's License.pdf". The guest is asked for it again.
+4. **Should a folder's stray files fill slots?** Word's lock file, ~$contract.docx, takes Contract if it
+   comes first, and the real contract.docx is a leftover. passport.pdf.crdownload fills a slot for
+   "passport" that has no types.
+5. **Should a JPEG named photo.jfif count as jpg?** Browsers on Windows can save one so. It fits no slot
+   for jpg, and nor does a JPEG with no extension.
+6. **Should a `from` that isn't a page's `next` get 400?** `GET /requests?from=null` answers with the first
+   page, so a script that passes on the last page's `next` never ends.
+7. **May confirming a guess where it is shift another, in an old request?** NOTES.md says both that it
+   shifts nothing and, in rule 8, that it can. With Payslips (count 3) and Other as commit c2a1e21 saved
+   them, confirming the payslip in Payslips moved a second one there from Other. That seems right.
