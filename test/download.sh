@@ -88,11 +88,78 @@ empty_folder && download
 expect_failure_of 01-a.pdf
 expect_files 02-b.pdf
 
-echo "a wrong token, and a request that doesn't exist"
+echo "pasting them into a terminal, which stays open and gets their status"
+empty_folder
+(cd folder && { cat ../commands && echo 'echo $? > ../status'; } | bash --norc -i) > said 2>&1
+status=$(cat status)
+expect_failure_of 01-a.pdf
+expect_files 02-b.pdf
+
+echo "a failure where there's a good copy from before"
+cp sent/01-a.pdf folder && download
+expect_failure_of 01-a.pdf
+expect_files 01-a.pdf 02-b.pdf
+
+echo "every set of files, failing in each way"
+new_request
+upload a.pdf 1500000 01-a.pdf
+upload caf%C3%A9.pdf 100 leftover-2-café.pdf
+upload b.pdf 100 rejected-3-b.pdf
+upload empty 0 leftover-4-empty
+curl -fsS -X PUT "$REQUEST/files/3/rejection" -H "$STAFF" --json '{"reason": "Old"}' > /dev/null
+cp -R data/blobs intact
+
+for harm in overwritten cut_short missing; do
+  for set in 0 1 2 3 4 5 6 7; do
+    good= bad= bit=1
+    for name in 01-a.pdf leftover-2-café.pdf rejected-3-b.pdf; do
+      if [ $((set & bit)) = 0 ]; then
+        good="$good $name"
+      else
+        bad="$bad $name" blob=$(stored_copy $name) size=$(wc -c < sent/$name)
+        case $harm in
+          overwritten) overwrite "$blob" $((size - 4)) ;;
+          cut_short) truncate -s $((size - 1)) "$blob" ;;
+          missing) rm "$blob" ;;
+        esac
+      fi
+      bit=$((bit * 2))
+    done
+
+    empty_folder && download
+    if [ -z "$bad" ]; then expect_success; else expect_failure_of $bad; fi
+    expect_files $(printf '%s\n' $good leftover-4-empty | sort)
+    for name in $good; do ! grep -qF $name said || fail "$name didn't fail"; done
+    cp -R intact/. data/blobs
+  done
+done
+
+echo "a folder that has a file's name"
+empty_folder && mkdir folder/01-a.pdf && download
+expect_failure_of 01-a.pdf
+rmdir folder/01-a.pdf
+expect_files leftover-2-café.pdf leftover-4-empty rejected-3-b.pdf
+
+echo "a reply that claims success but isn't the file, as a proxy's page might"
+mkdir proxy
+cat > proxy/curl << END
+#!/bin/sh
+case "\$*" in */files/1*) set -- --head "\$@" ;; esac
+exec "$(command -v curl)" "\$@"
+END
+chmod +x proxy/curl
+(PATH=$PWD/proxy:$PATH && empty_folder && download && expect_failure_of 01-a.pdf)
+expect_files leftover-2-café.pdf leftover-4-empty rejected-3-b.pdf
+
+echo "a wrong token, a request that doesn't exist, and replies that aren't a report"
 (STAFF="Authorization: Bearer ${token}0" && expect_no_report)
-(REQUEST=$URL/requests/nothing && expect_no_report)
+for REQUEST in "$URL/requests/nothing" "$URL/requests" "$URL/healthz" "$REQUEST/summary" \
+  "$REQUEST/files/4"; do
+  expect_no_report
+done
 
 echo "a server that has stopped"
+new_request
 kill $server && wait $server
 server=
 expect_no_report
