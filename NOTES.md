@@ -26,6 +26,7 @@
 12. After a count changes, my request fills as many places as its files can, and its gaps are exact for
     the new counts.
 13. No new request has a count of 0.
+14. When README.md's commands for downloading end with status 0, I have every file of the report, whole.
 
 ## Other rules
 - There is one office. All staff may see and change every request.

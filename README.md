@@ -81,9 +81,26 @@ slot (409), so withdraw a confirmation first.
 
 To download every file under its tidy name:
 
-    curl -s $REQUEST -H "$STAFF" |
-      jq -r '.slots[].files[], .leftovers[], .rejected[] | "\(.number) \(.tidy_name)"' |
-      while read -r number name; do curl -sf $REQUEST/files/$number -H "$STAFF" -o "$name"; done
+    (
+      files=$(report=$(curl -fsS "$REQUEST" -H "$STAFF") && printf %s "$report" | jq -nr 'input |
+        .slots[].files[], .leftovers[], .rejected[] | "\(.number) \(.bytes) \(.tidy_name)"') ||
+        { echo "Failed to get the report" >&2; exit 1; }
+      [ -n "$files" ] || exit 0
+      printf '%s\n' "$files" | {
+        failed=0
+        while read -r number bytes name; do
+          part=.$name.part
+          curl -fsS "$REQUEST/files/$number" -H "$STAFF" -o "$part" &&
+            [ $(wc -c < "$part") -eq "$bytes" ] && [ ! -d "$name" ] && mv -f "$part" "$name" ||
+            { echo "Failed to download $name" >&2; rm -f "$part"; failed=1; }
+        done
+        exit $failed
+      }
+    )
+
+These end with status 0 only if you have every file of the report, whole, so check that before you
+delete the request. They name each file that failed, and still fetch the rest. A file gets its tidy
+name only once all of it has come, so a failure leaves alone whatever already had that name.
 
 ## Routes
 
@@ -234,3 +251,5 @@ apart from the last two, are checked then as well, and src/state.tests breaks ea
 - Which slot is guessed, the preference for complete slots, `or_slots`, tidy names and the limits on
   sizes. slow/reject_all.sh, which the gate doesn't run, rejects every file of the largest request.
 - That rejecting a file leaves the same guesses and gaps as removing it would.
+- That the commands above for downloading end with status 0 only when every file has come whole.
+  test/download.sh runs them as they're written here, against damaged and missing files.

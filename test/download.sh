@@ -90,7 +90,8 @@ expect_files 02-b.pdf
 
 echo "pasting them into a terminal, which stays open and gets their status"
 empty_folder
-(cd folder && { cat ../commands && echo 'echo $? > ../status'; } | bash --norc -i) > said 2>&1
+{ cat commands && echo 'echo $? > ../status'; } |
+  (cd folder && HISTFILE= setsid -w bash --norc -i) > said 2>&1
 status=$(cat status)
 expect_failure_of 01-a.pdf
 expect_files 02-b.pdf
