@@ -7,6 +7,7 @@ import server/access_test { Customer }
 import server/request_search
 import server/scenarios { Reply, TestClient, anonymous, as_user, power_loss, start, wait }
 import server/two_worlds
+import server/verbs { Verbs }
 
 const staff_token = "sam-0123456789abcdef0123456789"
 
@@ -1336,5 +1337,60 @@ test "no other guest can tell that Ann's file was confirmed, or that Cy has a re
     for outsider in [bo.client, anonymous()] {
       for victim in [copy ann, copy cy] { try_as_outsider(outsider, victim) }
     }
+  })
+}
+
+// This route isn't part of the program. It stands for one that's added later, and has a bug.
+fn store_over(by: http.Staff<Text>, call: http.Request, id: Str, from: Str) -> http.Response {
+  database.write(call, by, (stored, _) => {
+    request = access.request(stored, http.caller_of_staff(by), from)
+    stored.requests.put(id, private_rows.Private(id, request))
+    http.empty(204)
+  })
+}
+
+fn serve_with_trial_route() {
+  staff_tokens = config.tokens_from_env("STAFF_TOKENS")
+  with saved_state.Store = database.open() {
+    http.serve(
+      "127.0.0.1",
+      8090,
+      http.Config { staff_role },
+      call => access.sign_in(staff_tokens, call),
+      http.coded_errors,
+      router => {
+        add_routes(edit router)
+        router.write("PUT /requests/:id/copy-of/:from", store_over)
+      },
+      store: database.upkeep(),
+    )
+  }
+}
+
+fn main_with_trial_route() -> u8 {
+  serve_with_trial_route() catch _ { return 1 }
+  0
+}
+
+fn Guest.id(self) -> Str { @path.trim_prefix("/requests/") }
+
+test "a route can't give a guest another's files, but each may upload the same bytes"
+    with scenarios {
+  file_count = each(1, 2)
+  scenarios.run(main_with_trial_route, settings: ["STAFF_TOKENS=sam:{staff_token}"], () => {
+    slots = `[{"name":"Passport","count":2}]`
+    (first, second) = (invite("ann", slots), invite("ann", slots))
+    for number in 1..=file_count { _ = first.upload("passport {number}.pdf") }
+    empty = second.report()
+
+    expect staff().put("{second.path}/copy-of/{first.id()}", "").status() == 500
+    expect second.report().body == empty.body
+    expect second.client.get("{second.path}/files/1").status() == 404
+
+    expect second.upload("passport 1.pdf").status() == 201
+    expect staff().delete(first.path).status() == 204
+    power_loss()
+    start([])
+    expect second.client.get("{second.path}/files/1").body == pdf("passport 1.pdf")
   })
 }
