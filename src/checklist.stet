@@ -5,6 +5,7 @@ part checklist_proof
 import server/attachments
 import server/store
 import ./changes
+import ./file_contents { Contents }
 import ./matching { Gap, Problem, load, places_filled }
 import ./slots { Count, Description, Slot, Slots, max_files }
 
@@ -27,12 +28,37 @@ pub fn Placement.is_decided(self) -> Bool { self is :confirmed(_) | :rejected(_)
 pub data Upload {
   number: Int,  // counts from 1 in each request, and is never used again
   description: Description,
-  contents: attachments.File,
+  contents: Contents,
   // The slots whose rules it met when it came. They're saved so that a later version of Unicode
   // can't make a placed file stop fitting.
   fits: List<Size>,
   placement: Placement = :leftover,
 }
+
+pub Upload is store.Row {
+  version = 2
+  fn upgrade(take old: UploadV1) -> Upload {
+    UploadV1 { number, description, contents, fits, placement } = take old
+    Upload {
+      number,
+      description,
+      contents: file_contents.from_earlier_version(contents),
+      fits,
+      placement,
+    }
+  }
+}
+
+// An Upload as it was saved before its contents said which request they were uploaded to.
+data UploadV1 {
+  number: Int,
+  description: Description,
+  contents: attachments.File,
+  fits: List<Size>,
+  placement: Placement = :leftover,
+}
+
+pub UploadV1 is store.Row
 
 pub fn Upload.is_overridden(self) -> Bool { @placement is :confirmed(slot) and not @fits.has(slot) }
 
@@ -177,8 +203,8 @@ pub fn Checklist.gaps(self) -> List<Gap> {
 }
 
 // Returns the new file's number.
-pub fn Checklist.add(edit self, description: Description, contents: attachments.File) -> Int {
-  claim if any file in old @files { file.contents.sha256 == contents.sha256 } {
+pub fn Checklist.add(edit self, description: Description, contents: Contents) -> Int {
+  claim if any file in old @files { file.contents.sha256() == contents.sha256() } {
     fails :duplicate_file
   } else if (old @files).size >= 500 {
     fails :too_many_files
@@ -198,7 +224,7 @@ pub fn Checklist.add(edit self, description: Description, contents: attachments.
   claim changes.decides_nothing(old self, self)
 
   // A second copy would let one document fill two places.
-  if @files.any(file => file.contents.sha256 == contents.sha256) { fail Refusal.duplicate_file }
+  if @files.any(file => file.contents.sha256() == contents.sha256()) { fail Refusal.duplicate_file }
   if @files.size >= max_files { fail Refusal.too_many_files }
 
   @last_number += 1

@@ -1,9 +1,10 @@
+import ./fakes { fake_contents }
 import ./file_names { FileName }
 
 // Adds a file whose contents are its name.
 fn Checklist.add_named(edit self, name: FileName) -> Int {
   description = Description { name, file_type: file_names.type_of(name), size: name.size }
-  @add(description, attachments.fake_file(name))
+  @add(description, fake_contents(name))
 }
 
 fn Checklist.placements(self) -> List<Placement> { @files.map(file => file.placement) }
@@ -39,7 +40,7 @@ test "the same contents can't fill two slots under two names" {
   var list = two_documents()
   _ = list.add_named("license.pdf")
   second = Description { ..list.files[0].description, name: "license (1).pdf" }
-  expect list.add(second, attachments.fake_file("license.pdf")) fails :duplicate_file
+  expect list.add(second, fake_contents("license.pdf")) fails :duplicate_file
 }
 
 test "a request holds 500 files" {

@@ -4,6 +4,7 @@ import error
 import server/attachments
 import server/http { Response, SignedIn }
 import server/private_rows { Private }
+import ./file_contents { Contents }
 import ./file_names { FileName, FileType }
 import ./report { Report }
 import ./requests
@@ -20,7 +21,7 @@ pub type Call =
 
 type Outcome =
   | shown(Report)
-  | sent((attachments.File, Text))
+  | sent((Contents, Text))
   | charged_to(Text)
   | replied(Response)
   | refused(error.Error)

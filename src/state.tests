@@ -1,6 +1,6 @@
 // These tests break each rule in `State.rules` on purpose. The routes never do, so nothing else
 // would notice if a rule were weakened or removed.
-import server/attachments
+import ./fakes { fake_contents }
 import ./file_names { FileName }
 import ./slots { Description, Slot }
 
@@ -64,7 +64,7 @@ test "a token doesn't outlast its request" {
 
 fn with_lease(is_confirmed: Bool) -> Private<Request> {
   var list = Checklist([Slot { name: "Lease" }])
-  number = list.add(Description { name: "a", file_type: none, size: 1 }, attachments.fake_file("a"))
+  number = list.add(Description { name: "a", file_type: none, size: 1 }, fake_contents("a"))
   if is_confirmed { list.confirm(number, 0) }
   Private("a", Request { title: "Mortgage", checklist: list })
 }
@@ -112,7 +112,7 @@ fn after_steps(steps: Str) -> Checklist {
     if step.strip_prefix("+") is some(file) {
       (name, contents) = file.cut('=')
       description = Description { name: FileName(name), file_type: none, size: 1 }
-      _ = list.add(description, attachments.fake_file(contents else name))
+      _ = list.add(description, fake_contents(contents else name))
     } else if step.starts_with("-") {
       list.remove(step[1].to_digit(10) else panic("not a number"))
     } else if step[1] == '!' {
@@ -149,7 +149,7 @@ test "a count of 0 can't be in a new request, but a saved one works" {
   expect not rules_allow("sam", staff_role, State {}, holding(saved))
 
   var edited = copy saved
-  _ = edited.add(Description { name: "a", file_type: none, size: 1 }, attachments.fake_file("a"))
+  _ = edited.add(Description { name: "a", file_type: none, size: 1 }, fake_contents("a"))
   expect rules_allow("a", 0, holding(saved), holding(edited))
 }
 
@@ -159,7 +159,7 @@ test "a keyword with nothing to search for can't be in a new request, but a save
   expect not rules_allow("sam", staff_role, State {}, holding(saved))
 
   var edited = copy saved
-  _ = edited.add(Description { name: "a", file_type: none, size: 1 }, attachments.fake_file("a"))
+  _ = edited.add(Description { name: "a", file_type: none, size: 1 }, fake_contents("a"))
   expect rules_allow("a", 0, holding(saved), holding(edited))
 }
 

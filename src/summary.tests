@@ -1,5 +1,5 @@
-import server/attachments
 import ./checklist { Checklist }
+import ./fakes { fake_contents }
 import ./file_names { FileName }
 import ./slots { Description, Slots }
 import ./state { Request, Title }
@@ -7,7 +7,7 @@ import ./state { Request, Title }
 fn summary_after(title: Title, all_slots: Slots, uploads: [FileName]) -> Text {
   var list = Checklist(all_slots)
   for i, name in uploads {
-    _ = list.add(Description { name, file_type: none, size: 1 }, attachments.fake_file("{i}"))
+    _ = list.add(Description { name, file_type: none, size: 1 }, fake_contents("{i}"))
   }
 
   of(report.of_request("a", Request { title, checklist: list }))
@@ -43,7 +43,7 @@ test "the summary has one printable line for each gap and file" (
 
 test "any reason takes one printable line" (reason: checklist.Reason) {
   var list = Checklist([Slot { name: "Lease" }])
-  number = list.add(Description { name: "a", file_type: none, size: 1 }, attachments.fake_file("a"))
+  number = list.add(Description { name: "a", file_type: none, size: 1 }, fake_contents("a"))
   list.reject(number, reason)
   text = of(report.of_request("a", Request { title: "Loan", checklist: list }))
   expect text.char_list().all(c => c == '\n' or not c.is_unsafe_to_print())

@@ -1,5 +1,5 @@
-import server/attachments
 import ./checklist { Checklist }
+import ./fakes { fake_contents }
 import ./file_names { FileName }
 import ./slots { Description, SlotName }
 
@@ -7,7 +7,7 @@ fn names_after(all_slots: slots.Slots, uploads: [FileName]) -> List<Text> {
   var list = Checklist(all_slots)
   for i, name in uploads {
     description = Description { name, file_type: file_names.type_of(name), size: 1 }
-    _ = list.add(description, attachments.fake_file("{i}"))
+    _ = list.add(description, fake_contents("{i}"))
   }
 
   list.files.map(file => of(list.slots, file))

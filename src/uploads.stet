@@ -8,6 +8,7 @@ import server/verbs { Verbs }
 import ./access
 import ./changes
 import ./checklist { Checklist, Reason, Refusal }
+import ./file_contents { Contents }
 import ./file_names { FileName, FileType }
 import ./report
 import ./slots { Description, SlotNumber, max_file_bytes }
@@ -64,13 +65,13 @@ fn upload(
       edit out,
       database,
       (state, _) => quota_owner(state, caller, id),
-      (state, _, contents, found) => add_file(
+      (state, _, received, found) => add_file(
         edit state,
         caller,
         id,
         name,
         extension_of(found),
-        contents,
+        received,
       ),
     )
   } else {
@@ -82,7 +83,7 @@ fn upload(
       edit out,
       database,
       (state, _) => quota_owner(state, caller, id),
-      (state, _, contents) => add_file(edit state, caller, id, name, claimed_type, contents),
+      (state, _, received) => add_file(edit state, caller, id, name, claimed_type, received),
     )
   }
 }
@@ -99,12 +100,12 @@ pub fn add_file(
   id: Str,
   name: FileName,
   file_type: FileType?,
-  contents: attachments.File,
+  received: attachments.File,
 ) -> Response {
   // A new file is accepted if there's room for it, and is stored with its true size.
   claim if access.request(old state, caller, id) returns was
       and was.checklist.files.size < 500
-      and every file in was.checklist.files { file.contents.sha256 != contents.sha256 } {
+      and every file in was.checklist.files { file.contents.sha256() != received.sha256 } {
     succeeds
   }
 
@@ -115,13 +116,13 @@ pub fn add_file(
       and now.title == was.title
       and changes.may_become(was.checklist, now.checklist)
       and now.checklist.files.last() is some(file)
-      and identical(file.contents, contents)
-      and file.description == Description { name, file_type, size: contents.blob.size }
+      and identical(file.contents, Contents(received, id))
+      and file.description == Description { name, file_type, size: received.blob.size }
   }
 
-  description = Description { name, file_type, size: contents.blob.size }
+  description = Description { name, file_type, size: received.blob.size }
   change_checklist(edit state, caller, id, list => {
-    number = list.add(description, contents)
+    number = list.add(description, Contents(received, id))
     http.json_of(201, report.of_file(list, list.file(number)))
   })
 }
@@ -134,14 +135,7 @@ fn download(
   call: http.Request,
 ) {
   (contents, name) = database.read(call, state => file_to_send(state, caller, id, number))
-  attachments.send(
-    call,
-    database.upload_folder(),
-    contents,
-    "application/octet-stream",
-    name,
-    edit out,
-  )
+  contents.send(call, database.upload_folder(), name, edit out)
 }
 
 // Returns the file's contents and its tidy name.
@@ -150,7 +144,7 @@ pub fn file_to_send(
   caller: SignedIn<Text>,
   id: Str,
   number: Int,
-) -> (attachments.File, Text) {
+) -> (Contents, Text) {
   claim succeeds
     == (access.request(state, caller, id) returns request
       and any file in request.checklist.files { file.number == number })
