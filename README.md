@@ -221,7 +221,7 @@ What's reported (src/report.stet, src/uploads.stet):
   they lack. There are none exactly when it's fillable.
 - A download picks the contents that were stored under that number.
 
-Privacy (src/access.stet, src/privacy.stet):
+Privacy (src/access.stet, src/privacy.stet, src/state.stet):
 - Only a token from `STAFF_TOKENS` signs someone in as staff. Anyone else who signs in is the guest
   of a request that was found by its token's hash. That the hash is of the caller's own token, and that
   a good token is accepted, are only tested.
@@ -229,13 +229,17 @@ Privacy (src/access.stet, src/privacy.stet):
 - Another request, whatever it holds, makes no difference to what a guest gets from a report, download,
   upload or removal, and none of those changes it. This trusts each handler to pass on the real caller,
   and says nothing of timing, or of the library's file storage and quotas.
-- The proofs don't stop a route for staff from copying one guest's files into another's request. No
-  route does that today.
+- No route, staff's included, gives a request a file that wasn't uploaded to it. A route that could
+  fails the proofs, and if it's built without them, the server refuses its change (500) and saves
+  nothing. A file that an earlier version saved stays in the request that has it. Two guests may each
+  upload the same bytes. This rests on src/file_contents.stet, which marks a file with its request's
+  id as it arrives, and has no way to mark it again.
 
 ### Checked as the server runs
 
-Every change is checked for this: a guest changes only their own request. The rules under "Every route",
-apart from the last two, are checked then as well, and src/state.tests breaks each on purpose.
+Every change is checked for these: a guest changes only their own request, and a request gains only files
+that were uploaded to it. The rules under "Every route", apart from the last two, are checked then as
+well, and src/state.tests breaks each on purpose.
 
 ### Only tested
 

@@ -8,6 +8,8 @@ limits src/main.stet
   may edit ($DATA or data) including $MORE_DATA
   // A change that skipped the proof would only have its rules checked as the server runs.
   nobody may use saved_state.Tx.skip_proof
+  // A file that the program made itself could be a copy of another guest's.
+  nobody may use attachments.create, attachments.create_many
   // `State.rules` can't tell whether a deletion was asked for. src/privacy never runs.
   only src/requests, src/privacy, deps/server may use store.Table.remove
   only deps/server may use store.Table.clear, store.Table.remove_range, store.Table.remove_range_by

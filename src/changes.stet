@@ -81,6 +81,22 @@ pub fn keeps_numbers(before: Checklist, after: Checklist) -> Bool {
     and after.files.all(file => file.number > before.last_number or is_among(file, before.files))
 }
 
+// `gains_only_own_files` as proofs see it.
+pub spec fn takes_no_stray_file(id: Str, before: Checklist, after: Checklist) -> Bool {
+  opaque
+  every file in after.files {
+    file.contents.uploaded_to == id or is_among(file, before.files)
+  }
+}
+
+// Each file was uploaded to the request with this id, or else was in it already, since one that an
+// earlier version saved doesn't say where it was uploaded.
+pub fn gains_only_own_files(id: Str, before: Checklist, after: Checklist) -> Bool {
+  claim result == takes_no_stray_file(id, before, after)
+
+  after.files.all(file => file.contents.uploaded_to == id or is_among(file, before.files))
+}
+
 // `has_same_decisions` as proofs see it.
 pub spec fn decides_nothing(before: Checklist, after: Checklist) -> Bool {
   opaque

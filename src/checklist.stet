@@ -138,6 +138,9 @@ pub type Checklist {
 
   // Each method passes the rules on stored data, so a route that calls one needs no proof.
   claim every pub method { changes.may_become(old self, self) }
+  claim every pub method except [add] {
+    every id: Text { changes.takes_no_stray_file(id, old self, self) }
+  }
 
 pub Checklist is store.Row
 
@@ -222,6 +225,7 @@ pub fn Checklist.add(edit self, description: Description, contents: Contents) ->
   }
 
   claim changes.decides_nothing(old self, self)
+  claim if contents.uploaded_to is some(id) { changes.takes_no_stray_file(id, old self, self) }
 
   // A second copy would let one document fill two places.
   if @files.any(file => file.contents.sha256() == contents.sha256()) { fail Refusal.duplicate_file }

@@ -10,6 +10,7 @@ import server/private_rows
 import server/saved_state
 import ./access
 import ./checklist { Checklist }
+import ./file_contents { Contents }
 import ./privacy
 import ./requests
 import ./state { database, staff_role }
@@ -27,6 +28,9 @@ claim never uses Checklist.withdraw_confirmation except [uploads.withdraw_confir
 claim never uses Checklist.reject except [uploads.reject]
 claim never uses Checklist.lift_rejection except [uploads.lift_rejection]
 claim never uses Checklist.set_count except [requests.set_count]
+
+// Nor can it tell where a new file's bytes came from, so they only ever come in an upload's body.
+claim never uses Contents.new except [uploads.upload]
 
 fn add_routes(edit router: http.Router<Text>) {
   requests.add_routes(edit router)

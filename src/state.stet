@@ -71,7 +71,7 @@ pub State is saved_state.Stored {
       or all_edits(
         before,
         after,
-        (was, now) => changes.has_same_decisions(was.checklist, now.checklist),
+        (_, was, now) => changes.has_same_decisions(was.checklist, now.checklist),
       )
     kept_guests_keep_decisions = tx.keeps_rule(
       "a guest can't change a count, or make, alter or end a confirmation or a rejection",
@@ -107,6 +107,15 @@ pub State is saved_state.Stored {
     kept_start_empty = tx.keeps_rule("a new request has no files", start_empty)
     proved require kept_start_empty
 
+    files_stay_home = all_edits(
+      before,
+      after,
+      (id, was, now) => changes.gains_only_own_files(id, was.checklist, now.checklist),
+    )
+    kept_files_stay_home =
+      tx.keeps_rule("a request gains only files that were uploaded to it", files_stay_home)
+    proved require kept_files_stay_home
+
     // This leaves saved requests alone, since staff may set a count to 0, and a keyword can stop
     // being searchable after an upgrade.
     start_sensible = all_new(before, after, request => {
@@ -124,7 +133,7 @@ pub State is saved_state.Stored {
     edits_are_fair = all_edits(
       before,
       after,
-      (was, now) => was.title == now.title and changes.is_fair(was.checklist, now.checklist),
+      (_, was, now) => was.title == now.title and changes.is_fair(was.checklist, now.checklist),
     )
     kept_edits_are_fair = tx.keeps_rule(
       "an edit keeps a request's terms, files, confirmations, rejections and numbers",
@@ -167,12 +176,12 @@ fn all_new(before: State, after: State, holds: fn(Request) -> Bool) -> Bool {
 }
 
 // Whether `holds` is true of each request that was edited, and not added or deleted.
-fn all_edits(before: State, after: State, holds: fn(Request, Request) -> Bool) -> Bool {
-  after.requests.all_changes(before.requests, (_, old_row, new_row) => {
+fn all_edits(before: State, after: State, holds: fn(Str, Request, Request) -> Bool) -> Bool {
+  after.requests.all_changes(before.requests, (id, old_row, new_row) => {
     old_stored = old_row else return true
     new_stored = new_row else return true
     was = old_stored.read(private_rows.read_as(old_stored.owner)) else return false
     now = new_stored.read(private_rows.read_as(new_stored.owner)) else return false
-    holds(was, now)
+    holds(id, was, now)
   })
 }

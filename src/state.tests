@@ -1,6 +1,8 @@
 // These tests break each rule in `State.rules` on purpose. The routes never do, so nothing else
 // would notice if a rule were weakened or removed.
+import server/attachments
 import ./fakes { fake_contents }
+import ./file_contents
 import ./file_names { FileName }
 import ./slots { Description, Slot }
 
@@ -256,4 +258,37 @@ test "a file's number is never used again" {
   after = each("", "+a", "+b")
   expect not changes.keeps_numbers(after_steps("+a -1"), after_steps(after))
   expect not staff_may_replace("+a -1", after)
+}
+
+// Where a file was uploaded. An earlier version didn't record that.
+type Origin = here | elsewhere | unknown
+type Origins = List<Origin> where it.size <= 4
+
+fn with_files(origins: [Origin]) -> State {
+  var list = Checklist([Slot { name: "Lease", count: 2 }])
+  for index, origin in origins {
+    _ = list.add(Description { name: "a", file_type: none, size: 1 }, match origin {
+      :here => fake_contents("{index}", uploaded_to: "a")
+      :elsewhere => fake_contents("{index}", uploaded_to: "b")
+      :unknown => file_contents.from_earlier_version(attachments.fake_file("{index}"))
+    })
+  }
+
+  holding(list)
+}
+
+test "whoever changes a request, it keeps its old files and gains only its own" (
+  are_old: List<Bool>,
+  gained: Origins,
+) {
+  held = are_old.first_items(3).map(is_old => if is_old { Origin.unknown } else { Origin.here })
+  for (user_id, role) in [("sam", staff_role), ("a", 0)] {
+    expect rules_allow(user_id, role, with_files(held), with_files(held + gained))
+      == gained.all(origin => origin is :here)
+  }
+}
+
+test "a file can't be swapped for another request's, even with the same name and bytes" {
+  before = with_files([each(Origin.here, Origin.unknown)])
+  expect not rules_allow("sam", staff_role, before, with_files([:elsewhere]))
 }

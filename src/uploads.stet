@@ -53,6 +53,9 @@ fn upload(
   call: http.Request,
   named: Named,
 ) {
+  // A file is marked as uploaded to the request in its path, and to no other.
+  claim before Contents.new(_, request_id) { request_id == id }
+
   (name, folder) = (named.name, database.upload_folder())
   claimed_type = file_names.type_of(name)
   if recognized.any(known => claimed_type == extension_of(known)) {
