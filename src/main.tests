@@ -892,6 +892,47 @@ test "of two counts that can't both fit in 500, just one succeeds" with scenario
   })
 }
 
+fn is_copy_refused(reply: Reply, message: Str) -> Bool {
+  reply.status() == 409
+    and reply.body == json.object().put("error", "duplicate_file").put("message", message).finish()
+}
+
+test "a guest who sends a leftover under a better name is told to remove it first" with scenarios {
+  with_server(() => {
+    ann = invite("ann", just_passport)
+    for name in ["notes.pdf", "scan001.pdf"] { _ = ann.upload(name) }
+    report = ann.report()
+    expect is_copy_refused(
+      ann.upload_bytes("passport.pdf", pdf("scan001.pdf")),
+      `This is a copy of file 2, "scan001.pdf". To send it under a new name, remove that file first.`,
+    )
+    expect ann.report().body == report.body
+
+    expect ann.client.delete("{ann.path}/files/2").status() == 204
+    expect ann.upload_bytes("passport.pdf", pdf("scan001.pdf")).status() == 201
+    expect ann.placements() == "3 guessed in 1, 1 leftover"
+  })
+}
+
+test "whoever sends a copy of a confirmed or rejected file is told what staff decided"
+    with scenarios {
+  with_server(() => {
+    ann = invite("ann", just_passport)
+    for name in ["passport.pdf", "blank.pdf"] { _ = ann.upload(name) }
+    expect confirm(ann, 1, 1).status() == 200 and reject(ann, 2, "Blank").status() == 200
+    for sender in [copy ann, Guest { ..ann, client: staff() }] {
+      expect is_copy_refused(
+        sender.upload_bytes("again.pdf", pdf("passport.pdf")),
+        `This is a copy of file 1, "passport.pdf", which staff have confirmed.`,
+      )
+      expect is_copy_refused(
+        sender.upload_bytes("again.pdf", pdf("blank.pdf")),
+        `This is a copy of file 2, "blank.pdf", which staff have rejected.`,
+      )
+    }
+  })
+}
+
 // The journal of the last version that had no overrides or rejections, without its padding.
 const old_journal: [(Str, [u8])] = embed "../test/saved_before_overrides/"
 
