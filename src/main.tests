@@ -8,6 +8,7 @@ import server/request_search
 import server/scenarios { Reply, TestClient, anonymous, as_user, power_loss, start, wait }
 import server/two_worlds
 import server/verbs { Verbs }
+import ./file_names
 
 const staff_token = "sam-0123456789abcdef0123456789"
 
@@ -933,6 +934,29 @@ test "whoever sends a copy of a confirmed or rejected file is told what staff de
   })
 }
 
+fn expect_copy_names_own_file(name: Str) {
+  with_server(() => {
+    (bo, ann) = (invite("bo"), invite("ann"))
+    _ = bo.upload("holiday.pdf")
+    _ = bo.upload_bytes("secret.pdf", pdf("the same"))
+    expect ann.upload_bytes(name, pdf("the same")).status() == 201
+    expect is_copy_refused(
+      ann.upload_bytes("passport.pdf", pdf("the same")),
+      "This is a copy of file 1, \"{name}\". To send it under a new name, remove that file first.",
+    )
+  })
+}
+
+test "a refused copy names the guest's own file as it was sent, and not another guest's" (
+  name: file_names.FileName,
+) with scenarios {
+  expect_copy_names_own_file(name)
+}
+
+test "a refused copy names a file whose name looks like JSON or a template" with scenarios {
+  expect_copy_names_own_file(each(`"a" é.pdf`, `{name} {number} {message} {}`, "é".repeat(127)))
+}
+
 // The journal of the last version that had no overrides or rejections, without its padding.
 const old_journal: [(Str, [u8])] = embed "../test/saved_before_overrides/"
 
@@ -1282,6 +1306,24 @@ fn Model.check_report(self) {
   }
 }
 
+// A guest is told to remove the first copy just when they can.
+fn Model.check_copies(self) {
+  for file in @files {
+    advice = if file.awaits_review() {
+      ". To send it under a new name, remove that file first."
+    } else {
+      ", which staff have {if file.reason is none { "confirmed" } else { "rejected" }}."
+    }
+
+    expect is_copy_refused(
+      @guest.upload_bytes("again.pdf", file.contents),
+      "This is a copy of file {file.number}, \"{file.kind.file_name}\"{advice}",
+    )
+  }
+
+  @check_report()
+}
+
 test "the server agrees with a model that tries every assignment" (first: Kinds, actions: Actions)
     with scenarios {
   set_time_limit(120s)
@@ -1294,6 +1336,8 @@ test "the server agrees with a model that tries every assignment" (first: Kinds,
       expect staff().get("/requests").int_at("requests.1.to_review")
         == models[0].files.count(file => file.awaits_review())
     }
+
+    for model in models { model.check_copies() }
   })
 }
 
