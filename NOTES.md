@@ -12,7 +12,7 @@
 3. A confirmed placement never shifts.
 4. No other arrangement of my unrejected files that respects the confirmed ones fills more places. So my
    request is reported as fillable exactly when some such arrangement satisfies every slot.
-5. No other guest can see or change my files.
+5. No other guest can see or change my files, and no refusal tells me of theirs.
 6. A file that was accepted is kept, byte for byte, until someone removes it.
 7. My report shows each of my files once, where it's placed, and a file's number always means that file.
 8. A slot with keywords is never reported short while a file of mine that fits it is only guessed into
@@ -60,7 +60,8 @@
   against its contents. jpeg is the same type as jpg, and tiff as tif.
 - A slot's sizes are inclusive. An empty file fits no slot.
 - A file that fits no slot is kept as a leftover. One with the same contents as another in its
-  request gets 409, so that one document can't count twice.
+  request gets 409, so that one document can't count twice. The message gives the first copy's number
+  and name. It says to remove that one if it's a leftover or a guess, and otherwise what staff decided.
 - A slot that wants three files has three places, and the service fills as many places as possible. It
   then completes any slot that it can without breaking a complete one or rule 8. It doesn't search for
   the most complete slots, so with counts above 1 another arrangement may complete more.

@@ -176,6 +176,7 @@ Matching (src/checklist.stet, src/matching.stet):
 
 Changing a request's files (src/checklist.stet, src/uploads.stet):
 - An upload is refused just for being a copy or the 501st file. Otherwise it's added with its true size.
+  A copy's refusal is made from the request's own file with the same contents. Its wording is only tested.
 - A removal is refused just for a file that's missing or confirmed, or if a guest asks, rejected. A
   removed file is gone, and no other is.
 - A confirmation is refused just for a file that's missing, rejected, confirmed elsewhere or doesn't

@@ -64,7 +64,7 @@ pub fn Upload.is_overridden(self) -> Bool { @placement is :confirmed(slot) and n
 
 pub type Refusal =
   | no_such_file
-  | duplicate_file
+  | duplicate_file(Upload)  // the file that it copies
   | too_many_files
   | file_is_confirmed
   | file_is_rejected
@@ -208,7 +208,9 @@ pub fn Checklist.gaps(self) -> List<Gap> {
 // Returns the new file's number.
 pub fn Checklist.add(edit self, description: Description, contents: Contents) -> Int {
   claim if any file in old @files { file.contents.sha256() == contents.sha256() } {
-    fails :duplicate_file
+    fails :duplicate_file(original)
+      and original.contents.sha256() == contents.sha256()
+      and is_kept_in_place(original, old @files)
   } else if (old @files).size >= 500 {
     fails :too_many_files
   } else {
@@ -228,7 +230,10 @@ pub fn Checklist.add(edit self, description: Description, contents: Contents) ->
   claim if contents.uploaded_to is some(id) { changes.takes_no_stray_file(id, old self, self) }
 
   // A second copy would let one document fill two places.
-  if @files.any(file => file.contents.sha256() == contents.sha256()) { fail Refusal.duplicate_file }
+  if @files.first_where(file => file.contents.sha256() == contents.sha256()) is some(original) {
+    fail Refusal.duplicate_file(original)
+  }
+
   if @files.size >= max_files { fail Refusal.too_many_files }
 
   @last_number += 1

@@ -40,7 +40,10 @@ test "the same contents can't fill two slots under two names" {
   var list = two_documents()
   _ = list.add_named("license.pdf")
   second = Description { ..list.files[0].description, name: "license (1).pdf" }
-  expect list.add(second, fake_contents("license.pdf")) fails :duplicate_file
+  expect list.add(second, fake_contents("license.pdf")) fails :duplicate_file(Upload {
+    number: 1,
+    ..,
+  })
 }
 
 test "a request holds 500 files" {

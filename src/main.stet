@@ -10,6 +10,7 @@ import server/private_rows
 import server/saved_state
 import ./access
 import ./checklist { Checklist }
+import ./errors
 import ./file_contents { Contents }
 import ./privacy
 import ./requests
@@ -54,7 +55,7 @@ fn main() {
         port,
         http_config,
         call => access.sign_in(staff_tokens, call),
-        http.coded_errors,
+        errors.respond,
         add_routes,
         store: database.upkeep(),
       )

@@ -940,10 +940,12 @@ fn expect_copy_names_own_file(name: Str) {
     _ = bo.upload("holiday.pdf")
     _ = bo.upload_bytes("secret.pdf", pdf("the same"))
     expect ann.upload_bytes(name, pdf("the same")).status() == 201
+    since = scenarios.checkpoint()
     expect is_copy_refused(
       ann.upload_bytes("passport.pdf", pdf("the same")),
       "This is a copy of file 1, \"{name}\". To send it under a new name, remove that file first.",
     )
+    expect not since.was_logged("copy of")
   })
 }
 
@@ -1442,7 +1444,7 @@ fn serve_with_trial_route() {
       8090,
       http.Config { staff_role },
       call => access.sign_in(staff_tokens, call),
-      http.coded_errors,
+      errors.respond,
       router => {
         add_routes(edit router)
         router.write("PUT /requests/:id/copy-of/:from", store_over)

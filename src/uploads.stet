@@ -7,7 +7,8 @@ import server/private_rows { Private }
 import server/verbs { Verbs }
 import ./access
 import ./changes
-import ./checklist { Checklist, Reason, Refusal }
+import ./checklist { Checklist, Reason, Refusal, Upload }
+import ./errors
 import ./file_contents { Contents }
 import ./file_names { FileName, FileType }
 import ./report
@@ -259,13 +260,27 @@ fn error_for(refusal: Refusal) -> error.Error {
   match refusal {
     :no_such_file => error.not_found()
     :file_is_confirmed =>
-      error.conflict("Staff have confirmed where this file goes.", code: "{refusal}")
-    :file_is_rejected => error.conflict("Staff have rejected this file.", code: "{refusal}")
-    :does_not_fit => error.conflict("The file doesn't fit that slot.", code: "{refusal}")
-    :slot_is_full => error.conflict("That slot is full of confirmed files.", code: "{refusal}")
-    :duplicate_file =>
-      error.conflict("This request already has a file with the same contents.", code: "{refusal}")
+      error.conflict("Staff have confirmed where this file goes.", code: "file_is_confirmed")
+    :file_is_rejected => error.conflict("Staff have rejected this file.", code: "file_is_rejected")
+    :does_not_fit => error.conflict("The file doesn't fit that slot.", code: "does_not_fit")
+    :slot_is_full => error.conflict("That slot is full of confirmed files.", code: "slot_is_full")
+    :duplicate_file(original) => errors.with_private_message(
+      error.conflict(
+        "This request already has a file with the same contents.",
+        code: "duplicate_file",
+      ),
+      about_copy_of(original),
+    )
     :too_many_files =>
-      error.conflict("A request holds at most {slots.max_files} files.", code: "{refusal}")
+      error.conflict("A request holds at most {slots.max_files} files.", code: "too_many_files")
+  }
+}
+
+fn about_copy_of(original: Upload) -> Text {
+  opening = "This is a copy of file {original.number}, \"{original.description.name}\""
+  match original.placement {
+    :leftover | :guessed(_) => "{opening}. To send it under a new name, remove that file first."
+    :confirmed(_) => "{opening}, which staff have confirmed."
+    :rejected(_) => "{opening}, which staff have rejected."
   }
 }
