@@ -959,6 +959,42 @@ test "a refused copy names a file whose name looks like JSON or a template" with
   expect_copy_names_own_file(each(`"a" é.pdf`, `{name} {number} {message} {}`, "é".repeat(127)))
 }
 
+test "marks that set the direction of text are dropped from a name" with scenarios {
+  with_server(() => {
+    ann = invite("ann", `[{"name":"Passport","keywords":["passport"],"types":["pdf"]}]`)
+    replies = [ann.upload("\u{200f}passport.pdf\u{200e}"), ann.upload("passport\u{202e}fdp.exe")]
+    expect replies.all(reply => reply.status() == 201)
+    expect replies.map(reply => reply.text_at("name")) == ["passport.pdf", "passportfdp.exe"]
+    expect replies.map(reply => reply.text_at("file_type")) == ["pdf", "exe"]
+
+    for _ in 0..2 {
+      expect ann.placements() == "1 guessed in 1, 2 leftover"
+      expect ann.report().json_at("slots.0.files.0") == replies[0].body
+      expect ann.report().json_at("leftovers.0") == replies[1].body
+      download = ann.client.get("{ann.path}/files/1")
+      expect download.header("content-disposition").contains(`filename="01-passport.pdf"`)
+      power_loss()
+      start([])
+    }
+  })
+}
+
+test "what's left of a name without its marks is checked as any name is" with scenarios {
+  with_server(() => {
+    ann = invite("ann")
+    for name in ["", "a/b.txt", "a\nb.txt", "a\u{2028}b.txt", "{"a".repeat(252)}.txt"] {
+      for reply in [ann.upload(name), ann.upload("\u{200f}{name}")] {
+        expect reply.status() == 400 and reply.text_at("field") == "name"
+        expect reply.text_at("message")
+          == "name: it must have 1 to 255 bytes, and no slash or control character"
+      }
+    }
+
+    expect ann.upload("\u{200f}{"a".repeat(251)}.txt").status() == 201
+    expect ann.upload_bytes("a.pdf\u{200e}", "plain text").status() == 415
+  })
+}
+
 // The journal of the last version that had no overrides or rejections, without its padding.
 const old_journal: [(Str, [u8])] = embed "../test/saved_before_overrides/"
 
