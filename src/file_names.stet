@@ -9,6 +9,14 @@ fn is_file_name(name: Str) -> Bool {
   1 <= name.size <= 255 and not name.char_list().any(c => c is '/' | '\\' or c.is_unsafe_to_print())
 }
 
+// A name is stored and shown as a FileName, so none can pass for another, as "fdp.exe" backwards
+// would.
+claim every name: FileName {
+  every c in name.char_list() {
+    c is not '\u{61c}' | '\u{200e}' | '\u{200f}' | '\u{202a}'..='\u{202e}' | '\u{2066}'..='\u{2069}'
+  }
+}
+
 // A type of file, named by its extension.
 pub type FileType = Text
   where is_file_type(it), "must be an extension in lower case without its dot, such as pdf"

@@ -995,6 +995,39 @@ test "what's left of a name without its marks is checked as any name is" with sc
   })
 }
 
+const direction_marks =
+  "\u{61c}\u{200e}\u{200f}\u{202a}\u{202b}\u{202c}\u{202d}\u{202e}\u{2066}\u{2067}\u{2068}\u{2069}"
+
+// Returns the name with the mark before and after each of its characters.
+fn with_mark_throughout(name: Str, mark: Char) -> Text {
+  name.char_list().map(c => "{mark}{c}").join("") + "{mark}"
+}
+
+// The name is sent once as it is and once with each mark, each time as a new request's only file.
+fn expect_marks_make_no_difference(name: Str) {
+  with_server(() => {
+    plain = invite("ann").upload_bytes(name, pdf("a"))
+    if plain.status() == 201 { expect plain.text_at("name") == name }
+    for mark in direction_marks.chars {
+      marked = invite("ann").upload_bytes(with_mark_throughout(name, mark), pdf("a"))
+      expect marked.status() == plain.status() and marked.body == plain.body
+    }
+  })
+}
+
+test "a direction mark makes no difference to any name, wherever it is" (name: file_names.FileName)
+    with scenarios {
+  expect_marks_make_no_difference(name)
+}
+
+test "a direction mark makes no difference to a name's type, keywords or faults" with scenarios {
+  expect_marks_make_no_difference(each("passport.JPG", "a".repeat(255), "a".repeat(256), "a\\b"))
+}
+
+test "no other invisible character is dropped from a name" with scenarios {
+  expect_marks_make_no_difference("a\u{61b}\u{61d}\u{200d}\u{2010}\u{202f}\u{2065}\u{206a}\u{feff}")
+}
+
 // The journal of the last version that had no overrides or rejections, without its padding.
 const old_journal: [(Str, [u8])] = embed "../test/saved_before_overrides/"
 
