@@ -28,6 +28,7 @@
 13. No new request has a count of 0.
 14. When README.md's commands for downloading end with status 0, I have every file of the report, whole.
 15. My request only ever holds files that were uploaded to it. Another guest may upload the same bytes.
+16. No file's name, as it's stored or shown, has a mark that changes the direction of text.
 
 ## Other rules
 - There is one office. All staff may see and change every request.
@@ -89,6 +90,9 @@
 - Files are downloaded one at a time, and there is no archive of a whole request.
 - A request has at most 100 slots, which ask for at most 500 files in all. It holds at most 500 files
   (409) and 1 GiB (403). A file has at most 100 MiB (413) and an hour to arrive, and its name at most
-  255 bytes, with no slash, control character or mark that changes the direction of text.
+  255 bytes, with no slash, control character, or line or paragraph separator.
+- The marks that set the direction of text (U+061C, U+200E, U+200F, U+202A to U+202E and U+2066 to
+  U+2069) are dropped from a file's name as it arrives. What's left is its name for every purpose,
+  including the limits above.
 - A title has at most 200 characters, and a slot's name 100. A slot has at most 20 types, and 20
   keywords of 60 characters. A rejection's reason has 1 to 500 characters, and isn't blank.

@@ -113,7 +113,7 @@ name only once all of it has come, so a failure leaves alone whatever already ha
 | `DELETE /requests/:id` | staff | Deletes it with all of its files |
 | `POST /requests/:id/token` | staff | Replaces the guest's token |
 | `PUT /requests/:id/slots/:number/count` | staff | Sets how many files a slot asks for, with `{"count": n}` from 0 to 500. Matches the files again, and returns the report |
-| `POST /requests/:id/files?name=…` | both | Uploads the body as a file |
+| `POST /requests/:id/files?name=…` | both | Uploads the body as a file. Marks that set the direction of text are dropped from its name |
 | `GET /requests/:id/files/:number` | both | Downloads a file under its tidy name |
 | `DELETE /requests/:id/files/:number` | both | Removes a file that isn't confirmed. Only staff can remove a rejected one |
 | `PUT /requests/:id/files/:number/confirmation` | staff | Confirms it in `{"slot": n}`, which may be any slot that it fits. With `"override": true` it needn't fit, but can't be empty |
@@ -163,6 +163,11 @@ Fitting (src/slots.stet, src/requests.stet):
 - The check on a new request's keywords refuses it exactly when one has no letter or number.
 - Both leave some jobs to tests: ignoring case, accents, punctuation and invisible characters, telling
   which characters are letters or numbers, and telling a type from a file's bytes.
+
+Names (src/file_names.stet):
+- No name that a file is stored under, or that the report gives as its `name`, has a mark that changes
+  the direction of text. That such marks are dropped and not refused, and that tidy names have none, are
+  only tested.
 
 Matching (src/checklist.stet, src/matching.stet):
 - A file is in at most one slot, and no slot has more files than it asks for. A file is in a slot that

@@ -2,8 +2,7 @@
 import text_search
 import unicode
 
-pub type FileName = Text
-  where is_file_name(it), "must have 1 to 255 bytes, and no slash or control character"
+pub type FileName = Text where is_file_name(it)
 
 fn is_file_name(name: Str) -> Bool {
   1 <= name.size <= 255 and not name.char_list().any(c => c is '/' | '\\' or c.is_unsafe_to_print())
@@ -15,6 +14,28 @@ claim every name: FileName {
   every c in name.char_list() {
     c is not '\u{61c}' | '\u{200e}' | '\u{200f}' | '\u{202a}'..='\u{202e}' | '\u{2066}'..='\u{2069}'
   }
+}
+
+// A name as an upload gives it. Phones and browsers put marks that set the direction of text around
+// names, where nobody can see them, so those are dropped.
+pub data SentName { unmarked: FileName }
+
+pub SentName is Shown, FromText {
+  misfit = "must have 1 to 255 bytes, and no slash or control character"
+  fn text(self) -> Text { @unmarked }
+
+  fn read(text: Str) -> SentName? {
+    var name = ""
+    for c in text.chars {
+      if not is_direction_mark(c) { name.push_char(c) }
+    }
+
+    SentName { unmarked: try FileName.of(name) }
+  }
+}
+
+fn is_direction_mark(c: Char) -> Bool {
+  c is '\u{61c}' | '\u{200e}' | '\u{200f}' | '\u{202a}'..='\u{202e}' | '\u{2066}'..='\u{2069}'
 }
 
 // A type of file, named by its extension.

@@ -10,7 +10,7 @@ import ./changes
 import ./checklist { Checklist, Reason, Refusal, Upload }
 import ./errors
 import ./file_contents { Contents }
-import ./file_names { FileName, FileType }
+import ./file_names { FileName, FileType, SentName }
 import ./report
 import ./slots { Description, SlotNumber, max_file_bytes }
 import ./state { database, State, staff_role }
@@ -30,7 +30,7 @@ pub fn add_routes(edit router: http.Router<Text>) {
   router.write("DELETE /requests/:id/files/:number/rejection", lift_rejection)
 }
 
-data Named is http.Query { name: FileName }
+data Named is http.Query { name: SentName }
 
 // The types that can be told from a file's first bytes.
 const recognized: List<attachments.FileType> = [:pdf, :png, :jpeg, :gif, :webp]
@@ -57,7 +57,7 @@ fn upload(
   // A file is marked as uploaded to the request in its path, and to no other.
   claim before Contents.new(_, request_id) { request_id == id }
 
-  (name, folder) = (named.name, database.upload_folder())
+  (name, folder) = (named.name.unmarked, database.upload_folder())
   claimed_type = file_names.type_of(name)
   if recognized.any(known => claimed_type == extension_of(known)) {
     attachments.receive_only(
