@@ -72,6 +72,11 @@ fn set_count(guest: Guest, slot: Int, count: Int) -> Reply {
   staff().put("{guest.path}/slots/{slot}/count", json.object().put("count", count).finish())
 }
 
+fn is_conflict(reply: Reply, code: Str, message: Str) -> Bool {
+  reply.status() == 409
+    and reply.body == json.object().put("error", code).put("message", message).finish()
+}
+
 // How many files await staff in the newest request.
 fn to_review() -> Int { staff().get("/requests").int_at("requests.0.to_review") }
 
@@ -824,6 +829,27 @@ test "a slot with a count of 0 isn't needed, and takes a file when it's raised" 
   })
 }
 
+test "a slot that asks for no files isn't said to be full of confirmed ones" with scenarios {
+  with_server(() => {
+    ann = invite(
+      "ann",
+      `[{"name":"Passport","keywords":["passport"]},{"name":"Gift letter","keywords":["gift"]}]`,
+    )
+    for name in ["passport.pdf", "gift.pdf", "passport2.pdf"] { _ = ann.upload(name) }
+    expect confirm(ann, 1, 1).status() == 200 and set_count(ann, 2, 0).status() == 200
+    report = ann.report()
+
+    for refusal in [confirm(ann, 2, 2), override(ann, 2, 2)] {
+      expect is_conflict(refusal, "slot_is_full", "That slot asks for no files.")
+    }
+
+    expect is_conflict(confirm(ann, 3, 1), "slot_is_full", "That slot is full of confirmed files.")
+    lowered = set_count(ann, 1, 0)
+    expect lowered.status() == 409 and lowered.text_at("error") == "count_below_confirmed"
+    expect ann.report().body == report.body
+  })
+}
+
 test "only staff set a count, from 0 to 500, and for at most 500 files in all" with scenarios {
   with_server(() => {
     ann = invite("ann", `[{"name":"Receipts","count":499},{"name":"Other"}]`)
@@ -894,8 +920,7 @@ test "of two counts that can't both fit in 500, just one succeeds" with scenario
 }
 
 fn is_copy_refused(reply: Reply, message: Str) -> Bool {
-  reply.status() == 409
-    and reply.body == json.object().put("error", "duplicate_file").put("message", message).finish()
+  is_conflict(reply, "duplicate_file", message)
 }
 
 test "a guest who sends a leftover under a better name is told to remove it first" with scenarios {
