@@ -289,6 +289,11 @@ pub fn Checklist.confirm(edit self, number: Int, slot: Size, override: Bool = fa
     }
   }
 
+  // Staff are only told that a slot is full of confirmed files if it has one for them to withdraw.
+  claim if fails :slot_is_full {
+    any file in @files { file.placement == :confirmed(slot) }
+  }
+
   claim if succeeds {
     any file in @files { file.number == number and file.placement == :confirmed(slot) }
   }

@@ -1291,7 +1291,11 @@ fn Model.act(edit self, action: Action) {
       may_go = @files[at].may_go_in(slot) or (is_override and @files[at].awaits_review())
       is_fair = may_go and others < @counts[slot - 1]
       expect status == if is_fair { 200 } else { 409 }
-      if is_fair { @files[at].confirmed = slot }
+      if is_fair {
+        @files[at].confirmed = slot
+      } else {
+        expect @is_true(reply.text_at("message"), @files[at], slot)
+      }
     }
     :withdraw(number) => {
       status = staff().delete("{@guest.path}/files/{number}/confirmation").status()
@@ -1324,6 +1328,19 @@ fn Model.act(edit self, action: Action) {
       power_loss()
       start([])
     }
+  }
+}
+
+// Whether what a refused confirmation says is so.
+fn Model.is_true(self, message: Str, file: ModelFile, slot: Int) -> Bool {
+  match message {
+    "Staff have rejected this file." => file.reason is not none
+    "Staff have confirmed where this file goes." => file.confirmed is not none
+    "The file doesn't fit that slot." => not file.kind.fits.contains("{slot}")
+    "That slot is full of confirmed files." =>
+      0 < @files.count(other => other.confirmed == slot) == @counts[slot - 1]
+    "That slot asks for no files." => @counts[slot - 1] == 0
+    else => false
   }
 }
 
@@ -1434,6 +1451,25 @@ test "the server agrees with a model that tries every assignment" (first: Kinds,
     }
 
     for model in models { model.check_copies() }
+  })
+}
+
+// Generated histories seldom reach these.
+test "every refusal of a confirmation says something true" with scenarios {
+  count = each(0, 1, 2)
+  with_server(() => {
+    var model = Model { guest: invite("ann") }
+    for kind in [Kind.passport, :license, :payslip, :both] { model.act(:upload(kind)) }
+    model.act(:reject(4, "Blurred"))
+    model.act(:set_count(1, count))
+    for number in 1..=4 {
+      for slot in 1..=3 {
+        model.act(:confirm(number, slot))
+        if slot == 1 { model.act(:override(number, slot)) }
+      }
+    }
+
+    model.check_report()
   })
 }
 
