@@ -42,9 +42,9 @@
 - A count that isn't a whole number from 0 to 500 gets 400 before the request or the slot is looked
   for, but a slot number below 1 or above 100 gets 404 first. A body that isn't a JSON object gets 400
   with no field, as on the other routes.
-- A slot with a count of 0 keeps its number and its place in the report, is never a gap, and counts as
-  full, so nothing can be confirmed in it (`slot_is_full`). A file's `fits` still lists it. A request
-  whose counts are all 0 is complete.
+- A slot with a count of 0 keeps its number and its place in the report, and is never a gap. Nothing can
+  be confirmed in it: that gets `slot_is_full` with "That slot asks for no files.", or `does_not_fit` as
+  in any other slot. A file's `fits` still lists it. A request whose counts are all 0 is complete.
 - A keyword may be anywhere in a file's name before its extension, even inside a word, with the two
   exceptions in README.md: one to three of the letters a to z aren't found directly after such a letter,
   and a keyword's first or last digit 0 to 9 can't run on into another.

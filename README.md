@@ -185,8 +185,9 @@ Changing a request's files (src/checklist.stet, src/uploads.stet):
 - A removal is refused just for a file that's missing or confirmed, or if a guest asks, rejected. A
   removed file is gone, and no other is.
 - A confirmation is refused just for a file that's missing, rejected, confirmed elsewhere or doesn't
-  fit, or for a slot that's full of confirmed files. An override excuses not fitting, unless the file
-  is empty or there's no such slot. Repeating a confirmation changes nothing.
+  fit, or for a slot that asks for no files or is full of confirmed ones. Only a slot that has a
+  confirmed file is refused as the latter. An override excuses not fitting, unless the file is empty or
+  there's no such slot. Repeating a confirmation changes nothing.
 - Only confirming a file makes it confirmed, and it stays in its slot until that's withdrawn.
 - A rejection is refused just for a file that's missing or confirmed. Only rejecting a file makes it
   rejected. That lasts, with its reason, until it's replaced or lifted, or the file is removed.

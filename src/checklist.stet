@@ -70,6 +70,7 @@ pub type Refusal =
   | file_is_rejected
   | does_not_fit
   | slot_is_full
+  | slot_wants_none
 
 pub type CountRefusal = no_such_slot | too_many_wanted | count_below_confirmed
 
@@ -282,6 +283,8 @@ pub fn Checklist.confirm(edit self, number: Int, slot: Size, override: Bool = fa
     } else if not file.fits.has(slot)
         and (not override or file.description.size == 0 or slot >= @slots.size) {
       fails :does_not_fit
+    } else if slot < @slots.size and @slots[slot].count == 0 {
+      fails :slot_wants_none
     } else if slot < @slots.size and confirmed_in(old @files, slot) == @slots[slot].count {
       fails :slot_is_full
     } else {
@@ -313,6 +316,7 @@ pub fn Checklist.confirm(edit self, number: Int, slot: Size, override: Bool = fa
 
   may_override = override and slot < @slots.size and @files[index].description.size > 0
   if not @files[index].fits.has(slot) and not may_override { fail Refusal.does_not_fit }
+  if @slots.get(slot)?.count == 0 { fail Refusal.slot_wants_none }
 
   proof guesses_make_up_the_load(@files, slot)
   is_moving = @files[index].placement != :guessed(slot)

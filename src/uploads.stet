@@ -264,6 +264,7 @@ fn error_for(refusal: Refusal) -> error.Error {
     :file_is_rejected => error.conflict("Staff have rejected this file.", code: "file_is_rejected")
     :does_not_fit => error.conflict("The file doesn't fit that slot.", code: "does_not_fit")
     :slot_is_full => error.conflict("That slot is full of confirmed files.", code: "slot_is_full")
+    :slot_wants_none => error.conflict("That slot asks for no files.", code: "slot_is_full")
     :duplicate_file(original) => errors.with_private_message(
       error.conflict(
         "This request already has a file with the same contents.",
