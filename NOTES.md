@@ -1,9 +1,7 @@
 # Notes
 
 ## Open questions
-- What should happen when staff set a slot's count below the number of files that are confirmed in it?
-  The ticket on counts allows any count from 0 to 500, but that one would break rule 2 or rule 3. So it
-  gets 409 `count_below_confirmed` and changes nothing, and staff have to withdraw a confirmation first.
+None.
 
 ## Rules that must always hold
 1. One file fills at most one slot.
@@ -29,6 +27,8 @@
 14. When README.md's commands for downloading end with status 0, I have every file of the report, whole.
 15. My request only ever holds files that were uploaded to it. Another guest may upload the same bytes.
 16. No file's name, as it's stored or shown, has a mark that changes the direction of text.
+17. A count below the number of files that are confirmed in its slot gets 409 `count_below_confirmed`, and
+    changes nothing. Staff have to withdraw a confirmation first.
 
 ## Other rules
 - There is one office. All staff may see and change every request.
