@@ -27,8 +27,8 @@ None.
 14. When README.md's commands for downloading end with status 0, I have every file of the report, whole.
 15. My request only ever holds files that were uploaded to it. Another guest may upload the same bytes.
 16. No file's name, as it's stored or shown, has a mark that changes the direction of text.
-17. A count below the number of files that are confirmed in its slot gets 409 `count_below_confirmed`, and
-    changes nothing. Staff have to withdraw a confirmation first.
+17. A count below the number of files that are confirmed in its slot gets 409 `count_below_confirmed`,
+    and changes nothing. Staff have to withdraw a confirmation first.
 
 ## Other rules
 - There is one office. All staff may see and change every request.
@@ -53,8 +53,8 @@ None.
   Any run of spaces, punctuation or symbols counts as one space, so W-2 is found in w_2 but not in W2.
   Numbers such as Ⅱ and ② count as letters do, and so do marks other than accents, such as Hindi's
   vowels. Half-width kana differ from full-width ones.
-- Saved requests open in every later version. Once this one has saved a change, a version from before
-  rule 15 refuses the data, so going back takes a backup.
+- Once this version has saved a request, one from before rule 15 won't start on the data, so going back
+  takes a backup.
 - Which slots a file fits is settled when it arrives, and isn't worked out again after an upgrade.
 - A file named .pdf, .png, .jpg, .jpeg, .gif or .webp has to begin as one of those does, or it gets
   415, and its bytes say which it is. Any other file's type is its extension, which isn't checked

@@ -181,7 +181,7 @@ Matching (src/checklist.stet, src/matching.stet):
 
 Changing a request's files (src/checklist.stet, src/uploads.stet):
 - An upload is refused just for being a copy or the 501st file. Otherwise it's added with its true size.
-  A copy's refusal is made from the request's own file with the same contents. Its wording is only tested.
+  A copy's refusal carries the request's own file with the same contents. Its wording is only tested.
 - A removal is refused just for a file that's missing or confirmed, or if a guest asks, rejected. A
   removed file is gone, and no other is.
 - A confirmation is refused just for a file that's missing, rejected, confirmed elsewhere or doesn't
@@ -237,16 +237,16 @@ Privacy (src/access.stet, src/privacy.stet, src/state.stet):
   upload or removal, and none of those changes it. This trusts each handler to pass on the real caller,
   and says nothing of timing, or of the library's file storage and quotas.
 - No route, staff's included, gives a request a file that wasn't uploaded to it. A route that could
-  fails the proofs, and if it's built without them, the server refuses its change (500) and saves
-  nothing. A file that an earlier version saved stays in the request that has it. Two guests may each
-  upload the same bytes. This rests on src/file_contents.stet, which marks a file with its request's
-  id as it arrives, and has no way to mark it again.
+  fails the proofs. One that copies or moves a stored file, even one that an earlier version saved, is
+  also refused as the server runs. Two guests may each upload the same bytes. An upload marks its file
+  with the request in its path, and this trusts src/file_contents.stet to give no way to mark it again.
 
 ### Checked as the server runs
 
-Every change is checked for these: a guest changes only their own request, and a request gains only files
-that were uploaded to it. The rules under "Every route", apart from the last two, are checked then as
-well, and src/state.tests breaks each on purpose.
+Every change is checked for these: a guest changes only their own request, and a request gains only
+files that are marked as uploaded to it. The rules under "Every route", apart from the last two, are
+checked then as well. A change that breaks one gets 500 and saves nothing, and src/state.tests breaks
+each on purpose.
 
 ### Only tested
 

@@ -8,8 +8,8 @@ fn is_file_name(name: Str) -> Bool {
   1 <= name.size <= 255 and not name.char_list().any(c => c is '/' | '\\' or c.is_unsafe_to_print())
 }
 
-// A name is stored and shown as a FileName, so none can pass for another, as "fdp.exe" backwards
-// would.
+// No name that's stored or shown changes the direction of text, which could make fdp.exe look like
+// exe.pdf. The marks are listed again here so that a slip in `is_direction_mark` can't weaken this.
 claim every name: FileName {
   every c in name.char_list() {
     c is not '\u{61c}' | '\u{200e}' | '\u{200f}' | '\u{202a}'..='\u{202e}' | '\u{2066}'..='\u{2069}'
