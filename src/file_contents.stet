@@ -1,9 +1,9 @@
 // A stored file's bytes, bound to the request that they were uploaded to. The library's File never
 // leaves this module, so no other code can bind it to a second request.
 import server/attachments
-import server/blobs
 import server/http
 import server/store
+import ./state { database }
 
 pub type Contents {
   file: attachments.File,
@@ -23,12 +23,7 @@ pub fn from_earlier_version(take file: attachments.File) -> Contents {
 
 pub fn Contents.sha256(self) -> Str { @file.sha256 }
 
-pub fn Contents.send(
-  self,
-  call: http.Request,
-  folder: blobs.Folder,
-  name: Str,
-  edit out: http.Stream,
-) {
+pub fn Contents.send(self, call: http.Request, name: Str, edit out: http.Stream) {
+  folder = database.upload_folder()
   attachments.send(call, folder, @file, "application/octet-stream", name, edit out)
 }

@@ -139,7 +139,7 @@ fn download(
   call: http.Request,
 ) {
   (contents, name) = database.read(call, state => file_to_send(state, caller, id, number))
-  contents.send(call, database.upload_folder(), name, edit out)
+  contents.send(call, name, edit out)
 }
 
 // Returns the file's contents and its tidy name.
