@@ -79,7 +79,8 @@ That answers with the report, which now has no gaps, and file 3 becomes 03-paysl
 means that the slot isn't needed. A count can't go below the number of files that are confirmed in the
 slot (409), so withdraw a confirmation first.
 
-To download every file under its tidy name:
+To download every file under its tidy name, fetch them one at a time, since there is no archive of a
+whole request:
 
     (
       files=$(report=$(curl -fsS "$REQUEST" -H "$STAFF") && printf %s "$report" | jq -nr 'input |
@@ -146,6 +147,12 @@ shown with its `reason`, and the others are matched as if it weren't there. In t
 `to_review` counts a request's files that are neither confirmed nor rejected.
 
 NOTES.md has the finer rules and the limits.
+
+## Upgrading
+
+Take a backup before you upgrade: stop the server, and copy its data folder. A new version opens the
+data of an older one, but once it has saved a request, the older one may no longer start on that data.
+Going back then takes the backup.
 
 ## How sure it is
 

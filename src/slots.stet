@@ -46,7 +46,7 @@ pub type Slots = List<Slot>
 // What a slot's rules look at.
 pub data Description { name: FileName, file_type: FileType?, size: Size }
 
-// What it means to fit a slot, in the words of NOTES.md. No code uses this.
+// What it means to fit a slot, in the words of README.md and NOTES.md. No code uses this.
 pub spec fn fits(file: Description, slot: Slot) -> Bool {
   slot.min_bytes <= file.size <= slot.max_bytes
     and (slot.types.is_empty() or any wanted in slot.types { has_type(file, wanted) })
