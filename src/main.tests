@@ -10,20 +10,26 @@ import server/two_worlds
 import server/verbs { Verbs }
 import ./file_names
 
+// ---- The server
+
 const staff_token = "sam-0123456789abcdef0123456789"
 
-fn with_server(scene: fn()) {
-  scenarios.run(main, settings: ["STAFF_TOKENS=sam:{staff_token}"], scene)
+fn staff_setting() -> Text { "STAFF_TOKENS=sam:{staff_token}" }
+
+fn with_server(scene: fn()) { with_server_on([], scene) }
+
+// Starts the server on a disk that has these files, each a path and its bytes.
+fn with_server_on(files: [(Str, [u8])], scene: fn()) {
+  scenarios.run(main, settings: [staff_setting()], files: files, scene)
 }
 
-fn with_token(name: Str, token: Str) -> TestClient {
-  as_user(name).with_header("authorization", "Bearer {token}")
+// Cuts the power, which loses whatever wasn't synced, and starts the server again.
+fn lose_power() {
+  power_loss()
+  start([])
 }
 
-fn staff() -> TestClient { with_token("sam", staff_token) }
-
-// A guest, and the path of their request.
-data Guest { client: TestClient, path: Text }
+// ---- Checklists
 
 // Slot 1 takes a passport or a license, slot 2 only a license, and slot 3 two payslips.
 const usual_slots = `
@@ -34,6 +40,25 @@ const usual_slots = `
   ]
   `
 
+const just_passport = `[{"name":"Passport","keywords":["passport"]}]`
+const just_contract = `[{"name":"Purchase contract","keywords":["contract"]}]`
+const payslips_and_other = `[{"name":"Payslips","keywords":["payslip"],"count":2},{"name":"Other"}]`
+const passport_and_other = `[{"name":"Passport","keywords":["passport"]},{"name":"Other"}]`
+
+const passport_and_gift =
+  `[{"name":"Passport","keywords":["passport"]},{"name":"Gift letter","keywords":["gift"]}]`
+
+// ---- Callers
+
+fn with_token(name: Str, token: Str) -> TestClient {
+  as_user(name).with_header("authorization", "Bearer {token}")
+}
+
+fn staff() -> TestClient { with_token("sam", staff_token) }
+
+// A guest, and the path of their request.
+data Guest { client: TestClient, path: Text }
+
 fn invite(name: Str, slots: Str = usual_slots) -> Guest {
   reply = staff().post("/requests", "\{\"title\":\"Loan for {name}\",\"slots\":{slots}}")
   Guest {
@@ -42,16 +67,22 @@ fn invite(name: Str, slots: Str = usual_slots) -> Guest {
   }
 }
 
-fn Guest.report(self) -> Reply { @client.get(@path) }
+fn Guest.id(self) -> Str { @path.trim_prefix("/requests/") }
+
+// ---- Uploads
 
 // A PDF whose contents differ for each name.
 fn pdf(name: Str) -> Text { "%PDF-1.7\n{name}" }
+
+fn jpeg(name: Str) -> List<u8> { concat([[0xff, 0xd8, 0xff, 0xe0], name]) }
 
 fn Guest.upload_bytes(self, name: Str, contents: [u8]) -> Reply {
   @client.call_with_bytes("POST", "{@path}/files?name={name.percent_encode()}", contents)
 }
 
 fn Guest.upload(self, name: Str) -> Reply { @upload_bytes(name, pdf(name)) }
+
+// ---- What staff decide
 
 fn confirm(guest: Guest, file: Int, slot: Int) -> Reply {
   staff().put("{guest.path}/files/{file}/confirmation", json.object().put("slot", slot).finish())
@@ -60,6 +91,10 @@ fn confirm(guest: Guest, file: Int, slot: Int) -> Reply {
 fn override(guest: Guest, file: Int, slot: Int) -> Reply {
   body = json.object().put("slot", slot).put("override", true).finish()
   staff().put("{guest.path}/files/{file}/confirmation", body)
+}
+
+fn withdraw(guest: Guest, file: Int) -> Reply {
+  staff().delete("{guest.path}/files/{file}/confirmation")
 }
 
 fn reject(guest: Guest, file: Int, reason: Str) -> Reply {
@@ -72,13 +107,70 @@ fn set_count(guest: Guest, slot: Int, count: Int) -> Reply {
   staff().put("{guest.path}/slots/{slot}/count", json.object().put("count", count).finish())
 }
 
+// ---- Reading replies
+
+// The report as a client reads it.
+data SeenFile {
+  number: Int,
+  name: Text,
+  tidy_name: Text,
+  bytes: Int,
+  status: Text,
+  slot: Int?,
+  overridden: Bool,
+  reason: Text?,
+}
+
+data SeenSlot { files: List<SeenFile> }
+data SeenGap { slot: Int, missing: Int }
+
+data Seen is json.Json {
+  fillable: Bool,
+  complete: Bool,
+  slots: List<SeenSlot>,
+  gaps: List<SeenGap>,
+  leftovers: List<SeenFile>,
+  rejected: List<SeenFile>,
+}
+
+fn Seen.files(self) -> List<SeenFile> {
+  @slots.flat_map(slot => slot.files) + @leftovers + @rejected
+}
+
+fn Guest.report(self) -> Reply { @client.get(@path) }
+
+// Each gap's name, and how many files it lacks.
+fn Guest.gaps(self) -> Text {
+  report = @report()
+  List
+    .filled_by(report.int_at("gaps.size"), i => {
+      "{report.text_at("gaps.{i}.name")} {report.int_at("gaps.{i}.missing")}"
+    })
+    .join(", ")
+}
+
+// Each file's number, status and slot, in the report's order.
+fn Guest.placements(self) -> Text {
+  json.decode<Seen>(@report().body)
+    .files()
+    .map(file => {
+      place = file.slot.map(slot => " in {slot}") else ""
+      "{file.number} {file.status}{place}"
+    })
+    .join(", ")
+}
+
+// How many files await staff in the newest request.
+fn to_review() -> Int { staff().get("/requests").int_at("requests.0.to_review") }
+
 fn is_conflict(reply: Reply, code: Str, message: Str) -> Bool {
   reply.status() == 409
     and reply.body == json.object().put("error", code).put("message", message).finish()
 }
 
-// How many files await staff in the newest request.
-fn to_review() -> Int { staff().get("/requests").int_at("requests.0.to_review") }
+fn is_copy_refused(reply: Reply, message: Str) -> Bool {
+  is_conflict(reply, "duplicate_file", message)
+}
 
 test "only staff can make a request" with scenarios {
   with_server(() => {
@@ -185,8 +277,7 @@ test "uploads fill the slots, shifting earlier guesses, and outlast a power fail
     expect ann.report().json_at("fillable") == "false"
     expect ann.upload("payslip-feb.pdf").status() == 201
 
-    power_loss()
-    start([])
+    lose_power()
     report = ann.report()
     expect report.json_at("fillable") == "true"
     expect report.text_at("slots.1.files.0.name") == "License.pdf"
@@ -268,7 +359,7 @@ test "a confirmed file stays until staff withdraw the confirmation" with scenari
     expect ann.client.delete("{ann.path}/files/1").text_at("error") == "file_is_confirmed"
     expect ann.client.delete(confirmation).status() == 403
 
-    expect staff().delete(confirmation).int_at("slot") == 2
+    expect withdraw(ann, 1).int_at("slot") == 2
     for (file, slot) in [(1, 2), (2, 3), (3, 3), (4, 1)] {
       expect ann.report().json_at("fillable") == "true"
         and ann.report().json_at("complete") == "false"
@@ -336,29 +427,6 @@ test "the gaps say what's missing, and what would do in its place" with scenario
   })
 }
 
-// Each gap's name, and how many files it lacks.
-fn Guest.gaps(self) -> Text {
-  report = @report()
-  List
-    .filled_by(report.int_at("gaps.size"), i => {
-      "{report.text_at("gaps.{i}.name")} {report.int_at("gaps.{i}.missing")}"
-    })
-    .join(", ")
-}
-
-// Each file's number, status and slot, in the report's order.
-fn Guest.placements(self) -> Text {
-  json.decode<Seen>(@report().body)
-    .files()
-    .map(file => {
-      place = file.slot.map(slot => " in {slot}") else ""
-      "{file.number} {file.status}{place}"
-    })
-    .join(", ")
-}
-
-const payslips_and_other = `[{"name":"Payslips","keywords":["payslip"],"count":2},{"name":"Other"}]`
-
 test "a guest who sends two payslips isn't asked for a third" with scenarios {
   with_server(() => {
     ann = invite("ann", payslips_and_other)
@@ -373,7 +441,7 @@ test "a guest who sends two payslips isn't asked for a third" with scenarios {
 
 test "a new passport takes the place of one that's removed" with scenarios {
   with_server(() => {
-    ann = invite("ann", `[{"name":"Passport","keywords":["passport"]},{"name":"Other"}]`)
+    ann = invite("ann", passport_and_other)
     expect ann.upload("passport old.pdf").int_at("slot") == 1
     expect ann.upload("passport new.pdf").int_at("slot") == 2
     expect ann.report().json_at("fillable") == "true"
@@ -385,8 +453,7 @@ test "a new passport takes the place of one that's removed" with scenarios {
     expect report.text_at("slots.0.files.0.status") == "guessed"
     expect report.text_at("slots.0.files.0.tidy_name") == "01-passport.pdf"
 
-    power_loss()
-    start([])
+    lose_power()
     expect ann.report().body == report.body
   })
 }
@@ -398,7 +465,7 @@ test "a payslip stays in a slot that takes anything only while it's confirmed" w
     expect confirm(ann, 1, 2).int_at("slot") == 2
     expect ann.gaps() == "Payslips 2"
 
-    withdrawn = staff().delete("{ann.path}/files/1/confirmation")
+    withdrawn = withdraw(ann, 1)
     expect withdrawn.int_at("slot") == 1 and withdrawn.text_at("status") == "guessed"
     expect ann.gaps() == "Payslips 1, Other 1"
   })
@@ -480,8 +547,6 @@ test "staff list the requests a page at a time, and delete one with its token" w
   })
 }
 
-fn jpeg(name: Str) -> List<u8> { concat([[0xff, 0xd8, 0xff, 0xe0], name]) }
-
 test "an override confirms a file whatever its name, type or size" with scenarios {
   with_server(() => {
     ann = invite(
@@ -517,8 +582,7 @@ test "an override confirms a file whatever its name, type or size" with scenario
     expect override(ann, 1, 2).text_at("error") == "file_is_confirmed"
     expect ann.client.delete("{ann.path}/files/1").text_at("error") == "file_is_confirmed"
 
-    power_loss()
-    start([])
+    lose_power()
     expect ann.report().body == report.body
     expect to_review() == 0
     download = staff().get("{ann.path}/files/2")
@@ -539,14 +603,12 @@ test "a guess makes way for an override, and comes back when it's withdrawn" wit
     expect ann.report().json_at("fillable") == "true"
     expect override(ann, 1, 1).text_at("error") == "slot_is_full"
 
-    expect staff().delete("{ann.path}/files/2/confirmation").json_at("overridden") == "false"
+    expect withdraw(ann, 2).json_at("overridden") == "false"
     expect ann.placements() == "1 guessed in 1, 2 leftover" and ann.gaps() == "Other 1"
     expect override(ann, 1, 1).json_at("overridden") == "false"
     expect ann.placements() == "1 confirmed in 1, 2 leftover"
   })
 }
-
-const just_passport = `[{"name":"Passport","keywords":["passport"]}]`
 
 test "an override can't place an empty file, or use a slot that isn't there" with scenarios {
   with_server(() => {
@@ -558,8 +620,6 @@ test "an override can't place an empty file, or use a slot that isn't there" wit
     }
   })
 }
-
-const just_contract = `[{"name":"Purchase contract","keywords":["contract"]}]`
 
 test "a rejected file fills no slot, and the guest is told why" with scenarios {
   with_server(() => {
@@ -586,8 +646,7 @@ test "a rejected file fills no slot, and the guest is told why" with scenarios {
         Leftovers: none
 
         `
-      power_loss()
-      start([])
+      lose_power()
     }
   })
 }
@@ -615,7 +674,7 @@ test "a rejected file is kept, and only staff can lift the rejection or remove i
       expect reply.status() == 409 and reply.text_at("error") == "file_is_rejected"
     }
 
-    expect staff().delete("{file}/confirmation").status() == 200
+    expect withdraw(ann, 1).status() == 200
     expect ann.report().body == report.body
 
     expect staff().delete(file).status() == 204
@@ -657,7 +716,7 @@ test "a leftover takes a rejected file's place, and keeps it when the rejection 
 test "a guess leaves Other for a rejected file's slot, and can't be rejected once confirmed"
     with scenarios {
   with_server(() => {
-    ann = invite("ann", `[{"name":"Passport","keywords":["passport"]},{"name":"Other"}]`)
+    ann = invite("ann", passport_and_other)
     for name in ["passport old.pdf", "passport new.pdf"] { _ = ann.upload(name) }
     _ = reject(ann, 1, "Expired")
     expect ann.placements() == "2 guessed in 1, 1 rejected" and ann.gaps() == "Other 1"
@@ -730,8 +789,7 @@ test "two payslips will do once staff lower the count" with scenarios {
 
     repeated = set_count(ann, 1, 2)
     expect repeated.status() == 200 and repeated.body == reply.body
-    power_loss()
-    start([])
+    lose_power()
     expect ann.report().body == reply.body
   })
 }
@@ -799,10 +857,7 @@ test "a guess that has to leave its slot comes back if another can make way" wit
 
 test "a slot with a count of 0 isn't needed, and takes a file when it's raised" with scenarios {
   with_server(() => {
-    ann = invite(
-      "ann",
-      `[{"name":"Passport","keywords":["passport"]},{"name":"Gift letter","keywords":["gift"]}]`,
-    )
+    ann = invite("ann", passport_and_gift)
     _ = ann.upload("passport.pdf")
     _ = confirm(ann, 1, 1)
     reply = set_count(ann, 2, 0)
@@ -819,8 +874,7 @@ test "a slot with a count of 0 isn't needed, and takes a file when it's raised" 
         expect refusal.status() == 409 and refusal.text_at("error") == "slot_is_full"
       }
 
-      power_loss()
-      start([])
+      lose_power()
     }
 
     raised = set_count(ann, 2, 1)
@@ -831,10 +885,7 @@ test "a slot with a count of 0 isn't needed, and takes a file when it's raised" 
 
 test "a slot that asks for no files isn't said to be full of confirmed ones" with scenarios {
   with_server(() => {
-    ann = invite(
-      "ann",
-      `[{"name":"Passport","keywords":["passport"]},{"name":"Gift letter","keywords":["gift"]}]`,
-    )
+    ann = invite("ann", passport_and_gift)
     for name in ["passport.pdf", "gift.pdf", "passport2.pdf"] { _ = ann.upload(name) }
     expect confirm(ann, 1, 1).status() == 200 and set_count(ann, 2, 0).status() == 200
     report = ann.report()
@@ -884,7 +935,7 @@ test "a count can't go below the slot's confirmed files until one is withdrawn" 
     }
 
     expect ann.report().body == report.body
-    _ = staff().delete("{ann.path}/files/1/confirmation")
+    _ = withdraw(ann, 1)
     expect set_count(ann, 1, 1).status() == 200
     expect ann.placements() == "2 confirmed in 1, 1 guessed in 2"
   })
@@ -917,10 +968,6 @@ test "of two counts that can't both fit in 500, just one succeeds" with scenario
     expect (statuses, ann.gaps()) is ([200, 400], "Payslips 300, Other 1")
       | ([400, 200], "Payslips 2, Other 300")
   })
-}
-
-fn is_copy_refused(reply: Reply, message: Str) -> Bool {
-  is_conflict(reply, "duplicate_file", message)
 }
 
 test "a guest who sends a leftover under a better name is told to remove it first" with scenarios {
@@ -998,8 +1045,7 @@ test "marks that set the direction of text are dropped from a name" with scenari
       expect ann.report().json_at("leftovers.0") == replies[1].body
       download = ann.client.get("{ann.path}/files/1")
       expect download.header("content-disposition").contains(`filename="01-passport.pdf"`)
-      power_loss()
-      start([])
+      lose_power()
     }
   })
 }
@@ -1057,7 +1103,7 @@ test "no other invisible character is dropped from a name" with scenarios {
 const old_journal: [(Str, [u8])] = embed "../test/saved_before_overrides/"
 
 test "a request that was saved before overrides and rejections opens as it was" with scenarios {
-  scenarios.run(main, settings: ["STAFF_TOKENS=sam:{staff_token}"], files: old_journal, () => {
+  with_server_on(old_journal, () => {
     path = "/requests/{staff().get("/requests").text_at("requests.0.id")}"
     seen = json.decode<Seen>(staff().get(path).body)
     expect seen.files().map(file => file.overridden) == [false, false, false]
@@ -1119,8 +1165,7 @@ test "whatever fails, an acknowledged confirmation or removal stays done" with s
       if i == 0 { confirm(ann, 1, 1) } else { ann.client.delete("{ann.path}/files/3") }
     }))
 
-    power_loss()
-    start([])
+    lose_power()
     report = ann.report()
     is_confirmed = report.text_at("slots.0.files.0.status") == "confirmed"
     is_removed = report.int_at("slots.2.files.size") == 0
@@ -1147,8 +1192,7 @@ test "whatever fails, an acknowledged override, rejection or lifting stays done"
       else => lift(ann, 3)
     }))
 
-    power_loss()
-    start([])
+    lose_power()
     files = json.decode<Seen>(ann.report().body).files().sorted_by(file => file.number)
     if replies[0].end is :status(200) { expect files[0].overridden and files[0].slot == 2 }
     if replies[1].end is :status(200) { expect files[1].reason == "Expired" }
@@ -1167,8 +1211,7 @@ test "whatever fails, an acknowledged count stays set, and the guesses agree wit
     for name in ["payslip oct.pdf", "payslip nov.pdf"] { _ = ann.upload(name) }
     reply = simulate(() => set_count(ann, 1, 0))
 
-    power_loss()
-    start([])
+    lose_power()
     count = ann.report().int_at("slots.0.wanted.count")
     if reply.end is :status(200) { expect count == 0 }
     expect (count, ann.placements()) is (0, "1 guessed in 2, 2 leftover")
@@ -1187,8 +1230,7 @@ test "a file outlasts the removal of another guest's copy of it" with scenarios 
     expect staff().delete(cy.path).status() == 204
 
     wait(48h)
-    power_loss()
-    start([])
+    lose_power()
     expect ann.client.get("{ann.path}/files/1").body == pdf("passport.pdf")
   })
 }
@@ -1298,7 +1340,7 @@ fn Model.act(edit self, action: Action) {
       }
     }
     :withdraw(number) => {
-      status = staff().delete("{@guest.path}/files/{number}/confirmation").status()
+      status = withdraw(@guest, number).status()
       at = @position(number, status) else return
       expect status == 200
       @files[at].confirmed = none
@@ -1324,10 +1366,7 @@ fn Model.act(edit self, action: Action) {
         @counts[slot - 1] = count
       }
     }
-    :lose_power => {
-      power_loss()
-      start([])
-    }
+    :lose_power => lose_power()
   }
 }
 
@@ -1349,34 +1388,6 @@ fn Model.position(self, number: Int, status: Int) -> Size? {
   at = @files.find_where(file => file.number == number)
   expect (status == 404) == (at is none)
   at
-}
-
-// The report as a client reads it.
-data SeenFile {
-  number: Int,
-  name: Text,
-  tidy_name: Text,
-  bytes: Int,
-  status: Text,
-  slot: Int?,
-  overridden: Bool,
-  reason: Text?,
-}
-
-data SeenSlot { files: List<SeenFile> }
-data SeenGap { slot: Int, missing: Int }
-
-data Seen is json.Json {
-  fillable: Bool,
-  complete: Bool,
-  slots: List<SeenSlot>,
-  gaps: List<SeenGap>,
-  leftovers: List<SeenFile>,
-  rejected: List<SeenFile>,
-}
-
-fn Seen.files(self) -> List<SeenFile> {
-  @slots.flat_map(slot => slot.files) + @leftovers + @rejected
 }
 
 fn Model.check_report(self) {
@@ -1589,12 +1600,10 @@ fn main_with_trial_route() -> u8 {
   0
 }
 
-fn Guest.id(self) -> Str { @path.trim_prefix("/requests/") }
-
 test "a route can't give a guest another's files, but each may upload the same bytes"
     with scenarios {
   file_count = each(1, 2)
-  scenarios.run(main_with_trial_route, settings: ["STAFF_TOKENS=sam:{staff_token}"], () => {
+  scenarios.run(main_with_trial_route, settings: [staff_setting()], () => {
     slots = `[{"name":"Passport","count":2}]`
     (first, second) = (invite("ann", slots), invite("ann", slots))
     for number in 1..=file_count { _ = first.upload("passport {number}.pdf") }
@@ -1606,8 +1615,7 @@ test "a route can't give a guest another's files, but each may upload the same b
 
     expect second.upload("passport 1.pdf").status() == 201
     expect staff().delete(first.path).status() == 204
-    power_loss()
-    start([])
+    lose_power()
     expect second.client.get("{second.path}/files/1").body == pdf("passport 1.pdf")
   })
 }
