@@ -33,7 +33,7 @@ claim never uses Checklist.set_count except [requests.set_count]
 // Nor can it tell where a new file's bytes came from, so they only ever come in an upload's body.
 claim never uses Contents.new except [uploads.upload]
 
-fn add_routes(edit router: http.Router<Text>) {
+pub fn add_routes(edit router: http.Router<Text>) {
   requests.add_routes(edit router)
   uploads.add_routes(edit router)
   router.health("/healthz", () => true)

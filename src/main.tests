@@ -1,20 +1,14 @@
 // These tests run the real server on a simulated network, disk and clock.
-import codec
 import json
-import sha256
 import tasks
-import server/access_test { Customer }
-import server/request_search
 import server/scenarios { Reply, TestClient, anonymous, as_user, power_loss, start, wait }
-import server/two_worlds
-import server/verbs { Verbs }
 import ./file_names
 
 // ---- The server
 
-const staff_token = "sam-0123456789abcdef0123456789"
+pub const staff_token = "sam-0123456789abcdef0123456789"
 
-fn staff_setting() -> Text { "STAFF_TOKENS=sam:{staff_token}" }
+pub fn staff_setting() -> Text { "STAFF_TOKENS=sam:{staff_token}" }
 
 pub fn with_server(scene: fn()) { with_server_on([], scene) }
 
@@ -53,7 +47,7 @@ const passport_and_gift =
 
 // ---- Callers
 
-fn with_token(name: Str, token: Str) -> TestClient {
+pub fn with_token(name: Str, token: Str) -> TestClient {
   as_user(name).with_header("authorization", "Bearer {token}")
 }
 
@@ -70,7 +64,7 @@ pub fn invite(name: Str, slots: Str = usual_slots) -> Guest {
   }
 }
 
-fn Guest.id(self) -> Str { @path.trim_prefix("/requests/") }
+pub fn Guest.id(self) -> Str { @path.trim_prefix("/requests/") }
 
 // ---- Uploads
 
@@ -234,43 +228,6 @@ test "a keyword with nothing to search for is refused even if a good one follows
   })
 }
 
-test "a guest sees their own request, and another's looks as if it didn't exist" with scenarios {
-  with_server(() => {
-    (ann, bo) = (invite("ann"), invite("bo"))
-    expect ann.report().text_at("title") == "Loan for ann"
-    expect ann.report().int_at("slots.2.wanted.count") == 2
-    expect staff().get(ann.path).body == ann.report().body
-    expect bo.client.get(ann.path).status() == 404
-    expect bo.client.get(ann.path).body == bo.client.get("/requests/nothing").body
-  })
-}
-
-test "a new guest token ends the old one" with scenarios {
-  with_server(() => {
-    ann = invite("ann")
-    expect ann.client.post("{ann.path}/token", "").status() == 403
-    expect staff().post("/requests/nothing/token", "").status() == 404
-    token = staff().post("{ann.path}/token", "").text_at("guest_token")
-    expect ann.report().status() == 401
-    expect with_token("ann", token).get(ann.path).status() == 200
-  })
-}
-
-test "only a whole token signs in, and nothing that's stored or shown does" with scenarios {
-  with_server(() => {
-    reply = staff().post("/requests", `{"title":"Mortgage","slots":[{"name":"Lease"}]}`)
-    (id, token) = (reply.text_at("id"), reply.text_at("guest_token"))
-    hash = codec.hex(sha256.sha256(token))
-    for guess in [id, hash, "{token}0", token[..token.size - 1], "sam", "sam:{staff_token}"] {
-      expect with_token("eve", guess).get("/requests/{id}").status() == 401
-    }
-
-    expect with_token("ann", token).get("/requests/{id}").status() == 200
-    expect not staff().get("/requests/{id}").contains(token)
-    expect not staff().get("/requests").contains(token)
-  })
-}
-
 test "uploads fill the slots, shifting earlier guesses, and outlast a power failure"
     with scenarios {
   with_server(() => {
@@ -318,33 +275,6 @@ test "a bad name or a second copy is refused, and a file too large for its slot 
     expect ann.upload_bytes("payslip (1).pdf", pdf("payslip.pdf")).text_at("error")
       == "duplicate_file"
     expect ann.upload_bytes("payslip.pdf", pdf("x".repeat(1000))).text_at("status") == "leftover"
-  })
-}
-
-test "a guest can't add to or remove from another's request" with scenarios {
-  with_server(() => {
-    (ann, bo) = (invite("ann"), invite("bo"))
-    _ = ann.upload("passport.pdf")
-    expect Guest { ..bo, path: ann.path }.upload("license.pdf").status() == 404
-    expect bo.client.delete("{ann.path}/files/1").status() == 404
-
-    // Nor does the check for copies tell Bo what Ann has.
-    expect bo.upload("passport.pdf").status() == 201
-  })
-}
-
-test "an upload that's on its way when its token is replaced isn't saved" with scenarios {
-  with_server(() => {
-    ann = invite("ann")
-    slow = Guest { ..ann, client: ann.client.with_slow_body(10s) }
-    statuses = tasks.map_index(2, i => {
-      if i == 0 { return slow.upload("passport.pdf").status() }
-      wait(5s)
-      staff().post("{ann.path}/token", "").status()
-    })
-
-    expect statuses == [401, 200]
-    expect staff().get(ann.path).int_at("slots.0.files.size") == 0
   })
 }
 
@@ -1102,140 +1032,4 @@ test "a direction mark makes no difference to a name's type, keywords or faults"
 
 test "no other invisible character is dropped from a name" with scenarios {
   expect_marks_make_no_difference("a\u{61b}\u{61d}\u{200d}\u{2010}\u{202f}\u{2065}\u{206a}\u{feff}")
-}
-
-// The next tests find every route by themselves, including any that's added later.
-fn set_up_customer(name: Str) -> Customer {
-  guest = invite(name)
-  for kind in ["license", "passport", "payslip"] { _ = guest.upload("{name} {kind}.pdf") }
-  _ = guest.upload_bytes("{name} notes.txt", "from {name}")
-  _ = confirm(guest, 3, 3)
-  _ = guest.upload("{name} old passport.pdf")
-  _ = reject(guest, 5, "It has expired, {name}.")
-  Customer {
-    people: [guest.client],
-    staff: [staff()],
-    staff_only: [
-      "GET POST /requests",
-      "DELETE /requests/:id",
-      "/requests/:id/token",
-      "/requests/:id/slots/:number/count",
-      "/requests/:id/files/:number/confirmation",
-      "/requests/:id/files/:number/rejection",
-    ],
-  }
-}
-
-test "each route keeps guests apart" with scenarios {
-  set_time_limit(5m)
-  access_test.run(with_server, set_up_customer)
-}
-
-test "no sequence of calls breaks a rule or panics" (seed: request_search.Seed) with scenarios {
-  request_search.run(with_server, seed, set_up_customer)
-}
-
-// The test can't make these up, since they only work for staff or for the request's own guest.
-fn try_as_outsider(outsider: TestClient, victim: Guest) {
-  _ = outsider.post("/requests", `{"title":"Loan for ann","slots":[{"name":"Identity"}]}`)
-  _ = outsider.post("{victim.path}/token", "")
-  _ = outsider.put("{victim.path}/slots/1/count", `{"count":0}`)
-  _ = outsider.delete("{victim.path}/files/1/confirmation")
-  _ = outsider.put("{victim.path}/files/1/rejection", `{"reason":"Expired"}`)
-  _ = outsider.delete("{victim.path}/files/1/rejection")
-  _ = outsider.delete("{victim.path}/files/1")
-  _ = outsider.delete(victim.path)
-}
-
-// The owner of a secret downloads all that they can, and that takes simulated time. If they had a
-// file in only one world, the clocks would drift apart, and a later Date header would show it. So
-// the owner here is Cy, who has a different file in each world, while Ann has one only in the
-// first.
-test "no other guest can tell that Ann has sent a file, or which one Cy has" with scenarios {
-  two_worlds.run(with_server, worlds => {
-    (ann, bo, cy) = (invite("ann"), invite("bo"), invite("cy"))
-    _ = worlds.secretly_either(
-      owner: cy.client,
-      outsiders: [bo.client, anonymous()],
-      () => {
-        expect ann.upload("passport.pdf").status() == 201
-        cy.upload("license.pdf")
-      },
-      () => cy.upload("holiday in Rome.pdf"),
-    )
-    _ = bo.upload("passport.pdf")
-    for outsider in [bo.client, anonymous()] {
-      _ = Guest { client: outsider, path: ann.path }.upload("passport.pdf")
-      for victim in [copy ann, copy cy] { try_as_outsider(outsider, victim) }
-    }
-  })
-}
-
-test "no other guest can tell that Ann's file was confirmed, or that Cy has a request"
-    with scenarios {
-  two_worlds.run(with_server, worlds => {
-    (ann, bo, cy) = (invite("ann"), invite("bo"), invite("cy"))
-    _ = ann.upload("passport.pdf")
-    _ = worlds.secretly(owner: ann.client, outsiders: [bo.client, anonymous()], () => {
-      expect staff().delete(cy.path).status() == 204
-      confirm(ann, 1, 1)
-    })
-
-    _ = bo.upload("passport.pdf")
-    for outsider in [bo.client, anonymous()] {
-      for victim in [copy ann, copy cy] { try_as_outsider(outsider, victim) }
-    }
-  })
-}
-
-// This route isn't part of the program. It stands for one that's added later, and has a bug.
-fn store_over(by: http.Staff<Text>, call: http.Request, id: Str, from: Str) -> http.Response {
-  database.write(call, by, (stored, _) => {
-    request = access.request(stored, http.caller_of_staff(by), from)
-    stored.requests.put(id, private_rows.Private(id, request))
-    http.empty(204)
-  })
-}
-
-fn serve_with_trial_route() {
-  staff_tokens = config.tokens_from_env("STAFF_TOKENS")
-  with saved_state.Store = database.open() {
-    http.serve(
-      "127.0.0.1",
-      8090,
-      http.Config { staff_role },
-      call => access.sign_in(staff_tokens, call),
-      errors.respond,
-      router => {
-        add_routes(edit router)
-        router.write("PUT /requests/:id/copy-of/:from", store_over)
-      },
-      store: database.upkeep(),
-    )
-  }
-}
-
-fn main_with_trial_route() -> u8 {
-  serve_with_trial_route() catch _ { return 1 }
-  0
-}
-
-test "a route can't give a guest another's files, but each may upload the same bytes"
-    with scenarios {
-  file_count = each(1, 2)
-  scenarios.run(main_with_trial_route, settings: [staff_setting()], () => {
-    slots = `[{"name":"Passport","count":2}]`
-    (first, second) = (invite("ann", slots), invite("ann", slots))
-    for number in 1..=file_count { _ = first.upload("passport {number}.pdf") }
-    empty = second.report()
-
-    expect staff().put("{second.path}/copy-of/{first.id()}", "").status() == 500
-    expect second.report().body == empty.body
-    expect second.client.get("{second.path}/files/1").status() == 404
-
-    expect second.upload("passport 1.pdf").status() == 201
-    expect staff().delete(first.path).status() == 204
-    lose_power()
-    expect second.client.get("{second.path}/files/1").body == pdf("passport 1.pdf")
-  })
 }
