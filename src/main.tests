@@ -35,12 +35,12 @@ const usual_slots = `
   `
 
 pub const just_passport = `[{"name":"Passport","keywords":["passport"]}]`
-const just_contract = `[{"name":"Purchase contract","keywords":["contract"]}]`
+pub const just_contract = `[{"name":"Purchase contract","keywords":["contract"]}]`
 
 pub const payslips_and_other =
   `[{"name":"Payslips","keywords":["payslip"],"count":2},{"name":"Other"}]`
 
-const passport_and_other = `[{"name":"Passport","keywords":["passport"]},{"name":"Other"}]`
+pub const passport_and_other = `[{"name":"Passport","keywords":["passport"]},{"name":"Other"}]`
 
 pub const passport_and_gift =
   `[{"name":"Passport","keywords":["passport"]},{"name":"Gift letter","keywords":["gift"]}]`
@@ -278,55 +278,6 @@ test "a bad name or a second copy is refused, and a file too large for its slot 
   })
 }
 
-test "a confirmed file stays until staff withdraw the confirmation" with scenarios {
-  with_server(() => {
-    ann = invite("ann")
-    for name in ["license.pdf", "payslip 1.pdf", "payslip 2.pdf"] { _ = ann.upload(name) }
-    confirmation = "{ann.path}/files/1/confirmation"
-    expect ann.client.put(confirmation, `{"slot":1}`).status() == 403
-    expect confirm(ann, 1, 0).status() == 400
-    expect confirm(ann, 1, 3).text_at("error") == "does_not_fit"
-    expect confirm(ann, 1, 1).text_at("status") == "confirmed"
-
-    expect ann.upload("passport.pdf").text_at("status") == "leftover"
-    expect ann.report().json_at("fillable") == "false"
-    expect confirm(ann, 4, 1).text_at("error") == "slot_is_full"
-    expect ann.client.delete("{ann.path}/files/1").text_at("error") == "file_is_confirmed"
-    expect ann.client.delete(confirmation).status() == 403
-
-    expect withdraw(ann, 1).int_at("slot") == 2
-    for (file, slot) in [(1, 2), (2, 3), (3, 3), (4, 1)] {
-      expect ann.report().json_at("fillable") == "true"
-        and ann.report().json_at("complete") == "false"
-      expect confirm(ann, file, slot).status() == 200
-    }
-
-    expect ann.report().json_at("complete") == "true"
-    expect staff().get("{ann.path}/summary").body.contains("Every slot is filled and confirmed.")
-    expect staff().get("/requests").json_at("requests.0.complete") == "true"
-  })
-}
-
-// With `only: []` there are no faults, and just the order of the server's tasks changes.
-test "of two confirmations for one place and a removal, only those that agree succeed"
-    with scenarios {
-  with_server(() => {
-    ann = invite("ann")
-    for name in ["passport 1.pdf", "passport 2.pdf"] { _ = ann.upload(name) }
-    statuses = simulate(only: [], () => tasks.map_index(3, i => {
-      if i == 2 {
-        ann.client.delete("{ann.path}/files/1").status()
-      } else {
-        confirm(ann, i + 1, 1).status()
-      }
-    }))
-
-    expect statuses is [200, 409, 409] | [404 | 409, 200, 204]
-    expect ann.report().int_at("slots.0.files.size") == 1
-    expect ann.report().int_at("slots.0.files.0.number") == if statuses[0] == 200 { 1 } else { 2 }
-  })
-}
-
 test "a file is downloaded as it was sent, under its tidy name" with scenarios {
   with_server(() => {
     (ann, bo) = (invite("ann"), invite("bo"))
@@ -390,19 +341,6 @@ test "a new passport takes the place of one that's removed" with scenarios {
 
     lose_power()
     expect ann.report().body == report.body
-  })
-}
-
-test "a payslip stays in a slot that takes anything only while it's confirmed" with scenarios {
-  with_server(() => {
-    ann = invite("ann", payslips_and_other)
-    _ = ann.upload("payslip oct.pdf")
-    expect confirm(ann, 1, 2).int_at("slot") == 2
-    expect ann.gaps() == "Payslips 2"
-
-    withdrawn = withdraw(ann, 1)
-    expect withdrawn.int_at("slot") == 1 and withdrawn.text_at("status") == "guessed"
-    expect ann.gaps() == "Payslips 1, Other 1"
   })
 }
 
@@ -479,232 +417,6 @@ test "staff list the requests a page at a time, and delete one with its token" w
     expect staff().get("{ann.path}/files/1").status() == 404
     expect ann.report().status() == 401
     expect staff().get("/requests").int_at("requests.size") == 1
-  })
-}
-
-test "an override confirms a file whatever its name, type or size" with scenarios {
-  with_server(() => {
-    ann = invite(
-      "ann",
-      `
-        [
-          {"name":"Photo ID","keywords":["passport"]},
-          {"name":"Gift letter","keywords":["gift"],"types":["pdf"],"max_bytes":1000}
-        ]
-        `,
-    )
-    expect ann.upload_bytes("IMG_4412.jpg", jpeg("1")).text_at("status") == "leftover"
-    expect ann.upload_bytes("gift letter.docx", "PK".repeat(1000)).text_at("status") == "leftover"
-    expect to_review() == 2
-
-    confirmation = "{ann.path}/files/1/confirmation"
-    expect confirm(ann, 1, 1).text_at("error") == "does_not_fit"
-    expect staff().put(confirmation, `{"slot":1,"override":false}`).text_at("error")
-      == "does_not_fit"
-    expect ann.client.put(confirmation, `{"slot":1,"override":true}`).status() == 403
-
-    reply = override(ann, 1, 1)
-    expect reply.status() == 200 and reply.text_at("status") == "confirmed"
-    expect reply.json_at("overridden") == "true" and reply.json_at("fits") == "[]"
-    expect staff()
-      .get("{ann.path}/summary").body
-      .contains("- 01-photo-id.jpg: sent as \"IMG_4412.jpg\", confirmed by override\n")
-
-    expect override(ann, 2, 2).status() == 200
-    report = ann.report()
-    expect report.json_at("fillable") == "true" and report.json_at("complete") == "true"
-    expect confirm(ann, 1, 1).body == reply.body and override(ann, 1, 1).body == reply.body
-    expect override(ann, 1, 2).text_at("error") == "file_is_confirmed"
-    expect ann.client.delete("{ann.path}/files/1").text_at("error") == "file_is_confirmed"
-
-    lose_power()
-    expect ann.report().body == report.body
-    expect to_review() == 0
-    download = staff().get("{ann.path}/files/2")
-    expect download.header("content-disposition").contains(`filename="02-gift-letter.docx"`)
-  })
-}
-
-test "a guess makes way for an override, and comes back when it's withdrawn" with scenarios {
-  with_server(() => {
-    ann = invite(
-      "ann",
-      `[{"name":"Passport","keywords":["passport"]},{"name":"Other","types":["pdf"]}]`,
-    )
-    _ = ann.upload("passport.pdf")
-    _ = ann.upload_bytes("IMG_1.jpg", jpeg("1"))
-    expect override(ann, 2, 1).status() == 200
-    expect ann.placements() == "2 confirmed in 1, 1 guessed in 2"
-    expect ann.report().json_at("fillable") == "true"
-    expect override(ann, 1, 1).text_at("error") == "slot_is_full"
-
-    expect withdraw(ann, 2).json_at("overridden") == "false"
-    expect ann.placements() == "1 guessed in 1, 2 leftover" and ann.gaps() == "Other 1"
-    expect override(ann, 1, 1).json_at("overridden") == "false"
-    expect ann.placements() == "1 confirmed in 1, 2 leftover"
-  })
-}
-
-test "an override can't place an empty file, or use a slot that isn't there" with scenarios {
-  with_server(() => {
-    ann = invite("ann", just_passport)
-    _ = ann.upload("scan.pdf")
-    _ = ann.upload_bytes("notes.txt", "")
-    for reply in [override(ann, 1, 2), override(ann, 2, 1)] {
-      expect reply.status() == 409 and reply.text_at("error") == "does_not_fit"
-    }
-  })
-}
-
-test "a rejected file fills no slot, and the guest is told why" with scenarios {
-  with_server(() => {
-    ann = invite("ann", just_contract)
-    expect ann.upload("Employment contract.pdf").int_at("slot") == 1
-    reply = reject(ann, 1, "We need the contract for the house.")
-    expect reply.status() == 200 and reply.json_at("fits") == "[1]"
-
-    for _ in 0..2 {
-      expect ann.placements() == "1 rejected" and ann.report().json_at("fillable") == "false"
-      expect ann.report().json_at("rejected.0") == reply.body and to_review() == 0
-      expect ann.client.get("{ann.path}/summary").body == `
-        Loan for ann
-        Still missing: 1 file.
-
-        Gaps:
-        - Purchase contract: 1 of 1 missing ("contract" in its name)
-
-        Rejected:
-        - rejected-1-employment-contract.pdf: sent as "Employment contract.pdf", reason: We need the contract for the house.
-
-        Placed: none
-
-        Leftovers: none
-
-        `
-      lose_power()
-    }
-  })
-}
-
-test "a rejected file is kept, and only staff can lift the rejection or remove it" with scenarios {
-  with_server(() => {
-    ann = invite("ann", just_contract)
-    (file, contents) = ("{ann.path}/files/1", pdf("Employment contract.pdf"))
-    _ = ann.upload("Employment contract.pdf")
-    _ = reject(ann, 1, "We need the contract for the house.")
-    report = ann.report()
-
-    download = ann.client.get(file)
-    expect download.body == contents
-    expect download.header("content-disposition").contains("rejected-1-employment-contract.pdf")
-    expect ann.upload_bytes("house contract.pdf", contents).text_at("error") == "duplicate_file"
-    expect ann.client.put("{file}/rejection", `{"reason":"It's fine"}`).status() == 403
-    expect ann.client.delete("{file}/rejection").status() == 403
-    for reply in [
-      ann.client.delete(file),
-      confirm(ann, 1, 1),
-      override(ann, 1, 1),
-      confirm(ann, 1, 2),
-    ] {
-      expect reply.status() == 409 and reply.text_at("error") == "file_is_rejected"
-    }
-
-    expect withdraw(ann, 1).status() == 200
-    expect ann.report().body == report.body
-
-    expect staff().delete(file).status() == 204
-    expect not ann.client.get("{ann.path}/summary").body.contains("Rejected")
-    _ = ann.upload_bytes("house contract.pdf", contents)
-    expect ann.placements() == "2 guessed in 1"
-  })
-}
-
-test "a leftover takes a rejected file's place, and keeps it when the rejection is lifted"
-    with scenarios {
-  with_server(() => {
-    ann = invite(
-      "ann",
-      `
-        [
-          {"name":"Identity","keywords":["passport","license"]},
-          {"name":"Right to drive","keywords":["license"]}
-        ]
-        `,
-    )
-    for name in ["license.pdf", "passport.pdf", "passport new.pdf"] { _ = ann.upload(name) }
-    expect ann.placements() == "2 guessed in 1, 1 guessed in 2, 3 leftover"
-
-    _ = reject(ann, 2, "Expired")
-    rejected = ann.report()
-    expect ann.placements() == "3 guessed in 1, 1 guessed in 2, 2 rejected"
-    expect rejected.json_at("fillable") == "true" and to_review() == 2
-    expect reject(ann, 2, "Expired in 2025").text_at("reason") == "Expired in 2025"
-    expect ann.report().body == rejected.body.replace("Expired", "Expired in 2025")
-
-    for _ in 0..2 {
-      expect lift(ann, 2).status() == 200 and not ann.report().body.contains("reason")
-      expect ann.placements() == "3 guessed in 1, 1 guessed in 2, 2 leftover" and to_review() == 3
-    }
-  })
-}
-
-test "a guess leaves Other for a rejected file's slot, and can't be rejected once confirmed"
-    with scenarios {
-  with_server(() => {
-    ann = invite("ann", passport_and_other)
-    for name in ["passport old.pdf", "passport new.pdf"] { _ = ann.upload(name) }
-    _ = reject(ann, 1, "Expired")
-    expect ann.placements() == "2 guessed in 1, 1 rejected" and ann.gaps() == "Other 1"
-
-    _ = confirm(ann, 2, 1)
-    refusal = reject(ann, 2, "Blurred")
-    expect refusal.status() == 409 and refusal.text_at("error") == "file_is_confirmed"
-    expect lift(ann, 2).text_at("status") == "confirmed"
-
-    expect lift(ann, 1).status() == 200
-    expect ann.placements() == "2 confirmed in 1, 1 guessed in 2"
-    expect ann.report().json_at("fillable") == "true"
-  })
-}
-
-test "of a rejection, an override and a guest's removal of one file, just one succeeds"
-    with scenarios {
-  with_server(() => {
-    ann = invite("ann", just_passport)
-    _ = ann.upload("scan.pdf")
-    statuses = simulate(only: [], () => tasks.map_index(3, i => match i {
-      0 => reject(ann, 1, "Blurred").status()
-      1 => override(ann, 1, 1).status()
-      else => ann.client.delete("{ann.path}/files/1").status()
-    }))
-
-    expect match statuses {
-      [200, 409, 409] => ann.placements() == "1 rejected"
-      [409, 200, 409] => ann.placements() == "1 confirmed in 1"
-      [404, 404, 204] => ann.placements() == ""
-      else => false
-    }
-  })
-}
-
-test "a reason has 1 to 500 characters, and takes one line of the summary" with scenarios {
-  with_server(() => {
-    ann = invite("ann", just_passport)
-    _ = ann.upload("scan.pdf")
-    expect reject(ann, 9, "Expired").status() == 404 and lift(ann, 9).status() == 404
-    for reply in [
-      staff().put("{ann.path}/files/1/rejection", `{}`),
-      staff().put("{ann.path}/files/1/rejection", `{"reason":null}`),
-      reject(ann, 1, ""),
-      reject(ann, 1, "   "),
-      reject(ann, 1, "a".repeat(501)),
-    ] {
-      expect reply.status() == 400 and reply.text_at("field") == "reason"
-    }
-
-    expect reject(ann, 1, "é".repeat(500)).status() == 200
-    expect reject(ann, 1, "Page 2\nis missing").text_at("reason") == "Page 2\nis missing"
-    expect ann.client.get("{ann.path}/summary").body.contains("reason: Page 2 is missing\n")
   })
 }
 
