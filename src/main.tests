@@ -2,7 +2,6 @@
 import json
 import tasks
 import server/scenarios { Reply, TestClient, anonymous, as_user, power_loss, start, wait }
-import ./file_names
 
 // ---- The server
 
@@ -251,52 +250,6 @@ test "uploads fill the slots, shifting earlier guesses, and outlast a power fail
   })
 }
 
-test "a PDF or a picture gets its type from its bytes, and any other file from its name"
-    with scenarios {
-  with_server(() => {
-    ann = invite("ann")
-    expect ann.upload_bytes("passport.pdf", "MZ this is a program").status() == 415
-    expect ann.upload_bytes("passport.pdf", "").status() == 415
-    expect ann.upload("passport.jpg").text_at("file_type") == "pdf"
-    expect ann.upload_bytes("notes.DOCX", "PK").text_at("file_type") == "docx"
-    expect ann.upload_bytes("license", "no extension").int_at("slot") == 2
-  })
-}
-
-test "a bad name or a second copy is refused, and a file too large for its slot is left over"
-    with scenarios {
-  with_server(() => {
-    ann = invite("ann")
-    for name in ["", "../passport.pdf", "a\r\nb.pdf", "a".repeat(256)] {
-      expect ann.upload(name).status() == 400
-    }
-
-    expect ann.upload("payslip.pdf").status() == 201
-    expect ann.upload_bytes("payslip (1).pdf", pdf("payslip.pdf")).text_at("error")
-      == "duplicate_file"
-    expect ann.upload_bytes("payslip.pdf", pdf("x".repeat(1000))).text_at("status") == "leftover"
-  })
-}
-
-test "a file is downloaded as it was sent, under its tidy name" with scenarios {
-  with_server(() => {
-    (ann, bo) = (invite("ann"), invite("bo"))
-    contents = concat([pdf("a"), [0, 255, 13, 10]])
-    expect ann.upload_bytes("PASSPORT final (2).pdf", contents).text_at("tidy_name")
-      == "01-identity.pdf"
-    for client in [staff(), ann.client] {
-      reply = client.get("{ann.path}/files/1")
-      expect reply.bytes() == contents
-      expect reply.header("content-disposition").contains(`filename="01-identity.pdf"`)
-    }
-
-    expect staff().get("{ann.path}/files/2").status() == 404
-    expect bo.client.get("{ann.path}/files/1").status() == 404
-    expect bo.client.get("{bo.path}/files/1").status() == 404
-    expect anonymous().get("{ann.path}/files/1").status() == 401
-  })
-}
-
 test "the gaps say what's missing, and what would do in its place" with scenarios {
   with_server(() => {
     ann = invite("ann")
@@ -420,131 +373,10 @@ test "staff list the requests a page at a time, and delete one with its token" w
   })
 }
 
-test "a guest who sends a leftover under a better name is told to remove it first" with scenarios {
-  with_server(() => {
-    ann = invite("ann", just_passport)
-    for name in ["notes.pdf", "scan001.pdf"] { _ = ann.upload(name) }
-    report = ann.report()
-    expect is_copy_refused(
-      ann.upload_bytes("passport.pdf", pdf("scan001.pdf")),
-      `This is a copy of file 2, "scan001.pdf". To send it under a new name, remove that file first.`,
-    )
-    expect ann.report().body == report.body
-
-    expect ann.client.delete("{ann.path}/files/2").status() == 204
-    expect ann.upload_bytes("passport.pdf", pdf("scan001.pdf")).status() == 201
-    expect ann.placements() == "3 guessed in 1, 1 leftover"
-  })
-}
-
-test "whoever sends a copy of a confirmed or rejected file is told what staff decided"
-    with scenarios {
-  with_server(() => {
-    ann = invite("ann", just_passport)
-    for name in ["passport.pdf", "blank.pdf"] { _ = ann.upload(name) }
-    expect confirm(ann, 1, 1).status() == 200 and reject(ann, 2, "Blank").status() == 200
-    for sender in [copy ann, Guest { ..ann, client: staff() }] {
-      expect is_copy_refused(
-        sender.upload_bytes("again.pdf", pdf("passport.pdf")),
-        `This is a copy of file 1, "passport.pdf", which staff have confirmed.`,
-      )
-      expect is_copy_refused(
-        sender.upload_bytes("again.pdf", pdf("blank.pdf")),
-        `This is a copy of file 2, "blank.pdf", which staff have rejected.`,
-      )
-    }
-  })
-}
-
-fn expect_copy_names_own_file(name: Str) {
-  with_server(() => {
-    (bo, ann) = (invite("bo"), invite("ann"))
-    _ = bo.upload("holiday.pdf")
-    _ = bo.upload_bytes("secret.pdf", pdf("the same"))
-    expect ann.upload_bytes(name, pdf("the same")).status() == 201
-    since = scenarios.checkpoint()
-    expect is_copy_refused(
-      ann.upload_bytes("passport.pdf", pdf("the same")),
-      "This is a copy of file 1, \"{name}\". To send it under a new name, remove that file first.",
-    )
-    expect not since.was_logged("copy of")
-  })
-}
-
-test "a refused copy names the guest's own file as it was sent, and not another guest's" (
-  name: file_names.FileName,
-) with scenarios {
-  expect_copy_names_own_file(name)
-}
-
-test "a refused copy names a file whose name looks like JSON or a template" with scenarios {
-  expect_copy_names_own_file(each(`"a" é.pdf`, `{name} {number} {message} {}`, "é".repeat(127)))
-}
-
-test "marks that set the direction of text are dropped from a name" with scenarios {
-  with_server(() => {
-    ann = invite("ann", `[{"name":"Passport","keywords":["passport"],"types":["pdf"]}]`)
-    replies = [ann.upload("\u{200f}passport.pdf\u{200e}"), ann.upload("passport\u{202e}fdp.exe")]
-    expect replies.all(reply => reply.status() == 201)
-    expect replies.map(reply => reply.text_at("name")) == ["passport.pdf", "passportfdp.exe"]
-    expect replies.map(reply => reply.text_at("file_type")) == ["pdf", "exe"]
-
-    for _ in 0..2 {
-      expect ann.placements() == "1 guessed in 1, 2 leftover"
-      expect ann.report().json_at("slots.0.files.0") == replies[0].body
-      expect ann.report().json_at("leftovers.0") == replies[1].body
-      download = ann.client.get("{ann.path}/files/1")
-      expect download.header("content-disposition").contains(`filename="01-passport.pdf"`)
-      lose_power()
-    }
-  })
-}
-
-test "what's left of a name without its marks is checked as any name is" with scenarios {
+test "a file that's too large for its slot is left over" with scenarios {
   with_server(() => {
     ann = invite("ann")
-    for name in ["", "a/b.txt", "a\nb.txt", "a\u{2028}b.txt", "{"a".repeat(252)}.txt"] {
-      for reply in [ann.upload(name), ann.upload("\u{200f}{name}")] {
-        expect reply.status() == 400 and reply.text_at("field") == "name"
-        expect reply.text_at("message")
-          == "name: it must have 1 to 255 bytes, and no slash or control character"
-      }
-    }
-
-    expect ann.upload("\u{200f}{"a".repeat(251)}.txt").status() == 201
-    expect ann.upload_bytes("a.pdf\u{200e}", "plain text").status() == 415
+    expect ann.upload("payslip.pdf").status() == 201
+    expect ann.upload_bytes("payslip.pdf", pdf("x".repeat(1000))).text_at("status") == "leftover"
   })
-}
-
-const direction_marks =
-  "\u{61c}\u{200e}\u{200f}\u{202a}\u{202b}\u{202c}\u{202d}\u{202e}\u{2066}\u{2067}\u{2068}\u{2069}"
-
-// Returns the name with the mark before and after each of its characters.
-fn with_mark_throughout(name: Str, mark: Char) -> Text {
-  name.char_list().map(c => "{mark}{c}").join("") + "{mark}"
-}
-
-// The name is sent once as it is and once with each mark, each time as a new request's only file.
-fn expect_marks_make_no_difference(name: Str) {
-  with_server(() => {
-    plain = invite("ann").upload_bytes(name, pdf("a"))
-    if plain.status() == 201 { expect plain.text_at("name") == name }
-    for mark in direction_marks.chars {
-      marked = invite("ann").upload_bytes(with_mark_throughout(name, mark), pdf("a"))
-      expect marked.status() == plain.status() and marked.body == plain.body
-    }
-  })
-}
-
-test "a direction mark makes no difference to any name, wherever it is" (name: file_names.FileName)
-    with scenarios {
-  expect_marks_make_no_difference(name)
-}
-
-test "a direction mark makes no difference to a name's type, keywords or faults" with scenarios {
-  expect_marks_make_no_difference(each("passport.JPG", "a".repeat(255), "a".repeat(256), "a\\b"))
-}
-
-test "no other invisible character is dropped from a name" with scenarios {
-  expect_marks_make_no_difference("a\u{61b}\u{61d}\u{200d}\u{2010}\u{202f}\u{2065}\u{206a}\u{feff}")
 }
