@@ -1,4 +1,5 @@
-// These tests run the real server on a simulated network, disk and clock.
+// The helpers that the tests in scenes/ share. Those run the real server on a simulated network,
+// disk and clock, and have a file for each subject.
 import json
 import tasks
 import server/scenarios { Reply, TestClient, anonymous, as_user, power_loss, start, wait }
@@ -168,215 +169,4 @@ pub fn is_conflict(reply: Reply, code: Str, message: Str) -> Bool {
 
 pub fn is_copy_refused(reply: Reply, message: Str) -> Bool {
   is_conflict(reply, "duplicate_file", message)
-}
-
-test "only staff can make a request" with scenarios {
-  with_server(() => {
-    body = `{"title":"Mortgage","slots":[{"name":"Lease"}]}`
-    expect anonymous().post("/requests", body).status() == 401
-    expect with_token("eve", "not-a-token-0123456789").post("/requests", body).status() == 401
-    expect invite("ann").client.post("/requests", body).status() == 403
-    expect staff().post("/requests", body).status() == 201
-  })
-}
-
-test "a request is refused if its title or a slot makes no sense" with scenarios {
-  with_server(() => {
-    for body in [
-      `{"title":" ","slots":[{"name":"a"}]}`,
-      `{"title":"t","slots":[]}`,
-      `{"title":"t","slots":[{"name":""}]}`,
-      `{"title":"t","slots":[{"name":"a","count":0}]}`,
-      `{"title":"t","slots":[{"name":"a","count":500},{"name":"b"}]}`,
-      `{"title":"t","slots":[{"name":"a","types":[".pdf"]}]}`,
-      `{"title":"t","slots":[{"name":"a","keywords":["--"]}]}`,
-      `{"title":"t","slots":[{"name":"a","min_bytes":9,"max_bytes":8}]}`,
-    ] {
-      expect staff().post("/requests", body).status() == 400
-    }
-  })
-}
-
-test "staff are told that a new request's counts start at 1" with scenarios {
-  with_server(() => {
-    for count in [-1, 0, 501] {
-      body = `{"title":"t","slots":[{"name":"a"},{"name":"b","count":N}]}`.replace("N", "{count}")
-      reply = staff().post("/requests", body)
-      expect reply.status() == 400 and reply.text_at("field") == "slots[1].count"
-      expect reply.text_at("message") == "slots[1].count: must be 1 to 500"
-    }
-  })
-}
-
-test "staff are told which keyword has nothing to search for" with scenarios {
-  with_server(() => {
-    body = `{"title":"t","slots":[{"name":"a"},{"name":"b","keywords":["b","c",""]}]}`
-    reply = staff().post("/requests", body)
-    expect reply.status() == 400 and reply.text_at("field") == "slots[1].keywords[2]"
-    expect reply.text_at("message") == "slots[1].keywords[2]: must have a letter or a digit"
-    expect staff().get("/requests").int_at("requests.size") == 0
-  })
-}
-
-test "a keyword with nothing to search for is refused even if a good one follows" with scenarios {
-  with_server(() => {
-    body = `{"title":"t","slots":[{"name":"a","keywords":["--","passport"]}]}`
-    reply = staff().post("/requests", body)
-    expect reply.status() == 400 and reply.text_at("field") == "slots[0].keywords[0]"
-    expect staff().get("/requests").int_at("requests.size") == 0
-  })
-}
-
-test "uploads fill the slots, shifting earlier guesses, and outlast a power failure"
-    with scenarios {
-  with_server(() => {
-    ann = invite("ann")
-    expect ann.upload("License.pdf").int_at("slot") == 1
-    expect ann.upload("my passport.pdf").int_at("slot") == 1
-    expect ann.upload("holiday.pdf").text_at("status") == "leftover"
-    expect ann.upload("payslip-jan.pdf").int_at("slot") == 3
-    expect ann.report().json_at("fillable") == "false"
-    expect ann.upload("payslip-feb.pdf").status() == 201
-
-    lose_power()
-    report = ann.report()
-    expect report.json_at("fillable") == "true"
-    expect report.text_at("slots.1.files.0.name") == "License.pdf"
-    expect report.text_at("leftovers.0.name") == "holiday.pdf"
-
-    expect ann.client.delete("{ann.path}/files/1").status() == 204
-    expect ann.client.delete("{ann.path}/files/1").status() == 404
-    expect ann.report().json_at("fillable") == "false"
-  })
-}
-
-test "the gaps say what's missing, and what would do in its place" with scenarios {
-  with_server(() => {
-    ann = invite("ann")
-    for name in ["license.pdf", "payslip.pdf"] { _ = ann.upload(name) }
-    expect ann.report().int_at("gaps.size") == 2
-    expect ann.report().json_at("gaps.0")
-      == `{"slot":2,"name":"Right to drive","missing":1,"or_slots":[1]}`
-    expect ann.report().json_at("gaps.1")
-      == `{"slot":3,"name":"Payslips","missing":1,"or_slots":[]}`
-
-    // The license can no longer shift, so a passport wouldn't help.
-    _ = confirm(ann, 1, 1)
-    expect ann.report().json_at("gaps.0.or_slots") == "[]"
-  })
-}
-
-test "a guest who sends two payslips isn't asked for a third" with scenarios {
-  with_server(() => {
-    ann = invite("ann", payslips_and_other)
-    expect ann.upload("payslip oct.pdf").int_at("slot") == 1
-    expect ann.gaps() == "Payslips 1, Other 1"
-    expect ann.upload("payslip nov.pdf").int_at("slot") == 1
-    expect ann.gaps() == "Other 1"
-    expect ann.upload("letter.pdf").int_at("slot") == 2
-    expect ann.report().json_at("fillable") == "true"
-  })
-}
-
-test "a new passport takes the place of one that's removed" with scenarios {
-  with_server(() => {
-    ann = invite("ann", passport_and_other)
-    expect ann.upload("passport old.pdf").int_at("slot") == 1
-    expect ann.upload("passport new.pdf").int_at("slot") == 2
-    expect ann.report().json_at("fillable") == "true"
-
-    expect ann.client.delete("{ann.path}/files/1").status() == 204
-    expect ann.gaps() == "Other 1"
-    report = ann.report()
-    expect report.int_at("slots.0.files.0.number") == 2
-    expect report.text_at("slots.0.files.0.status") == "guessed"
-    expect report.text_at("slots.0.files.0.tidy_name") == "01-passport.pdf"
-
-    lose_power()
-    expect ann.report().body == report.body
-  })
-}
-
-test "a payslip of the wrong type still fills a slot that takes anything" with scenarios {
-  with_server(() => {
-    ann = invite("ann", payslips_and_other.replace(`"count"`, `"types":["pdf"],"count"`))
-    reply = ann.upload_bytes("payslip.jpg", [0xff, 0xd8, 0xff, 0xe0])
-    expect reply.int_at("slot") == 2 and reply.text_at("status") == "guessed"
-    expect ann.gaps() == "Payslips 2"
-  })
-}
-
-test "a holiday picture doesn't take an ID's place, nor form 10 that of form 1" with scenarios {
-  with_server(() => {
-    ann = invite(
-      "ann",
-      `
-        [
-          {"name":"ID","keywords":["id"]},
-          {"name":"Form 1","keywords":["form 1"]},
-          {"name":"Form 10","keywords":["form 10"]}
-        ]
-        `,
-    )
-    expect ann.upload("holiday.pdf").text_at("status") == "leftover"
-    expect ann.upload("id.pdf").int_at("slot") == 1
-    expect ann.upload("form 10.pdf").int_at("slot") == 3
-    expect ann.gaps() == "Form 1 1"
-  })
-}
-
-test "the summary lists the gaps, the tidy names and the leftovers" with scenarios {
-  with_server(() => {
-    ann = invite("ann")
-    for name in ["license.pdf", "payslip.pdf", "cat.pdf"] { _ = ann.upload(name) }
-    _ = confirm(ann, 2, 3)
-    expect staff().get("{ann.path}/summary").body == `
-      Loan for ann
-      Still missing: 2 files.
-
-      Gaps:
-      - Right to drive: 1 of 1 missing ("license" in its name). A file for Identity would also help
-      - Payslips: 1 of 2 missing (pdf; "payslip" in its name; at most 1,000 bytes)
-
-      Placed:
-      - 01-identity.pdf: sent as "license.pdf", guessed
-      - 03-payslips-2.pdf: sent as "payslip.pdf", confirmed
-
-      Leftovers:
-      - leftover-3-cat.pdf: sent as "cat.pdf", fits no slot
-
-      `
-
-    for name in ["passport.pdf", "payslip 2.pdf", "payslip 3.pdf"] { _ = ann.upload(name) }
-    text = staff().get("{ann.path}/summary").body
-    expect text.contains("Every slot is filled, but not all are confirmed.\n\nGaps: none\n")
-    expect text.contains(`sent as "payslip 3.pdf", no room in Payslips`)
-  })
-}
-
-test "staff list the requests a page at a time, and delete one with its token" with scenarios {
-  with_server(() => {
-    (ann, bo) = (invite("ann"), invite("bo"))
-    _ = ann.upload("passport.pdf")
-    first = staff().get("/requests?limit=1")
-    expect first.text_at("requests.0.title") == "Loan for bo"
-    expect staff().get("/requests?from={first.text_at("next")}").text_at("requests.0.title")
-      == "Loan for ann"
-    expect bo.client.get("/requests").status() == 403
-
-    expect ann.client.delete(ann.path).status() == 403
-    expect staff().delete(ann.path).status() == 204
-    expect staff().delete(ann.path).status() == 404
-    expect staff().get("{ann.path}/files/1").status() == 404
-    expect ann.report().status() == 401
-    expect staff().get("/requests").int_at("requests.size") == 1
-  })
-}
-
-test "a file that's too large for its slot is left over" with scenarios {
-  with_server(() => {
-    ann = invite("ann")
-    expect ann.upload("payslip.pdf").status() == 201
-    expect ann.upload_bytes("payslip.pdf", pdf("x".repeat(1000))).text_at("status") == "leftover"
-  })
 }

@@ -1,0 +1,79 @@
+// Staff make, list and delete requests.
+import server/scenarios { anonymous }
+import ../main { invite, staff, with_server, with_token }
+
+test "only staff can make a request" with scenarios {
+  with_server(() => {
+    body = `{"title":"Mortgage","slots":[{"name":"Lease"}]}`
+    expect anonymous().post("/requests", body).status() == 401
+    expect with_token("eve", "not-a-token-0123456789").post("/requests", body).status() == 401
+    expect invite("ann").client.post("/requests", body).status() == 403
+    expect staff().post("/requests", body).status() == 201
+  })
+}
+
+test "a request is refused if its title or a slot makes no sense" with scenarios {
+  with_server(() => {
+    for body in [
+      `{"title":" ","slots":[{"name":"a"}]}`,
+      `{"title":"t","slots":[]}`,
+      `{"title":"t","slots":[{"name":""}]}`,
+      `{"title":"t","slots":[{"name":"a","count":0}]}`,
+      `{"title":"t","slots":[{"name":"a","count":500},{"name":"b"}]}`,
+      `{"title":"t","slots":[{"name":"a","types":[".pdf"]}]}`,
+      `{"title":"t","slots":[{"name":"a","keywords":["--"]}]}`,
+      `{"title":"t","slots":[{"name":"a","min_bytes":9,"max_bytes":8}]}`,
+    ] {
+      expect staff().post("/requests", body).status() == 400
+    }
+  })
+}
+
+test "staff are told that a new request's counts start at 1" with scenarios {
+  with_server(() => {
+    for count in [-1, 0, 501] {
+      body = `{"title":"t","slots":[{"name":"a"},{"name":"b","count":N}]}`.replace("N", "{count}")
+      reply = staff().post("/requests", body)
+      expect reply.status() == 400 and reply.text_at("field") == "slots[1].count"
+      expect reply.text_at("message") == "slots[1].count: must be 1 to 500"
+    }
+  })
+}
+
+test "staff are told which keyword has nothing to search for" with scenarios {
+  with_server(() => {
+    body = `{"title":"t","slots":[{"name":"a"},{"name":"b","keywords":["b","c",""]}]}`
+    reply = staff().post("/requests", body)
+    expect reply.status() == 400 and reply.text_at("field") == "slots[1].keywords[2]"
+    expect reply.text_at("message") == "slots[1].keywords[2]: must have a letter or a digit"
+    expect staff().get("/requests").int_at("requests.size") == 0
+  })
+}
+
+test "a keyword with nothing to search for is refused even if a good one follows" with scenarios {
+  with_server(() => {
+    body = `{"title":"t","slots":[{"name":"a","keywords":["--","passport"]}]}`
+    reply = staff().post("/requests", body)
+    expect reply.status() == 400 and reply.text_at("field") == "slots[0].keywords[0]"
+    expect staff().get("/requests").int_at("requests.size") == 0
+  })
+}
+
+test "staff list the requests a page at a time, and delete one with its token" with scenarios {
+  with_server(() => {
+    (ann, bo) = (invite("ann"), invite("bo"))
+    _ = ann.upload("passport.pdf")
+    first = staff().get("/requests?limit=1")
+    expect first.text_at("requests.0.title") == "Loan for bo"
+    expect staff().get("/requests?from={first.text_at("next")}").text_at("requests.0.title")
+      == "Loan for ann"
+    expect bo.client.get("/requests").status() == 403
+
+    expect ann.client.delete(ann.path).status() == 403
+    expect staff().delete(ann.path).status() == 204
+    expect staff().delete(ann.path).status() == 404
+    expect staff().get("{ann.path}/files/1").status() == 404
+    expect ann.report().status() == 401
+    expect staff().get("/requests").int_at("requests.size") == 1
+  })
+}
