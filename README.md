@@ -138,6 +138,14 @@ as one space. After that, there are two exceptions:
 One good occurrence anywhere in the name is enough. The rule has its limit: "id" still takes idea.pdf,
 and misses PhotoID.pdf. A saved file keeps the slots that it fitted when it came.
 
+Keywords have three more limits:
+- The exception for short keywords doesn't cover one with punctuation, so "W-2" takes "interview 2.pdf".
+- An apostrophe parts two words, so "driver's license" misses drivers_license.pdf. Give the slot both
+  spellings.
+- The closer keyword doesn't win. With slots for "passport" and then "passport photo", the file
+  "passport photo.pdf" fits both, and is guessed in the first. The photo is then a gap until a passport
+  comes, or staff confirm the file there.
+
 A request is `fillable` when its files can satisfy every slot, and `complete` when they're all
 confirmed too. A gap's `or_slots` are full slots that a new file could be for instead, since it would
 free a guess that fits the gap. If that guess fits several gaps, those with keywords come first.

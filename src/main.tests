@@ -1,8 +1,7 @@
 // The helpers that the tests in scenes/ share. Those run the real server on a simulated network,
 // disk and clock, and have a file for each subject.
 import json
-import tasks
-import server/scenarios { Reply, TestClient, anonymous, as_user, power_loss, start, wait }
+import server/scenarios { Reply, TestClient, as_user, power_loss, start }
 
 // ---- The server
 
@@ -45,6 +44,11 @@ pub const passport_and_other = `[{"name":"Passport","keywords":["passport"]},{"n
 pub const passport_and_gift =
   `[{"name":"Passport","keywords":["passport"]},{"name":"Gift letter","keywords":["gift"]}]`
 
+// That many slots, which are each named Page and take anything.
+pub fn pages(slot_count: Size) -> Text {
+  "[{List.filled(slot_count, `{"name":"Page"}`).join(",")}]"
+}
+
 // ---- Callers
 
 pub fn with_token(name: Str, token: Str) -> TestClient {
@@ -56,8 +60,12 @@ pub fn staff() -> TestClient { with_token("sam", staff_token) }
 // A guest, and the path of their request.
 pub data Guest { client: TestClient, path: Text }
 
+pub fn make_request(title: Str, slots: Str) -> Reply {
+  staff().post("/requests", "\{\"title\":\"{title}\",\"slots\":{slots}}")
+}
+
 pub fn invite(name: Str, slots: Str = usual_slots) -> Guest {
-  reply = staff().post("/requests", "\{\"title\":\"Loan for {name}\",\"slots\":{slots}}")
+  reply = make_request("Loan for {name}", slots)
   Guest {
     client: with_token(name, reply.text_at("guest_token")),
     path: "/requests/{reply.text_at("id")}",
@@ -161,6 +169,12 @@ pub fn Guest.placements(self) -> Text {
 
 // How many files await staff in the newest request.
 pub fn to_review() -> Int { staff().get("/requests").int_at("requests.0.to_review") }
+
+pub fn is_bad_field(reply: Reply, field: Str, message: Str) -> Bool {
+  reply.status() == 400
+    and reply.text_at("field") == field
+    and reply.text_at("message") == "{field}: {message}"
+}
 
 pub fn is_conflict(reply: Reply, code: Str, message: Str) -> Bool {
   reply.status() == 409

@@ -2,8 +2,8 @@
 import tasks
 import server/scenarios { anonymous }
 import ../main {
-  Guest, confirm, invite, is_conflict, jpeg, just_passport, lose_power, override, passport_and_gift,
-  payslips_and_other, set_count, staff, with_server, withdraw,
+  Guest, confirm, invite, is_bad_field, is_conflict, jpeg, just_passport, lose_power, override,
+  passport_and_gift, payslips_and_other, set_count, staff, with_server, withdraw,
 }
 
 test "two payslips will do once staff lower the count" with scenarios {
@@ -156,6 +156,21 @@ test "only staff set a count, from 0 to 500, and for at most 500 files in all" w
   })
 }
 
+test "a bad count is refused before its request or slot is looked for, but not before slot 101"
+    with scenarios {
+  with_server(() => {
+    ann = invite("ann", payslips_and_other)
+    nobody = Guest { ..ann, path: "/requests/nothing" }
+    for refusal in [set_count(ann, 3, 501), set_count(nobody, 1, 501)] {
+      expect is_bad_field(refusal, "count", "must be 0 to 500")
+    }
+
+    expect set_count(ann, 101, 501).status() == 404
+    not_an_object = staff().put("{ann.path}/slots/1/count", "[]")
+    expect not_an_object.status() == 400 and not not_an_object.body.contains(`"field"`)
+  })
+}
+
 test "a count can't go below the slot's confirmed files until one is withdrawn" with scenarios {
   with_server(() => {
     ann = invite("ann", payslips_and_other)
@@ -171,6 +186,35 @@ test "a count can't go below the slot's confirmed files until one is withdrawn" 
     _ = withdraw(ann, 1)
     expect set_count(ann, 1, 1).status() == 200
     expect ann.placements() == "2 confirmed in 1, 1 guessed in 2"
+  })
+}
+
+test "staff are told whether a count is too low or too high for the request" with scenarios {
+  with_server(() => {
+    ann = invite(
+      "ann",
+      `
+        [
+          {"name":"Passport","keywords":["passport"]},
+          {"name":"Gift","keywords":["gift"],"count":499}
+        ]
+        `,
+    )
+    _ = ann.upload("passport.txt")
+    expect confirm(ann, 1, 1).status() == 200
+    expect is_conflict(
+      set_count(ann, 1, 0),
+      "count_below_confirmed",
+      "More files than that are confirmed in the slot.",
+    )
+    expect is_bad_field(
+      set_count(ann, 1, 2),
+      "count",
+      "can't make the slots ask for more than 500 files in all",
+    )
+
+    no_slot = confirm(ann, 1, 101)
+    expect no_slot.status() == 400 and no_slot.text_at("field") == "slot"
   })
 }
 

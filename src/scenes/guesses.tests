@@ -91,3 +91,25 @@ test "a holiday picture doesn't take an ID's place, nor form 10 that of form 1" 
     expect ann.gaps() == "Form 1 1"
   })
 }
+
+test "keywords have the three limits that README.md gives" with scenarios {
+  with_server(() => {
+    ann = invite(
+      "ann",
+      `
+        [
+          {"name":"W-2","keywords":["W-2"]},
+          {"name":"License","keywords":["driver's license"]},
+          {"name":"Passport","keywords":["passport"]},
+          {"name":"Passport photo","keywords":["passport photo"]}
+        ]
+        `,
+    )
+    _ = ann.upload("interview 2.pdf")
+    expect ann.upload("drivers_license.pdf").json_at("fits") == "[]"
+    expect ann.upload("passport photo.pdf").json_at("fits") == "[3,4]"
+    expect ann.placements() == "1 guessed in 1, 3 guessed in 3, 2 leftover"
+    expect ann.gaps() == "License 1, Passport photo 1"
+    expect ann.report().json_at("gaps.1.or_slots") == "[3]"
+  })
+}

@@ -46,3 +46,25 @@ test "the summary lists the gaps, the tidy names and the leftovers" with scenari
     expect text.contains(`sent as "payslip 3.pdf", no room in Payslips`)
   })
 }
+
+test "the summary downloads as summary.txt, and each gap has all that its slot asks for"
+    with scenarios {
+  with_server(() => {
+    ann = invite(
+      "ann",
+      `
+        [
+          {"name":"Scan","types":["pdf","jpg"],"keywords":["scan","copy"],
+            "min_bytes":1000,"max_bytes":2000000},
+          {"name":"Other"}
+        ]
+        `,
+    )
+    summary = ann.client.get("{ann.path}/summary")
+    expect summary.header("content-disposition").contains(`filename="summary.txt"`)
+    expect summary.body.lines().filter(line => line.starts_with("- ")) == [
+      `- Scan: 1 of 1 missing (pdf or jpg; "scan" or "copy" in its name; at least 1,000 bytes; at most 2,000,000 bytes)`,
+      "- Other: 1 of 1 missing (any file)",
+    ]
+  })
+}
