@@ -1,11 +1,15 @@
 // How a stored checklist may change. `State.rules` asks these of every route, so they compare the
 // checklists before and after, and call none of the methods that made the change.
+//
+// Each check that `State.rules` calls has a twin for proofs, whose name ends in _spec. A twin is
+// opaque so that a route's proof doesn't get lost in the details.
 import ./checklist { Checklist, Upload }
 import ./slots { Slot }
 
-// `is_fair` as proofs see it. It's opaque so that a route's proof doesn't get lost in the details.
-pub spec fn may_become(before: Checklist, after: Checklist) -> Bool {
-  opaque
+// Whether anyone, even staff, may make this change.
+pub fn is_fair(before: Checklist, after: Checklist) -> Bool {
+  claim result == is_fair_spec(before, after)
+
   keeps_slots(before, after)
     and keeps_files(before, after)
     and keeps_confirmations(before, after)
@@ -13,9 +17,8 @@ pub spec fn may_become(before: Checklist, after: Checklist) -> Bool {
     and keeps_numbers(before, after)
 }
 
-pub fn is_fair(before: Checklist, after: Checklist) -> Bool {
-  claim result == may_become(before, after)
-
+pub spec fn is_fair_spec(before: Checklist, after: Checklist) -> Bool {
+  opaque
   keeps_slots(before, after)
     and keeps_files(before, after)
     and keeps_confirmations(before, after)
@@ -54,8 +57,11 @@ pub fn keeps_files(before: Checklist, after: Checklist) -> Bool {
 // Every confirmed file is where it was, unless the change withdraws one confirmation, and makes no
 // other, and neither adds nor removes a file. Rejecting a file is no way to withdraw it.
 pub fn keeps_confirmations(before: Checklist, after: Checklist) -> Bool {
-  withdrawn = before.files.first_where(file => is_unmatched(file, after.files)) else return true
-  before.files.all(file => file.number == withdrawn.number or not is_unmatched(file, after.files))
+  withdrawn =
+    before.files.first_where(file => is_confirmation_missing(file, after.files)) else return true
+  before.files.all(
+    file => file.number == withdrawn.number or not is_confirmation_missing(file, after.files)
+  )
     and not after.files.any(
       file => file.number == withdrawn.number and file.placement is :rejected(_)
     )
@@ -70,7 +76,7 @@ pub fn keeps_rejections(before: Checklist, after: Checklist) -> Bool {
 }
 
 fn confirms_adds_and_removes_nothing(before: Checklist, after: Checklist) -> Bool {
-  not after.files.any(file => is_unmatched(file, before.files))
+  not after.files.any(file => is_confirmation_missing(file, before.files))
     and before.files.all(file => is_among(file, after.files))
     and after.last_number == before.last_number
 }
@@ -81,35 +87,33 @@ pub fn keeps_numbers(before: Checklist, after: Checklist) -> Bool {
     and after.files.all(file => file.number > before.last_number or is_among(file, before.files))
 }
 
-// `gains_only_own_files` as proofs see it.
-pub spec fn takes_no_stray_file(id: Str, before: Checklist, after: Checklist) -> Bool {
+// Each file was uploaded to the request with this id, or else was in it already, since one that an
+// earlier version saved doesn't say where it was uploaded.
+pub fn gains_only_own_files(id: Str, before: Checklist, after: Checklist) -> Bool {
+  claim result == gains_only_own_files_spec(id, before, after)
+
+  after.files.all(file => file.contents.uploaded_to == id or is_among(file, before.files))
+}
+
+pub spec fn gains_only_own_files_spec(id: Str, before: Checklist, after: Checklist) -> Bool {
   opaque
   every file in after.files {
     file.contents.uploaded_to == id or is_among(file, before.files)
   }
 }
 
-// Each file was uploaded to the request with this id, or else was in it already, since one that an
-// earlier version saved doesn't say where it was uploaded.
-pub fn gains_only_own_files(id: Str, before: Checklist, after: Checklist) -> Bool {
-  claim result == takes_no_stray_file(id, before, after)
+// The slots are the same, counts included. The same files are confirmed in the same slots, and
+// rejected for the same reasons.
+pub fn has_same_slots_and_decisions(before: Checklist, after: Checklist) -> Bool {
+  claim result == has_same_slots_and_decisions_spec(before, after)
 
-  after.files.all(file => file.contents.uploaded_to == id or is_among(file, before.files))
-}
-
-// `has_same_decisions` as proofs see it.
-pub spec fn decides_nothing(before: Checklist, after: Checklist) -> Bool {
-  opaque
   before.slots == after.slots
     and has_decisions_of(before, after)
     and has_decisions_of(after, before)
 }
 
-// The slots ask for as many files, and the same files are confirmed in the same slots, and rejected
-// for the same reasons.
-pub fn has_same_decisions(before: Checklist, after: Checklist) -> Bool {
-  claim result == decides_nothing(before, after)
-
+pub spec fn has_same_slots_and_decisions_spec(before: Checklist, after: Checklist) -> Bool {
+  opaque
   before.slots == after.slots
     and has_decisions_of(before, after)
     and has_decisions_of(after, before)
@@ -134,7 +138,7 @@ fn is_among(file: Upload, files: [Upload]) -> Bool {
 }
 
 // Whether the file is confirmed, and `files` doesn't have it confirmed in the same slot.
-fn is_unmatched(file: Upload, files: [Upload]) -> Bool {
+fn is_confirmation_missing(file: Upload, files: [Upload]) -> Bool {
   file.placement is :confirmed(_)
     and not files.any(other => other.number == file.number and other.placement == file.placement)
 }

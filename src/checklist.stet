@@ -138,9 +138,9 @@ pub type Checklist {
   }
 
   // Each method passes the rules on stored data, so a route that calls one needs no proof.
-  claim every pub method { changes.may_become(old self, self) }
+  claim every pub method { changes.is_fair_spec(old self, self) }
   claim every pub method except [add] {
-    every id: Text { changes.takes_no_stray_file(id, old self, self) }
+    every id: Text { changes.gains_only_own_files_spec(id, old self, self) }
   }
 
 pub Checklist is store.Row
@@ -227,8 +227,10 @@ pub fn Checklist.add(edit self, description: Description, contents: Contents) ->
       and every index, slot in @slots { file.fits.has(index) == slots.fits(description, slot) }
   }
 
-  claim changes.decides_nothing(old self, self)
-  claim if contents.uploaded_to is some(id) { changes.takes_no_stray_file(id, old self, self) }
+  claim changes.has_same_slots_and_decisions_spec(old self, self)
+  claim if contents.uploaded_to is some(id) {
+    changes.gains_only_own_files_spec(id, old self, self)
+  }
 
   // A second copy would let one document fill two places.
   if @files.first_where(file => file.contents.sha256() == contents.sha256()) is some(original) {
@@ -255,7 +257,7 @@ pub fn Checklist.remove(edit self, number: Int, even_if_rejected: Bool = false) 
   claim if succeeds { numbered(@files, number) is none }
   claim every file in old @files { file.number == number or is_kept(file, @files) }
   claim keeps_other_rejections(old @files, @files, number)
-  claim even_if_rejected or changes.decides_nothing(old self, self)
+  claim even_if_rejected or changes.has_same_slots_and_decisions_spec(old self, self)
 
   index = @index_of(number)
   if @files[index].placement is :confirmed(_) { fail Refusal.file_is_confirmed }

@@ -71,7 +71,7 @@ pub State is saved_state.Stored {
       or all_edits(
         before,
         after,
-        (_, was, now) => changes.has_same_decisions(was.checklist, now.checklist),
+        (_, was, now) => changes.has_same_slots_and_decisions(was.checklist, now.checklist),
       )
     kept_guests_keep_decisions = tx.keeps_rule(
       "a guest can't change a count, or make, alter or end a confirmation or a rejection",

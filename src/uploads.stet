@@ -118,7 +118,7 @@ pub fn add_file(
       and state.stored(id) is some(now)
       and state.requests.differs_only_at((old state).requests, id)
       and now.title == was.title
-      and changes.may_become(was.checklist, now.checklist)
+      and changes.is_fair_spec(was.checklist, now.checklist)
       and now.checklist.files.last() is some(file)
       and identical(file.contents, Contents(received, id))
       and file.description == Description { name, file_type, size: received.blob.size }
