@@ -52,99 +52,116 @@ pub State is saved_state.Stored {
     if @request_with_token(hash) is none { fail error.new(401, code: "token_revoked") }
   }
 
+  // Each rule is checked on every change, and its `proved require` also proves it of every route.
   fn rules(before: State, after: State, edit tx: Tx) {
     State { requests, token_hashes } = after  // A new table won't compile until it's listed here.
     is_staff = tx.role >= staff_role
 
-    only_staff_ask = is_staff or requests.all_changes(before.requests, (_, old_row, new_row) => {
-      old_row is not none and new_row is not none
-    })
+    // ---- These bind guests, and not staff.
 
-    kept_only_staff_ask = tx.keeps_rule("only staff can add or remove a request", only_staff_ask)
-    proved require kept_only_staff_ask
+    only_staff_ask = tx.keeps_rule(
+      "only staff can add or remove a request",
+      is_staff or adds_and_removes_no_request(before, after),
+    )
+    proved require only_staff_ask
 
-    only_own_request =
-      is_staff or requests.all_changes(before.requests, (id, _, _) => id == tx.user_id)
-    tx.guard_rule("a guest can change only their own request", only_own_request)
+    // This one is only checked. A route opens a request for its `caller.id`, and a proof can't tell
+    // that that's `tx.user_id`. src/privacy.stet proves it for `caller.id`, of a guest's routes.
+    tx.guard_rule(
+      "a guest can change only their own request",
+      is_staff or requests.all_changes(before.requests, (id, _, _) => id == tx.user_id),
+    )
 
-    guests_keep_decisions = is_staff
-      or all_edits(
-        before,
-        after,
-        (_, was, now) => changes.has_same_slots_and_decisions(was.checklist, now.checklist),
-      )
-    kept_guests_keep_decisions = tx.keeps_rule(
+    only_staff_decide = tx.keeps_rule(
       "a guest can't change a count, or make, alter or end a confirmation or a rejection",
-      guests_keep_decisions,
+      is_staff or all_edits(before, after, has_same_slots_and_decisions),
     )
-    proved require kept_guests_keep_decisions
+    proved require only_staff_decide
 
-    only_staff_invite = token_hashes.all_changes(before.token_hashes, (_, _, _) => is_staff)
-    kept_only_staff_invite =
-      tx.keeps_rule("only staff can change a guest's token", only_staff_invite)
-    proved require kept_only_staff_invite
-
-    true_owner =
-      requests.all_changes(before.requests, (id, _, row) => { row is none or row?.owner == id })
-    kept_true_owner = tx.keeps_rule("a request's row is owned by its own id", true_owner)
-    proved require kept_true_owner
-
-    // The rest bind staff as well as guests.
-    tokens_have_requests = token_hashes.all_changes(
-      before.token_hashes,
-      (id, _, hash) => hash is none or requests.has(id),
+    only_staff_invite = tx.keeps_rule(
+      "only staff can change a guest's token",
+      token_hashes.all_changes(before.token_hashes, (_, _, _) => is_staff),
     )
-      and requests.all_changes(
-        before.requests,
-        (id, _, row) => row is not none or not token_hashes.has(id),
-      )
-    kept_tokens_have_requests =
-      tx.keeps_rule("a token doesn't outlast its request", tokens_have_requests)
-    proved require kept_tokens_have_requests
+    proved require only_staff_invite
+
+    // ---- These bind everyone, staff included.
+
+    true_owner = tx.keeps_rule(
+      "a request's row is owned by its own id",
+      requests.all_changes(before.requests, (id, _, row) => row is none or row?.owner == id),
+    )
+    proved require true_owner
+
+    no_stray_token =
+      tx.keeps_rule("a token doesn't outlast its request", tokens_have_requests(before, after))
+    proved require no_stray_token
 
     // Otherwise a request that was copied for a new guest would show them the old one's files.
-    start_empty = all_new(before, after, request => request.checklist.files.is_empty())
-    kept_start_empty = tx.keeps_rule("a new request has no files", start_empty)
-    proved require kept_start_empty
-
-    files_stay_home = all_edits(
-      before,
-      after,
-      (id, was, now) => changes.gains_only_own_files(id, was.checklist, now.checklist),
+    start_empty = tx.keeps_rule(
+      "a new request has no files",
+      all_new(before, after, request => request.checklist.files.is_empty()),
     )
-    kept_files_stay_home =
-      tx.keeps_rule("a request gains only files that were uploaded to it", files_stay_home)
-    proved require kept_files_stay_home
+    proved require start_empty
 
-    // This leaves saved requests alone, since staff may set a count to 0, and a keyword can stop
-    // being searchable after an upgrade.
-    start_sensible = all_new(before, after, request => {
-      request.checklist.slots.all(slot => slot.count > 0)
-        and slots.are_searchable(request.checklist.slots)
-    })
+    files_stay_home = tx.keeps_rule(
+      "a request gains only files that were uploaded to it",
+      all_edits(before, after, gains_only_own_files),
+    )
+    proved require files_stay_home
 
-    kept_start_sensible = tx.keeps_rule(
+    start_sensible = tx.keeps_rule(
       "a new request has no count of 0, and its keywords each have a letter or a number",
-      start_sensible,
+      all_new(before, after, has_sensible_slots),
     )
-    proved require kept_start_sensible
+    proved require start_sensible
 
-    // These are one rule because each `all_changes` copies the rows, which can be large.
-    edits_are_fair = all_edits(
-      before,
-      after,
-      (_, was, now) => was.title == now.title and changes.is_fair(was.checklist, now.checklist),
-    )
-    kept_edits_are_fair = tx.keeps_rule(
+    edits_are_fair = tx.keeps_rule(
       "an edit keeps a request's terms, files, confirmations, rejections and numbers",
-      edits_are_fair,
+      all_edits(before, after, is_fair_edit),
     )
-    proved require kept_edits_are_fair
+    proved require edits_are_fair
 
+    // This one is only proved.
     if not tx.skips_proof {
       proved require if before.is_well_matched() { after.is_well_matched() }
     }
   }
+}
+
+fn adds_and_removes_no_request(before: State, after: State) -> Bool {
+  after.requests.all_changes(before.requests, (_, old_row, new_row) => {
+    old_row is not none and new_row is not none
+  })
+}
+
+fn has_same_slots_and_decisions(_id: Str, was: Request, now: Request) -> Bool {
+  changes.has_same_slots_and_decisions(was.checklist, now.checklist)
+}
+
+fn tokens_have_requests(before: State, after: State) -> Bool {
+  State { requests, token_hashes } = after
+  token_hashes.all_changes(before.token_hashes, (id, _, hash) => hash is none or requests.has(id))
+    and requests.all_changes(
+      before.requests,
+      (id, _, row) => row is not none or not token_hashes.has(id),
+    )
+}
+
+fn gains_only_own_files(id: Str, was: Request, now: Request) -> Bool {
+  changes.gains_only_own_files(id, was.checklist, now.checklist)
+}
+
+// This isn't asked of saved requests, since staff may set a count to 0, and a keyword can stop
+// being searchable after an upgrade.
+fn has_sensible_slots(request: Request) -> Bool {
+  request.checklist.slots.all(slot => slot.count > 0)
+    and slots.are_searchable(request.checklist.slots)
+}
+
+// The title and the five parts of `is_fair` share a rule, since a rule for each would add five
+// calls of `all_edits` to every change, and each call copies rows that can be large.
+fn is_fair_edit(_id: Str, was: Request, now: Request) -> Bool {
+  was.title == now.title and changes.is_fair(was.checklist, now.checklist)
 }
 
 // Every stored checklist is as full as it can be, which is what makes `fillable` exact. That can't
