@@ -71,8 +71,9 @@ pub type Refusal =
   | does_not_fit
   | slot_is_full
   | slot_wants_none
-
-pub type CountRefusal = no_such_slot | too_many_wanted | count_below_confirmed
+  | no_such_slot
+  | too_many_wanted
+  | count_below_confirmed
 
 pub type Checklist {
   pub readonly slots: Slots,
@@ -420,14 +421,14 @@ pub fn Checklist.set_count(edit self, slot: Size, count: Count) {
   // Even if it wasn't before, the checklist is as full as the new counts allow.
   claim if @slots != old @slots { is_fullest(@slots, @files) }
 
-  if slot >= @slots.size { fail CountRefusal.no_such_slot }
+  if slot >= @slots.size { fail Refusal.no_such_slot }
   if count == @slots[slot].count { return }
   if @slots.sum(each => each.count) - @slots[slot].count + count > max_files {
-    fail CountRefusal.too_many_wanted
+    fail Refusal.too_many_wanted
   }
 
   if @files.count(file => file.placement == :confirmed(slot)) > count {
-    fail CountRefusal.count_below_confirmed
+    fail Refusal.count_below_confirmed
   }
 
   evict_guesses(edit @files, slot, count)

@@ -7,7 +7,8 @@ import server/http { Response, SignedIn, Staff }
 import server/private_rows { Private }
 import server/verbs { Verbs }
 import ./access
-import ./checklist { Checklist, CountRefusal }
+import ./checklist { Checklist }
+import ./errors
 import ./report { Overview, Report }
 import ./slots { Count, Slot, SlotNumber, Slots }
 import ./state { database, Request, State, Title }
@@ -123,23 +124,14 @@ fn set_count(
 ) -> Response {
   database.write(call, staff, (state, _) => {
     var request = access.request(state, http.caller_of_staff(staff), id)
-    request.checklist.set_count(number - 1, change.count) catch refusal { fail error_for(refusal) }
+    request.checklist.set_count(number - 1, change.count) catch refusal {
+      fail errors.of_refusal(refusal)
+    }
+
     response = http.json_of(200, report.of_request(id, request))
     state.requests.put(id, Private(id, request))
     response
   })
-}
-
-fn error_for(refusal: CountRefusal) -> error.Error {
-  match refusal {
-    :no_such_slot => error.not_found()
-    :too_many_wanted => error.with_field(
-      error.bad_request("can't make the slots ask for more than {slots.max_files} files in all"),
-      "count",
-    )
-    :count_below_confirmed =>
-      error.conflict("More files than that are confirmed in the slot.", code: "{refusal}")
-  }
 }
 
 // Its files are deleted with it, whether or not they're confirmed.

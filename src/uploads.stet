@@ -1,5 +1,4 @@
 // The routes for a request's files.
-import error
 import json { Json }
 import server/attachments
 import server/http { Response, SignedIn, Staff }
@@ -7,7 +6,7 @@ import server/private_rows { Private }
 import server/verbs { Verbs }
 import ./access
 import ./changes
-import ./checklist { Checklist, Reason, Refusal, Upload }
+import ./checklist { Checklist, Reason, Refusal }
 import ./errors
 import ./file_contents { Contents }
 import ./file_names { FileName, FileType, SentName }
@@ -159,7 +158,7 @@ pub fn file_to_send(
   }
 
   list = access.request(state, caller, id).checklist
-  file = list.file(number) catch refusal { fail error_for(refusal) }
+  file = list.file(number) catch refusal { fail errors.of_refusal(refusal) }
   (file.contents, tidy_names.of(list.slots, file))
 }
 
@@ -251,37 +250,7 @@ fn change_checklist(
   change: fn(edit Checklist) -> Response fails Refusal,
 ) -> Response {
   var request = access.request(state, caller, id)
-  response = change(edit request.checklist) catch refusal { fail error_for(refusal) }
+  response = change(edit request.checklist) catch refusal { fail errors.of_refusal(refusal) }
   state.requests.put(id, Private(id, request))
   response
-}
-
-fn error_for(refusal: Refusal) -> error.Error {
-  match refusal {
-    :no_such_file => error.not_found()
-    :file_is_confirmed =>
-      error.conflict("Staff have confirmed where this file goes.", code: "file_is_confirmed")
-    :file_is_rejected => error.conflict("Staff have rejected this file.", code: "file_is_rejected")
-    :does_not_fit => error.conflict("The file doesn't fit that slot.", code: "does_not_fit")
-    :slot_is_full => error.conflict("That slot is full of confirmed files.", code: "slot_is_full")
-    :slot_wants_none => error.conflict("That slot asks for no files.", code: "slot_is_full")
-    :duplicate_file(original) => errors.with_private_message(
-      error.conflict(
-        "This request already has a file with the same contents.",
-        code: "duplicate_file",
-      ),
-      about_copy_of(original),
-    )
-    :too_many_files =>
-      error.conflict("A request holds at most {slots.max_files} files.", code: "too_many_files")
-  }
-}
-
-fn about_copy_of(original: Upload) -> Text {
-  opening = "This is a copy of file {original.number}, \"{original.description.name}\""
-  match original.placement {
-    :leftover | :guessed(_) => "{opening}. To send it under a new name, remove that file first."
-    :confirmed(_) => "{opening}, which staff have confirmed."
-    :rejected(_) => "{opening}, which staff have rejected."
-  }
 }
