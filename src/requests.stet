@@ -8,7 +8,7 @@ import server/private_rows { Private }
 import server/verbs { Verbs }
 import ./access
 import ./checklist { Checklist }
-import ./errors
+import ./editing { change_request }
 import ./report { Overview, Report }
 import ./slots { Count, Slot, SlotNumber, Slots }
 import ./state { database, Request, State, Title }
@@ -123,14 +123,10 @@ fn set_count(
   change: CountChange,
 ) -> Response {
   database.write(call, staff, (state, _) => {
-    var request = access.request(state, http.caller_of_staff(staff), id)
-    request.checklist.set_count(number - 1, change.count) catch refusal {
-      fail errors.of_refusal(refusal)
-    }
-
-    response = http.json_of(200, report.of_request(id, request))
-    state.requests.put(id, Private(id, request))
-    response
+    change_request(edit state, http.caller_of_staff(staff), id, request => {
+      request.checklist.set_count(number - 1, change.count)
+      http.json_of(200, report.of_request(id, request))
+    })
   })
 }
 

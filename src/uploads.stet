@@ -2,11 +2,11 @@
 import json { Json }
 import server/attachments
 import server/http { Response, SignedIn, Staff }
-import server/private_rows { Private }
 import server/verbs { Verbs }
 import ./access
 import ./changes
 import ./checklist { Checklist, Reason, Refusal }
+import ./editing { change_request }
 import ./errors
 import ./file_contents { Contents }
 import ./file_names { FileName, FileType, SentName }
@@ -124,9 +124,9 @@ pub fn add_file(
   }
 
   description = Description { name, file_type, size: received.blob.size }
-  change_checklist(edit state, caller, id, list => {
-    number = list.add(description, Contents(received, id))
-    http.json_of(201, report.of_file(list, list.file(number)))
+  change_request(edit state, caller, id, request => {
+    number = request.checklist.add(description, Contents(received, id))
+    file_reply(201, request.checklist, number)
   })
 }
 
@@ -185,8 +185,8 @@ pub fn remove_file(
     state.stored(id) is some(now) and every file in now.checklist.files { file.number != number }
   }
 
-  change_checklist(edit state, caller, id, list => {
-    list.remove(number, even_if_rejected: access.may_remove_rejected(role))
+  change_request(edit state, caller, id, request => {
+    request.checklist.remove(number, even_if_rejected: access.may_remove_rejected(role))
     http.empty(204)
   })
 }
@@ -200,21 +200,17 @@ fn confirm(
   number: Int,
   confirmation: Confirmation,
 ) -> Response {
-  database.write(call, staff, (state, _) => {
-    change_checklist(edit state, http.caller_of_staff(staff), id, list => {
-      list.confirm(number, confirmation.slot - 1, confirmation.override)
-      http.json_of(200, report.of_file(list, list.file(number)))
-    })
-  })
+  decide(
+    staff,
+    call,
+    id,
+    number,
+    list => list.confirm(number, confirmation.slot - 1, confirmation.override),
+  )
 }
 
 fn withdraw_confirmation(staff: Staff<Text>, call: http.Request, id: Str, number: Int) -> Response {
-  database.write(call, staff, (state, _) => {
-    change_checklist(edit state, http.caller_of_staff(staff), id, list => {
-      list.withdraw_confirmation(number)
-      http.json_of(200, report.of_file(list, list.file(number)))
-    })
-  })
+  decide(staff, call, id, number, list => list.withdraw_confirmation(number))
 }
 
 data Rejection is Json { reason: Reason }
@@ -226,31 +222,29 @@ fn reject(
   number: Int,
   rejection: Rejection,
 ) -> Response {
-  database.write(call, staff, (state, _) => {
-    change_checklist(edit state, http.caller_of_staff(staff), id, list => {
-      list.reject(number, rejection.reason)
-      http.json_of(200, report.of_file(list, list.file(number)))
-    })
-  })
+  decide(staff, call, id, number, list => list.reject(number, rejection.reason))
 }
 
 fn lift_rejection(staff: Staff<Text>, call: http.Request, id: Str, number: Int) -> Response {
+  decide(staff, call, id, number, list => list.lift_rejection(number))
+}
+
+// Saves what staff have decided about a file, and replies with the file as it then is.
+fn decide(
+  staff: Staff<Text>,
+  call: http.Request,
+  id: Str,
+  number: Int,
+  decision: fn(edit Checklist) fails Refusal,
+) -> Response {
   database.write(call, staff, (state, _) => {
-    change_checklist(edit state, http.caller_of_staff(staff), id, list => {
-      list.lift_rejection(number)
-      http.json_of(200, report.of_file(list, list.file(number)))
+    change_request(edit state, http.caller_of_staff(staff), id, request => {
+      decision(edit request.checklist)
+      file_reply(200, request.checklist, number)
     })
   })
 }
 
-fn change_checklist(
-  edit state: State,
-  caller: SignedIn<Text>,
-  id: Str,
-  change: fn(edit Checklist) -> Response fails Refusal,
-) -> Response {
-  var request = access.request(state, caller, id)
-  response = change(edit request.checklist) catch refusal { fail errors.of_refusal(refusal) }
-  state.requests.put(id, Private(id, request))
-  response
+fn file_reply(status: u16, list: Checklist, number: Int) -> Response {
+  http.json_of(status, report.of_file(list, list.file(number)))
 }
