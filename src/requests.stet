@@ -10,7 +10,7 @@ import ./access
 import ./checklist { Checklist }
 import ./editing { change_request }
 import ./report { Overview, Report }
-import ./slots { Count, Slot, SlotNumber, Slots }
+import ./slots { Count, NewSlots, SlotNumber }
 import ./state { database, Request, State, Title }
 import ./summary
 
@@ -26,29 +26,6 @@ pub fn add_routes(edit router: http.Router<Text>) {
   router.write("PUT /requests/:id/slots/:number/count", set_count)
 }
 
-type NewCount = Int where 1 <= it <= slots.max_files
-
-// A slot as staff first ask for it. It differs from a Slot in that its count can't be 0.
-data NewSlot {
-  name: slots.SlotName,
-  count: NewCount = 1,
-  types: slots.FileTypes = [],
-  keywords: slots.Keywords = [],
-  min_bytes: slots.ByteLimit = 1,
-  max_bytes: slots.ByteLimit = slots.max_file_bytes,
-} where min_bytes <= max_bytes, "can't have min_bytes above max_bytes"
-
-type NewSlots = List<NewSlot>
-  where 1 <= it.size <= slots.max_slots and it.sum(slot => slot.count) <= slots.max_files,
-    "must have 1 to 100 slots, which ask for at most 500 files in all"
-
-fn to_slots(new_slots: NewSlots) -> Slots {
-  Slots(new_slots.map(slot => {
-    NewSlot { name, count, types, keywords, min_bytes, max_bytes } = slot
-    Slot { name, count, types, keywords, min_bytes, max_bytes }
-  }))
-}
-
 data NewRequest is Json { title: Title, slots: NewSlots }
 data Invitation is Json { id: Text }  // The guest's token is added as the response is sent.
 
@@ -59,7 +36,7 @@ fn create(staff: Staff<Text>, call: http.Request, new: NewRequest) -> Response {
     id = tx.new_id()
     state.requests.insert(id, Private(id, Request {
       title: new.title,
-      checklist: Checklist(to_slots(new.slots)),
+      checklist: Checklist(slots.to_stored(new.slots)),
     }))
 
     state.token_hashes.insert(id, codec.hex(token.hash))

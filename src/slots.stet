@@ -29,25 +29,41 @@ pub type ByteLimit = Int where 1 <= it <= max_file_bytes
 pub type SlotNumber = Int where 1 <= it <= max_slots
 pub type Count = Int where 0 <= it <= max_files  // 0 means that the slot isn't needed.
 
-// An empty list of types or of keywords allows any.
-pub data Slot is Json {
+// A slot's count, where `least` is 0 or 1. The `min` lets a default of 1 compile for any `least`.
+// The message is for a new slot, since a stored one is never read from JSON.
+pub type CountFrom<least> = Int where min(least, 1) <= it <= max_files, "must be 1 to 500"
+
+// A slot whose count is at least `least`. An empty list of types or of keywords allows any.
+pub data SlotOf<least> is Json {
   name: SlotName,
-  count: Count = 1,
+  count: CountFrom<least> = 1,
   types: FileTypes = [],
   keywords: Keywords = [],
   min_bytes: ByteLimit = 1,
   max_bytes: ByteLimit = max_file_bytes,
 } where min_bytes <= max_bytes, "can't have min_bytes above max_bytes"
 
-pub type Slots = List<Slot>
+pub type SlotsOf<least> = List<SlotOf<least>>
   where 1 <= it.size <= max_slots and it.sum(slot => slot.count) <= max_files,
     "must have 1 to 100 slots, which ask for at most 500 files in all"
+
+// Staff may set a stored slot's count to 0, but a new request can't start with one.
+pub type Slot = SlotOf<0>
+pub type Slots = SlotsOf<0>
+pub type NewSlots = SlotsOf<1>
+
+pub fn to_stored(new_slots: NewSlots) -> Slots {
+  Slots(new_slots.map(slot => {
+    SlotOf { name, count, types, keywords, min_bytes, max_bytes } = slot
+    Slot { name, count, types, keywords, min_bytes, max_bytes }
+  }))
+}
 
 // What a slot's rules look at.
 pub data Description { name: FileName, file_type: FileType?, size: Size }
 
 // What it means to fit a slot, in the words of README.md and NOTES.md. No code uses this.
-pub spec fn fits(file: Description, slot: Slot) -> Bool {
+pub spec fn fits<least>(file: Description, slot: SlotOf<least>) -> Bool {
   slot.min_bytes <= file.size <= slot.max_bytes
     and (slot.types.is_empty() or any wanted in slot.types { has_type(file, wanted) })
     and (slot.keywords.is_empty() or any keyword in slot.keywords { has_keyword(file, keyword) })
@@ -80,19 +96,19 @@ spec fn is_accident(keyword: [u8], name: [u8], at: Int) -> Bool {
     or (keyword.last() is some('0'..='9') and name.get(at + keyword.size) is some('0'..='9'))
 }
 
-pub fn Slot.accepts(self, file: Description) -> Bool {
+pub fn SlotOf.accepts(self, file: Description) -> Bool {
   claim result == fits(file, self)
   claim if result { 1 <= file.size <= 100 << 20 }
 
   @min_bytes <= file.size <= @max_bytes and @allows_type(file.file_type) and @allows_name(file.name)
 }
 
-fn Slot.allows_type(self, file_type: FileType?) -> Bool {
+fn SlotOf.allows_type(self, file_type: FileType?) -> Bool {
   spelling = file_type.map(found => file_names.usual_spelling(found))
   @types.is_empty() or @types.any(allowed => spelling == file_names.usual_spelling(allowed))
 }
 
-fn Slot.allows_name(self, name: Str) -> Bool {
+fn SlotOf.allows_name(self, name: Str) -> Bool {
   words = file_names.search_form(file_names.stem(name))
   @keywords.is_empty() or @keywords.any(keyword => {
     wanted = file_names.search_form(keyword)
