@@ -1,11 +1,5 @@
-import ./fakes { fake_contents }
-import ./file_names { FileName }
-
-// Adds a file whose contents are its name.
-fn Checklist.add_named(edit self, name: FileName) -> Int {
-  description = Description { name, file_type: file_names.type_of(name), size: name.size }
-  @add(description, fake_contents(name))
-}
+import ./fakes { add_fake, fake_contents }
+import ./file_names
 
 fn Checklist.placements(self) -> List<Placement> { @files.map(file => file.placement) }
 
@@ -19,28 +13,28 @@ fn two_documents() -> Checklist {
 
 test "a new file shifts an earlier guess" {
   var list = two_documents()
-  expect list.add_named("license.pdf") == 1
+  expect add_fake(edit list, "license.pdf") == 1
   expect list.placements() == [:guessed(0)] and not list.is_fillable()
-  expect list.add_named("passport.pdf") == 2
+  expect add_fake(edit list, "passport.pdf") == 2
   expect list.placements() == [:guessed(1), :guessed(0)] and list.is_fillable()
 }
 
 test "a leftover takes a removed file's place, and its number isn't used again" {
   var list = two_documents()
-  for name in ["passport 1.pdf", "passport 2.pdf"] { _ = list.add_named(FileName(name)) }
+  for name in ["passport 1.pdf", "passport 2.pdf"] { _ = add_fake(edit list, name) }
   expect list.placements() == [:guessed(0), :leftover]
   list.remove(1)
   expect list.placements() == [:guessed(0)]
   list.remove(2)
   expect list.remove(2) fails :no_such_file
-  expect list.add_named("passport 2.pdf") == 3
+  expect add_fake(edit list, "passport 2.pdf") == 3
 }
 
 test "the same contents can't fill two slots under two names" {
   var list = two_documents()
-  _ = list.add_named("license.pdf")
-  second = Description { ..list.files[0].description, name: "license (1).pdf" }
-  expect list.add(second, fake_contents("license.pdf")) fails :duplicate_file(Upload {
+  _ = add_fake(edit list, "license.pdf")
+  same = fake_contents("license.pdf")
+  expect add_fake(edit list, "license (1).pdf", same) fails :duplicate_file(Upload {
     number: 1,
     ..,
   })
@@ -48,16 +42,16 @@ test "the same contents can't fill two slots under two names" {
 
 test "a request holds 500 files" {
   var list = two_documents()
-  for i in 0..500 { _ = list.add_named(FileName("{i}.txt")) }
-  expect list.add_named("passport.pdf") fails :too_many_files
+  for i in 0..500 { _ = add_fake(edit list, "{i}.txt") }
+  expect add_fake(edit list, "passport.pdf") fails :too_many_files
   list.reject(1, "Blurred")
-  expect list.add_named("passport.pdf") fails :too_many_files
+  expect add_fake(edit list, "passport.pdf") fails :too_many_files
 }
 
 test "a confirmed file doesn't shift, even though that would fill the request" {
   var list = two_documents()
-  list.confirm(list.add_named("license.pdf"), 0)
-  _ = list.add_named("passport.pdf")
+  list.confirm(add_fake(edit list, "license.pdf"), 0)
+  _ = add_fake(edit list, "passport.pdf")
   expect list.placements() == [:confirmed(0), :leftover] and not list.is_fillable()
 
   list.withdraw_confirmation(1)
@@ -66,14 +60,14 @@ test "a confirmed file doesn't shift, even though that would fill the request" {
 
 test "confirming a file in another slot makes the guess there give way" {
   var list = two_documents()
-  for name in ["license 1.pdf", "license 2.pdf"] { _ = list.add_named(FileName(name)) }
+  for name in ["license 1.pdf", "license 2.pdf"] { _ = add_fake(edit list, name) }
   list.confirm(2, 0)
   expect list.placements() == [:guessed(1), :confirmed(0)]
 }
 
 test "a confirmation can be repeated, but can't break a slot's rules or another confirmation" {
   var list = two_documents()
-  for name in ["license.pdf", "passport.pdf"] { _ = list.add_named(FileName(name)) }
+  for name in ["license.pdf", "passport.pdf"] { _ = add_fake(edit list, name) }
   for _ in 0..2 { list.confirm(1, 0) }
   expect list.confirm(1, 1) fails :file_is_confirmed
   expect list.remove(1) fails :file_is_confirmed
@@ -88,16 +82,16 @@ test "a checklist that was saved with a hidden file is put right by its next upl
     Slot { name: "Passport", keywords: ["passport"] },
     Slot { name: "Other", types: ["pdf"] },
   ])
-  for name in ["passport.pdf", "cat.txt"] { _ = list.add_named(FileName(name)) }
+  for name in ["passport.pdf", "cat.txt"] { _ = add_fake(edit list, name) }
   list.files[0].placement = :guessed(1)
 
-  if each(true, false) { _ = list.add_named("dog.txt") } else { list.remove(2) }
+  if each(true, false) { _ = add_fake(edit list, "dog.txt") } else { list.remove(2) }
   expect list.files[0].placement == :guessed(0)
 }
 
 fn with_payslips(count: Count) -> Checklist {
   var list = Checklist([Slot { name: "Payslips", keywords: ["payslip"], count }])
-  for i in 0..count { _ = list.add_named(FileName("payslip {i}.pdf")) }
+  for i in 0..count { _ = add_fake(edit list, "payslip {i}.pdf") }
   list
 }
 
@@ -140,7 +134,7 @@ test "a count needs a slot, and the slots ask for at most 500 files in all" {
 
 test "a checklist that was saved with a hidden file is put right by a new count, but not its own" {
   var list = Checklist([Slot { name: "Passport", keywords: ["passport"] }, Slot { name: "Other" }])
-  _ = list.add_named("passport.pdf")
+  _ = add_fake(edit list, "passport.pdf")
   list.files[0].placement = :guessed(1)
 
   list.set_count(1, 1)
@@ -256,7 +250,7 @@ fn Checklist.take_step(edit self, step: Step) -> Bool {
     match step {
       :add(a, b, c) => {
         letters = [(a, "a"), (b, "b"), (c, "c")].filter(pair => pair.0).map(pair => pair.1)
-        _ = @add_named(FileName("{letters.join(" ")}{@last_number}.{letters.join("")}"))
+        _ = add_fake(edit self, "{letters.join(" ")}{@last_number}.{letters.join("")}")
       }
       :remove(number) => @remove(number)
       :remove_as_staff(number) => @remove(number, even_if_rejected: true)

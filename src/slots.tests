@@ -1,26 +1,25 @@
 import unicode
-
-fn file(name: FileName, size: Size = 10) -> Description {
-  Description { name, file_type: file_names.type_of(name), size }
-}
+import ./fakes { fake_file }
 
 test "a slot's sizes are inclusive, and an empty file fits nothing" {
   slot = Slot { name: "Photo", min_bytes: 5, max_bytes: 9 }
-  expect [4, 5, 9, 10].map(size => slot.accepts(file("a", Size(size))))
+  expect [4, 5, 9, 10].map(size => slot.accepts(fake_file("a", Size(size))))
     == [false, true, true, false]
-  expect not Slot { name: "Anything" }.accepts(file("a.txt", 0))
+  expect not Slot { name: "Anything" }.accepts(fake_file("a.txt", 0))
 }
 
 test "a file has to have one of the slot's types, however that's spelled" {
   slot = Slot { name: "Photo", types: ["jpeg", "tif"] }
-  expect slot.accepts(file(each("a.jpg", "a.JPEG", "a.tiff")))
-  expect not slot.accepts(file(each("a.pdf", "jpg", "a.jpg.exe")))
+  expect slot.accepts(fake_file(each("a.jpg", "a.JPEG", "a.tiff")))
+  expect not slot.accepts(fake_file(each("a.pdf", "jpg", "a.jpg.exe")))
 }
 
 test "any one keyword will do, whatever its case, accents and punctuation" {
   slot = Slot { name: "Bank", keywords: ["Bank statement", "relevé", "通帳"] }
-  expect slot.accepts(file(each("my_BANK-statements.pdf", "Releve\u{301}2.pdf", "銀行通帳.pdf")))
-  expect not slot.accepts(file(each("bank.pdf", "statement bank.pdf")))
+  expect slot.accepts(
+    fake_file(each("my_BANK-statements.pdf", "Releve\u{301}2.pdf", "銀行通帳.pdf"))
+  )
+  expect not slot.accepts(fake_file(each("bank.pdf", "statement bank.pdf")))
 }
 
 // A Mac may store a syllable or a voiced kana as several characters, where a keyboard types one.
@@ -34,22 +33,22 @@ test "a keyword is found however its letters are encoded, and in either case of 
     ("𞤢𞤣", "𞤀𞤁"),
   )
   for (keyword, name) in [(one, other), (other, one)] {
-    expect Slot { name: "Any", keywords: [Keyword(keyword)] }.accepts(file(FileName("{name}.pdf")))
+    expect Slot { name: "Any", keywords: [Keyword(keyword)] }.accepts(fake_file("{name}.pdf"))
   }
 }
 
 test "a keyword isn't found in part of a syllable" {
   slot = Slot { name: "Any", keywords: ["이", "カート"] }
   expect not slot.accepts(
-    file(each("인.pdf", "\u{110b}\u{1175}\u{11ab}.pdf", "カート\u{3099}.pdf"))
+    fake_file(each("인.pdf", "\u{110b}\u{1175}\u{11ab}.pdf", "カート\u{3099}.pdf"))
   )
 }
 
 test "a Roman or a circled number tells two forms apart" {
   (wanted, other) = each(("Teil Ⅱ", "Teil Ⅰ"), ("住民票①", "住民票②"))
   slot = Slot { name: "Form", keywords: [Keyword(wanted)] }
-  expect slot.accepts(file(FileName("{wanted}.pdf")))
-  expect not slot.accepts(file(FileName("{other}.pdf")))
+  expect slot.accepts(fake_file("{wanted}.pdf"))
+  expect not slot.accepts(fake_file("{other}.pdf"))
 }
 
 // U+FE0F follows many emoji, U+E0100 picks the shape of a kanji, and U+200D joins two letters.
@@ -61,21 +60,25 @@ test "a keyword is found whether or not it or the name has an invisible characte
     ("පත්රය", "පත්\u{200d}රය"),
   )
   for (keyword, name) in [(one, other), (other, one)] {
-    expect Slot { name: "Any", keywords: [Keyword(keyword)] }.accepts(file(FileName("{name}.pdf")))
+    expect Slot { name: "Any", keywords: [Keyword(keyword)] }.accepts(fake_file("{name}.pdf"))
   }
 }
 
 test "an emoji alone isn't a keyword" {
   expect not is_searchable("❤\u{fe0f}")
-  expect not Slot { name: "Any", keywords: ["❤\u{fe0f}"] }.accepts(file("✔\u{fe0f}.pdf"))
+  expect not Slot { name: "Any", keywords: ["❤\u{fe0f}"] }.accepts(fake_file("✔\u{fe0f}.pdf"))
 }
 
 test "a short keyword isn't found directly after a letter" {
   slot = Slot { name: "Identity", keywords: ["id"] }
   expect slot.accepts(
-    file(each("id.pdf", "IDcard.pdf", "photo_id.pdf", "2026id.pdf", "David ID.pdf", "idea.pdf"))
+    fake_file(
+      each("id.pdf", "IDcard.pdf", "photo_id.pdf", "2026id.pdf", "David ID.pdf", "idea.pdf")
+    )
   )
-  expect not slot.accepts(file(each("holiday.pdf", "David payslip.pdf", "Aïda.pdf", "PhotoID.pdf")))
+  expect not slot.accepts(
+    fake_file(each("holiday.pdf", "David payslip.pdf", "Aïda.pdf", "PhotoID.pdf"))
+  )
 }
 
 test "a keyword's number isn't found inside a longer number" {
@@ -84,11 +87,11 @@ test "a keyword's number isn't found inside a longer number" {
     Slot { name: "Form 10", keywords: ["form 10"] },
     Slot { name: "Tax return", keywords: ["1040"] },
   ]
-  expect fitting(slots, file("form 10.pdf")) == [1]
-  expect fitting(slots, file(each("Form_1_2026.pdf", "form 1a.pdf"))) == [0]
-  expect fitting(slots, file("form 10 and form 1.pdf")) == [0, 1]
-  expect fitting(slots, file("f1040.pdf")) == [2]
-  expect fitting(slots, file(each("IMG_21040.jpg", "IMG_10403.jpg"))).is_empty()
+  expect fitting(slots, fake_file("form 10.pdf")) == [1]
+  expect fitting(slots, fake_file(each("Form_1_2026.pdf", "form 1a.pdf"))) == [0]
+  expect fitting(slots, fake_file("form 10 and form 1.pdf")) == [0, 1]
+  expect fitting(slots, fake_file("f1040.pdf")) == [2]
+  expect fitting(slots, fake_file(each("IMG_21040.jpg", "IMG_10403.jpg"))).is_empty()
 }
 
 test "any other keyword is found inside a word" {
@@ -100,15 +103,15 @@ test "any other keyword is found inside a word" {
     ("票", "scan票.pdf"),
     ("W-2", "formw_2.pdf"),
   )
-  expect Slot { name: "Any", keywords: [Keyword(keyword)] }.accepts(file(FileName(name)))
+  expect Slot { name: "Any", keywords: [Keyword(keyword)] }.accepts(fake_file(name))
 }
 
 test "a keyword is found where it overlaps an occurrence that doesn't count" {
-  expect Slot { name: "Section", keywords: ["1.1"] }.accepts(file("11.1.1.pdf"))
+  expect Slot { name: "Section", keywords: ["1.1"] }.accepts(fake_file("11.1.1.pdf"))
 }
 
 test "the extension isn't searched for keywords" {
-  expect not Slot { name: "Doctor's note", keywords: ["doc"] }.accepts(file("lease.doc"))
+  expect not Slot { name: "Doctor's note", keywords: ["doc"] }.accepts(fake_file("lease.doc"))
 }
 
 test "a slot that names the file is likelier than one that takes anything" {
@@ -117,7 +120,7 @@ test "a slot that names the file is likelier than one that takes anything" {
     Slot { name: "Lease", keywords: ["lease"] },
     Slot { name: "Passport", keywords: ["passport"] },
   ]
-  expect fitting(slots, file("passport.pdf")) == [2, 0]
+  expect fitting(slots, fake_file("passport.pdf")) == [2, 0]
 }
 
 // The proofs take `search_form` as given, so this tries it against pieces whose meaning is known.
@@ -174,7 +177,7 @@ test "a keyword is found just where its letters and breaks are in the name, and 
   expect is_searchable(written(keyword)) == not meaning(keyword).is_empty()
   slot = Slot { name: "Any", keywords: [Keyword(written(keyword))] }
   for name in [copy first, first + keyword + last, first + keyword + keyword + last] {
-    expect slot.accepts(file(FileName("{written(name)}.e7e")))
+    expect slot.accepts(fake_file("{written(name)}.e7e"))
       == model_finds(meaning(keyword), meaning(name))
   }
 }
@@ -185,7 +188,7 @@ test "a name that lacks one of a keyword's letters or numbers doesn't fit" {
   for code in 0..=0x10ffff {
     c = Char.of(u32(code)) else continue
     if unicode.category(c).label[0] is not 'L' | 'N' { continue }
-    if Slot { name: "Form", keywords: [Keyword("form {c}")] }.accepts(file("form.pdf")) {
+    if Slot { name: "Form", keywords: [Keyword("form {c}")] }.accepts(fake_file("form.pdf")) {
       ignored.push(c)
     }
   }
@@ -211,7 +214,7 @@ test "a character that can't be seen makes no difference to a name's words" {
 
 test "a vowel that's written as a mark doesn't break a word" {
   slot = Slot { name: "Letter", keywords: ["क म"] }
-  expect slot.accepts(file("क-म.pdf")) and not slot.accepts(file("काम.pdf"))
+  expect slot.accepts(fake_file("क-म.pdf")) and not slot.accepts(fake_file("काम.pdf"))
 }
 
 test "a slot's name, types and keywords have their limits" {

@@ -1,10 +1,9 @@
 // These tests break each rule in `State.rules` on purpose. The routes never do, so nothing else
 // would notice if a rule were weakened or removed.
 import server/attachments
-import ./fakes { fake_contents }
+import ./fakes { add_fake, fake_contents }
 import ./file_contents
-import ./file_names { FileName }
-import ./slots { Description, Slot }
+import ./slots { Slot }
 
 fn row(owner: Str) -> Private<Request> {
   Private(owner, Request { title: "Mortgage", checklist: Checklist([Slot { name: "Lease" }]) })
@@ -66,7 +65,7 @@ test "a token doesn't outlast its request" {
 
 fn with_lease(is_confirmed: Bool) -> Private<Request> {
   var list = Checklist([Slot { name: "Lease" }])
-  number = list.add(Description { name: "a", file_type: none, size: 1 }, fake_contents("a"))
+  number = add_fake(edit list, "a")
   if is_confirmed { list.confirm(number, 0) }
   Private("a", Request { title: "Mortgage", checklist: list })
 }
@@ -113,8 +112,7 @@ fn after_steps(steps: Str) -> Checklist {
   for step in steps.words() {
     if step.strip_prefix("+") is some(file) {
       (name, contents) = file.cut('=')
-      description = Description { name: FileName(name), file_type: none, size: 1 }
-      _ = list.add(description, fake_contents(contents else name))
+      _ = add_fake(edit list, name, fake_contents(contents else name))
     } else if step.starts_with("-") {
       list.remove(step[1].to_digit(10) else panic("not a number"))
     } else if step[1] == '!' {
@@ -151,7 +149,7 @@ test "a count of 0 can't be in a new request, but a saved one works" {
   expect not rules_allow("sam", staff_role, State {}, holding(saved))
 
   var edited = copy saved
-  _ = edited.add(Description { name: "a", file_type: none, size: 1 }, fake_contents("a"))
+  _ = add_fake(edit edited, "a")
   expect rules_allow("a", 0, holding(saved), holding(edited))
 }
 
@@ -161,7 +159,7 @@ test "a keyword with nothing to search for can't be in a new request, but a save
   expect not rules_allow("sam", staff_role, State {}, holding(saved))
 
   var edited = copy saved
-  _ = edited.add(Description { name: "a", file_type: none, size: 1 }, fake_contents("a"))
+  _ = add_fake(edit edited, "a")
   expect rules_allow("a", 0, holding(saved), holding(edited))
 }
 
@@ -267,7 +265,7 @@ type Origins = List<Origin> where it.size <= 4
 fn with_files(origins: [Origin]) -> State {
   var list = Checklist([Slot { name: "Lease", count: 2 }])
   for index, origin in origins {
-    _ = list.add(Description { name: "a", file_type: none, size: 1 }, match origin {
+    _ = add_fake(edit list, "a", match origin {
       :here => fake_contents("{index}", uploaded_to: "a")
       :elsewhere => fake_contents("{index}", uploaded_to: "b")
       :unknown => file_contents.from_earlier_version(attachments.fake_file("{index}"))

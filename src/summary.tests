@@ -1,21 +1,17 @@
 import ./checklist { Checklist }
-import ./fakes { fake_contents }
+import ./fakes { checklist_with }
 import ./file_names { FileName }
-import ./slots { Description, Slots }
+import ./slots { Slots }
 import ./state { Request, Title }
 
-fn summary_after(title: Title, all_slots: Slots, uploads: [FileName]) -> Text {
-  var list = Checklist(all_slots)
-  for i, name in uploads {
-    _ = list.add(Description { name, file_type: none, size: 1 }, fake_contents("{i}"))
-  }
-
-  of(report.of_request("a", Request { title, checklist: list }))
+fn summary_of(title: Title, checklist: Checklist) -> Text {
+  of(report.of_request("a", Request { title, checklist }))
 }
 
 test "a line break in a title or a slot doesn't make a line of the summary" {
   slot = Slot { name: "Passport\r\n- Visa", keywords: ["pass\u{1b}[2J"] }
-  expect summary_after("Loan\nEvery slot is filled and confirmed.", [slot], []).lines()[..5] == [
+  text = summary_of("Loan\nEvery slot is filled and confirmed.", Checklist([slot]))
+  expect text.lines()[..5] == [
     "Loan Every slot is filled and confirmed.",
     "Still missing: 1 file.",
     "",
@@ -35,17 +31,16 @@ test "the summary has one printable line for each gap and file" (
     Slot { name: slot_name },
     Slot { name: slot_name, keywords: [keyword], min_bytes: 2 },
   ]
-  text = summary_after(title, all_slots, [name, name])
+  text = summary_of(title, checklist_with(all_slots, [name, name]))
   expect text.char_list().all(c => c == '\n' or not c.is_unsafe_to_print())
   expect text.lines()[1..].map(line => line.cut(' ').0)
     == ["Still", "", "Gaps:", "-", "", "Placed:", "-", "", "Leftovers:", "-"]
 }
 
 test "any reason takes one printable line" (reason: checklist.Reason) {
-  var list = Checklist([Slot { name: "Lease" }])
-  number = list.add(Description { name: "a", file_type: none, size: 1 }, fake_contents("a"))
-  list.reject(number, reason)
-  text = of(report.of_request("a", Request { title: "Loan", checklist: list }))
+  var list = checklist_with([Slot { name: "Lease" }], ["a"])
+  list.reject(1, reason)
+  text = summary_of("Loan", list)
   expect text.char_list().all(c => c == '\n' or not c.is_unsafe_to_print())
   expect text.lines()[3..].map(line => line.cut(' ').0)
     == ["Gaps:", "-", "", "Rejected:", "-", "", "Placed:", "", "Leftovers:"]

@@ -1,15 +1,9 @@
-import ./checklist { Checklist }
-import ./fakes { fake_contents }
+import ./fakes { checklist_with }
 import ./file_names { FileName }
-import ./slots { Description, SlotName }
+import ./slots { SlotName }
 
 fn names_after(all_slots: slots.Slots, uploads: [FileName]) -> List<Text> {
-  var list = Checklist(all_slots)
-  for i, name in uploads {
-    description = Description { name, file_type: file_names.type_of(name), size: 1 }
-    _ = list.add(description, fake_contents("{i}"))
-  }
-
+  list = checklist_with(all_slots, uploads)
   list.files.map(file => of(list.slots, file))
 }
 
