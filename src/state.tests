@@ -5,103 +5,8 @@ import ./fakes { add_fake, fake_contents }
 import ./file_contents
 import ./slots { Slot }
 
-fn row(owner: Str) -> Private<Request> {
-  Private(owner, Request { title: "Mortgage", checklist: Checklist([Slot { name: "Lease" }]) })
-}
-
-// Returns whether the rules let this caller make the edit, starting from requests "a" and "b".
-fn is_allowed(user_id: Str, role: Int, make_edit: fn(edit State)) -> Bool {
-  var before = State {}
-  for id in ["a", "b"] { before.requests.put(id, row(id)) }
-  var after = copy before
-  make_edit(edit after)
-  rules_allow(user_id, role, before, after)
-}
-
-fn rules_allow(user_id: Str, role: Int, before: State, after: State) -> Bool {
-  var tx = saved_state.fake_tx(user_id, Moment.epoch(), role: role)
-  saved_state.run_rules(before, after, edit tx)
-  tx.broken_rule is none
-}
-
-fn staff_may(make_edit: fn(edit State)) -> Bool { is_allowed("sam", staff_role, make_edit) }
-
-fn guest_may(id: Str, make_edit: fn(edit State)) -> Bool { is_allowed(id, 0, make_edit) }
-
-test "only staff can add or remove a request" {
-  expect staff_may(state => state.requests.put("c", row("c")))
-  expect staff_may(state => state.requests.remove("a"))
-  expect not guest_may("c", state => state.requests.put("c", row("c")))
-  expect not guest_may("a", state => state.requests.remove("a"))
-}
-
-test "a request's row is owned by its own id" {
-  expect not staff_may(state => state.requests.put("c", row("a")))
-}
-
-test "a guest can change only their own request" {
-  edited = with_lease(false)
-  expect guest_may("a", state => state.requests.put("a", edited))
-  expect not guest_may("b", state => state.requests.put("a", edited))
-}
-
-test "only staff can change a guest's token" {
-  expect staff_may(state => state.token_hashes.put("a", "00"))
-  expect not guest_may("a", state => state.token_hashes.put("a", "00"))
-}
-
-test "a token doesn't outlast its request" {
-  expect not staff_may(state => state.token_hashes.put("c", "00"))
-
-  var before = State {}
-  before.requests.put("a", row("a"))
-  before.token_hashes.put("a", "00")
-  var after = copy before
-  after.requests.remove("a")
-  expect not rules_allow("sam", staff_role, before, after)
-  after.token_hashes.remove("a")
-  expect rules_allow("sam", staff_role, before, after)
-}
-
-fn with_lease(is_confirmed: Bool) -> Private<Request> {
-  var list = Checklist([Slot { name: "Lease" }])
-  number = add_fake(edit list, "a")
-  if is_confirmed { list.confirm(number, 0) }
-  Private("a", Request { title: "Mortgage", checklist: list })
-}
-
-test "a guest can't make, shift or remove a confirmed placement" {
-  var confirmed = State {}, guessed = State {}
-  confirmed.requests.put("a", with_lease(true))
-  guessed.requests.put("a", with_lease(false))
-  for (before, after) in [(copy guessed, copy confirmed), (confirmed, guessed)] {
-    expect rules_allow("sam", staff_role, before, after)
-    expect not rules_allow("a", 0, before, after)
-  }
-
-  expect rules_allow("a", 0, holding(after_steps("+a")), holding(after_steps("+a -1")))
-  expect not rules_allow("a", 0, holding(after_steps("+a 1>0")), holding(after_steps("+a -1")))
-}
-
-test "a guest can't make, alter or end a rejection" {
-  (before, after) =
-    each(("+a", "+a 1!old"), ("+a 1!old", "+a 1!torn"), ("+a 1!old", "+a"), ("+a 1!old", "+a -1"))
-  expect staff_may_replace(before, after)
-  expect not rules_allow("a", 0, holding(after_steps(before)), holding(after_steps(after)))
-}
-
-test "only staff can change a count" {
-  after = each("+a 0#0", "+a 0#2", "+a 1#0")
-  expect staff_may_replace("+a", after)
-  expect not rules_allow("a", 0, holding(after_steps("+a")), holding(after_steps(after)))
-}
-
-test "a guest can add and remove files beside a rejected one" {
-  after = after_steps(each("+a +b 2!old +c", "+a +b 2!old -1"))
-  expect rules_allow("a", 0, holding(after_steps("+a +b 2!old")), holding(after))
-}
-
-// Returns a checklist of two slots that take anything, after steps such as these:
+// Most tests describe a checklist by the steps that made it, as in "+a 1>0 0#2". It has two slots
+// that take anything. Files are numbered from 1, and slots from 0.
 // - +a adds a file that's named a and holds "a", and +a=b adds one that holds "b".
 // - -1 removes file 1.
 // - 1>0 confirms file 1 in slot 0.
@@ -129,51 +34,146 @@ fn after_steps(steps: Str) -> Checklist {
   list
 }
 
+fn row(owner: Str, checklist: Checklist, title: Title = "Mortgage") -> Private<Request> {
+  Private(owner, Request { title, checklist })
+}
+
+// Returns a state whose only request is "a".
 fn holding(checklist: Checklist, title: Title = "Mortgage") -> State {
   var state = State {}
-  state.requests.put("a", Private("a", Request { title, checklist }))
+  state.requests.put("a", row("a", checklist, title))
   state
 }
 
+fn edited(before: State, make_edit: fn(edit State)) -> State {
+  var after = copy before
+  make_edit(edit after)
+  after
+}
+
+fn rules_allow(user_id: Str, role: Int, before: State, after: State) -> Bool {
+  var tx = saved_state.fake_tx(user_id, Moment.epoch(), role: role)
+  saved_state.run_rules(before, after, edit tx)
+  tx.broken_rule is none
+}
+
+fn staff_may(before: State, after: State) -> Bool { rules_allow("sam", staff_role, before, after) }
+
+fn guest_may(before: State, after: State, guest: Str = "a") -> Bool {
+  rules_allow(guest, 0, before, after)
+}
+
+// These two take the steps that make request "a", before and after the change.
 fn staff_may_replace(before: Str, after: Str) -> Bool {
-  rules_allow("sam", staff_role, holding(after_steps(before)), holding(after_steps(after)))
+  staff_may(holding(after_steps(before)), holding(after_steps(after)))
+}
+
+fn guest_may_replace(before: Str, after: Str) -> Bool {
+  guest_may(holding(after_steps(before)), holding(after_steps(after)))
+}
+
+// Requests "a" and "b", with no files.
+fn two_requests() -> State {
+  edited(holding(after_steps("")), state => state.requests.put("b", row("b", after_steps(""))))
+}
+
+test "only staff can add or remove a request" {
+  before = two_requests()
+  added = edited(before, state => state.requests.put("c", row("c", after_steps(""))))
+  removed = edited(before, state => state.requests.remove("a"))
+  expect staff_may(before, added) and not guest_may(before, added, guest: "c")
+  expect staff_may(before, removed) and not guest_may(before, removed)
+}
+
+test "a request's row is owned by its own id" {
+  before = two_requests()
+  after = edited(before, state => state.requests.put("c", row("a", after_steps(""))))
+  expect not staff_may(before, after)
+}
+
+test "a guest can change only their own request" {
+  before = two_requests()
+  after = edited(before, state => state.requests.put("a", row("a", after_steps("+a"))))
+  expect guest_may(before, after) and not guest_may(before, after, guest: "b")
+}
+
+test "only staff can change a guest's token" {
+  before = two_requests()
+  after = edited(before, state => state.token_hashes.put("a", "00"))
+  expect staff_may(before, after) and not guest_may(before, after)
+}
+
+test "a token doesn't outlast its request" {
+  uninvited = two_requests()
+  expect not staff_may(uninvited, edited(uninvited, state => state.token_hashes.put("c", "00")))
+
+  before = edited(uninvited, state => state.token_hashes.put("a", "00"))
+  removed = edited(before, state => state.requests.remove("a"))
+  expect not staff_may(before, removed)
+  expect staff_may(before, edited(removed, state => state.token_hashes.remove("a")))
+}
+
+test "a guest can't make, shift or remove a confirmed placement" {
+  for (before, after) in [("+a", "+a 1>0"), ("+a 1>0", "+a")] {
+    expect staff_may_replace(before, after) and not guest_may_replace(before, after)
+  }
+
+  expect guest_may_replace("+a", "+a -1")
+  expect not guest_may_replace("+a 1>0", "+a -1")
+}
+
+test "a guest can't make, alter or end a rejection" {
+  (before, after) =
+    each(("+a", "+a 1!old"), ("+a 1!old", "+a 1!torn"), ("+a 1!old", "+a"), ("+a 1!old", "+a -1"))
+  expect staff_may_replace(before, after)
+  expect not guest_may_replace(before, after)
+}
+
+test "only staff can change a count" {
+  after = each("+a 0#0", "+a 0#2", "+a 1#0")
+  expect staff_may_replace("+a", after)
+  expect not guest_may_replace("+a", after)
+}
+
+test "a guest can add and remove files beside a rejected one" {
+  expect guest_may_replace("+a +b 2!old", each("+a +b 2!old +c", "+a +b 2!old -1"))
 }
 
 test "not even staff can make a request that already has files" {
-  expect rules_allow("sam", staff_role, State {}, holding(after_steps("")))
-  expect not rules_allow("sam", staff_role, State {}, holding(after_steps(each("+a", "+a 1>0"))))
+  expect staff_may(State {}, holding(after_steps("")))
+  expect not staff_may(State {}, holding(after_steps(each("+a", "+a 1>0"))))
 }
 
 test "a count of 0 can't be in a new request, but a saved one works" {
   saved = Checklist([Slot { name: "Lease" }, Slot { name: "Deed", count: 0 }])
-  expect not rules_allow("sam", staff_role, State {}, holding(saved))
+  expect not staff_may(State {}, holding(saved))
 
-  var edited = copy saved
-  _ = add_fake(edit edited, "a")
-  expect rules_allow("a", 0, holding(saved), holding(edited))
+  var with_file = copy saved
+  _ = add_fake(edit with_file, "a")
+  expect guest_may(holding(saved), holding(with_file))
 }
 
 test "a keyword with nothing to search for can't be in a new request, but a saved one still works" {
   saved =
     Checklist([Slot { name: "Identity", keywords: ["--", "passport"] }, Slot { name: "Other" }])
-  expect not rules_allow("sam", staff_role, State {}, holding(saved))
+  expect not staff_may(State {}, holding(saved))
 
-  var edited = copy saved
-  _ = add_fake(edit edited, "a")
-  expect rules_allow("a", 0, holding(saved), holding(edited))
+  var with_file = copy saved
+  _ = add_fake(edit with_file, "a")
+  expect guest_may(holding(saved), holding(with_file))
 }
 
 test "a request's title and slots never change, apart from the counts" {
   before = holding(after_steps(""))
   for after in [holding(after_steps(""), "Loan"), holding(Checklist([Slot { name: "Lease" }]))] {
-    expect not rules_allow("sam", staff_role, before, after)
+    expect not staff_may(before, after)
   }
 }
 
 test "a new count changes no other slot, and nothing else that its slot asks for" {
   (lease, deed) = (Slot { name: "Lease", count: 2 }, Slot { name: "Deed" })
   before = holding(after_steps(""))
-  expect rules_allow("sam", staff_role, before, holding(Checklist([copy lease, copy deed])))
+  expect staff_may(before, holding(Checklist([copy lease, copy deed])))
 
   changed: List<slots.Slots> = [
     [Slot { ..lease, name: "Rent" }, copy deed],
@@ -185,9 +185,7 @@ test "a new count changes no other slot, and nothing else that its slot asks for
     [copy lease, Slot { ..deed, name: "Will" }],
     [copy lease, copy deed, copy deed],
   ]
-  for after in changed {
-    expect not rules_allow("sam", staff_role, before, holding(Checklist(after)))
-  }
+  for after in changed { expect not staff_may(before, holding(Checklist(after))) }
 }
 
 test "a new count adds and loses no file, and makes and ends no confirmation or rejection" {
@@ -280,13 +278,12 @@ test "whoever changes a request, it keeps its old files and gains only its own" 
   gained: Origins,
 ) {
   held = are_old.first_items(3).map(is_old => if is_old { Origin.unknown } else { Origin.here })
-  for (user_id, role) in [("sam", staff_role), ("a", 0)] {
-    expect rules_allow(user_id, role, with_files(held), with_files(held + gained))
-      == gained.all(origin => origin is :here)
-  }
+  (before, after) = (with_files(held), with_files(held + gained))
+  are_own = gained.all(origin => origin is :here)
+  expect staff_may(before, after) == are_own and guest_may(before, after) == are_own
 }
 
 test "a file can't be swapped for another request's, even with the same name and bytes" {
   before = with_files([each(Origin.here, Origin.unknown)])
-  expect not rules_allow("sam", staff_role, before, with_files([:elsewhere]))
+  expect not staff_may(before, with_files([:elsewhere]))
 }
