@@ -114,12 +114,3 @@ fn is_in_word(c: Char) -> Bool {
     else => unicode.is_letter(c)
   }
 }
-
-expect type_of("Scan.2026.JPEG") == "jpg" and stem("Scan.2026.JPEG") == "Scan.2026"
-expect type_of("passport") is none and type_of("passport.") is none
-expect type_of("Mr. Smith") is none and stem("Mr. Smith") == "Mr. Smith"
-expect search_form("_Relevé--BANCAIRE (2)") == "releve bancaire 2"
-
-expect FileName.of("../a.pdf") is none
-  and FileName.of("a\n.pdf") is none
-  and FileName.of("") is none

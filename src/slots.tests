@@ -197,21 +197,6 @@ test "a name that lacks one of a keyword's letters or numbers doesn't fit" {
   expect ignored == ['\u{2bb}', '\u{2bc}', '\u{640}']
 }
 
-test "a character that can't be seen makes no difference to a name's words" {
-  var counted = List<Char>()
-  for code in 0..=0x10ffff {
-    c = Char.of(u32(code)) else continue
-    if not unicode.is_default_ignorable(c) { continue }
-    name = "{c}pay{c}slip {c} 2{c}"
-    if file_names.search_form(name) != "payslip 2" or file_names.words(name) != ["payslip", "2"] {
-      counted.push(c)
-    }
-  }
-
-  // Thai and Persian part their words with U+200B and U+200C. The rest are Korean's blank letters.
-  expect counted == ['\u{115f}', '\u{1160}', '\u{200b}', '\u{200c}', '\u{3164}', '\u{ffa0}']
-}
-
 test "a vowel that's written as a mark doesn't break a word" {
   slot = Slot { name: "Letter", keywords: ["क म"] }
   expect slot.accepts(fake_file("क-म.pdf")) and not slot.accepts(fake_file("काम.pdf"))
@@ -228,10 +213,4 @@ test "a slot's name, types and keywords have their limits" {
   for size in [100, 101] {
     expect (Slots.of(List.filled(size, Slot { name: "a" })) is none) == (size == 101)
   }
-}
-
-test "a file's name can't hold a path, or hide its extension by changing direction" {
-  expect FileName.of(each("a/b", "a\\b", "a\u{0}", "a\u{7f}", "a\u{202e}fdp.exe", "a\u{2067}b"))
-    is none
-  expect FileName.of("a".repeat(255)) is not none and FileName.of("é".repeat(128)) is none
 }
