@@ -1,36 +1,45 @@
 # Document Request Drop Box
 
-An HTTP service that fits a guest's unsorted uploads to a checklist of requested documents, and says
-what is still missing. Staff define the slots, and a guest uploads into their own request. Each new
-file is matched to a slot, and earlier guesses shift to make room. Staff then confirm the placements
-or overrule them, and download the files under tidy names.
+An office asks a client for a dozen documents, and receives a heap of files. This HTTP service sorts
+the heap, and says what is still missing. Staff make a request, which is a checklist of slots, and the
+client uploads files into it as its guest. The service guesses a slot for each new file, and shifts its
+earlier guesses to make room. Staff then confirm the placements or overrule them, and download the files
+under tidy names.
 
 ## Running it
 
+This example needs `stet`, `curl` 7.82 or later, `jq` and `openssl`. Run its commands in order, in one
+shell such as bash, from the top of this project. The first ones build the server, start it and wait
+until it answers:
+
     stet build
-    export STAFF_TOKEN=$(openssl rand -hex 24)
+    STAFF_TOKEN=$(openssl rand -hex 24)
     STAFF_TOKENS=sam:$STAFF_TOKEN tmp/main &
+    SERVER=$! URL=http://127.0.0.1:${PORT:-8080} STAFF="Authorization: Bearer $STAFF_TOKEN"
+    curl -fs --retry 30 --retry-delay 1 --retry-connrefused $URL/healthz
 
 `STAFF_TOKENS` lists the staff as `name:token` pairs, separated by commas. The server listens on
-`HOST` and `PORT` (127.0.0.1:8080), and keeps its data in the folder `DATA` (data).
+`HOST` and `PORT`, which are 127.0.0.1 and 8080 by default. It keeps its data in the folder that `DATA`
+names, or else in data/.
 
-    URL=http://127.0.0.1:8080 STAFF="Authorization: Bearer $STAFF_TOKEN"
-    curl -s $URL/requests -H "$STAFF" -o invitation.json --json '{"title": "Car loan", "slots": [
+Staff make a request with three slots:
+
+    INVITATION=$(curl -s $URL/requests -H "$STAFF" --json '{"title": "Car loan", "slots": [
       {"name": "Identity", "types": ["pdf", "jpg"], "keywords": ["passport", "license"]},
       {"name": "Right to drive", "keywords": ["license"]},
-      {"name": "Payslips", "keywords": ["payslip"], "count": 2, "max_bytes": 5000000}]}'
-    REQUEST=$URL/requests/$(jq -r .id invitation.json)
-    GUEST="Authorization: Bearer $(jq -r .guest_token invitation.json)"
+      {"name": "Payslips", "keywords": ["payslip"], "count": 2, "max_bytes": 5000000}]}')
+    REQUEST=$URL/requests/$(echo "$INVITATION" | jq -r .id)
+    GUEST="Authorization: Bearer $(echo "$INVITATION" | jq -r .guest_token)"
 
-Give the guest that address and token. Their license is guessed to be the identity, and shifts when
-their passport comes:
+They give the guest that address and token. The guest's license is guessed to be the identity, and
+shifts when their passport comes. Staff confirm the passport, and ask for the summary:
 
     echo '%PDF-1.7 license' | curl "$REQUEST/files?name=License.pdf" -H "$GUEST" --data-binary @-
     echo '%PDF-1.7 passport' | curl "$REQUEST/files?name=passport_2.pdf" -H "$GUEST" --data-binary @-
     curl -X PUT $REQUEST/files/2/confirmation -H "$STAFF" --json '{"slot": 1}'
     curl $REQUEST/summary -H "$STAFF"
 
-That prints:
+The first three commands each print the file as JSON, and the last one prints:
 
     Car loan
     Still missing: 2 files.
@@ -79,8 +88,8 @@ That answers with the report, which now has no gaps, and file 3 becomes 03-paysl
 means that the slot isn't needed. A count can't go below the number of files that are confirmed in the
 slot (409), so withdraw a confirmation first.
 
-To download every file under its tidy name, fetch them one at a time, since there is no archive of a
-whole request:
+To download every file into the current folder under its tidy name, staff run these commands. They
+fetch one file at a time, since the server has no archive of a whole request.
 
     (
       files=$(report=$(curl -fsS "$REQUEST" -H "$STAFF") && printf %s "$report" | jq -nr 'input |
@@ -103,12 +112,16 @@ These end with status 0 only if you have every file of the report, whole, so che
 delete the request. They name each file that failed, and still fetch the rest. A file gets its tidy
 name only once all of it has come, so a failure leaves alone whatever already had that name.
 
+When you have finished, stop the server:
+
+    kill $SERVER
+
 ## Routes
 
 | Route | Who | What it does |
 |-|-|-|
 | `POST /requests` | staff | Makes a request, and returns its `id` and, just this once, its `guest_token` |
-| `GET /requests` | staff | Lists them, newest first. Takes `limit`, and `from`, which is the last page's `next` |
+| `GET /requests` | staff | Lists them, newest first. Takes a `limit` of 1 to 200 (50 by default), and `from`, which is the last page's `next` |
 | `GET /requests/:id` | both | The report: `fillable`, `complete`, `slots` with their files, `gaps`, `leftovers` and `rejected` |
 | `GET /requests/:id/summary` | both | The report as a text file |
 | `DELETE /requests/:id` | staff | Deletes it with all of its files |
@@ -121,6 +134,8 @@ name only once all of it has come, so a failure leaves alone whatever already ha
 | `DELETE /requests/:id/files/:number/confirmation` | staff | Matches it again, only where it fits |
 | `PUT /requests/:id/files/:number/rejection` | staff | Rejects a file that isn't confirmed, with `{"reason": "…"}`, or replaces its reason |
 | `DELETE /requests/:id/files/:number/rejection` | staff | Lifts the rejection, and matches it again |
+
+## Slots and keywords
 
 A slot needs a `name`. It may have `types` (extensions), `keywords` (any one will do), `min_bytes`,
 `max_bytes` and a `count`, which is 1 by default and can't start at 0. Slots and files are numbered
@@ -145,6 +160,8 @@ Keywords have three more limits:
 - The closer keyword doesn't win. With slots for "passport" and then "passport photo", the file
   "passport photo.pdf" fits both, and is guessed in the first. The photo is then a gap until a passport
   comes, or staff confirm the file there.
+
+## Reading a report
 
 A request is `fillable` when its files can satisfy every slot, and `complete` when they're all
 confirmed too. A gap's `or_slots` are full slots that a new file could be for instead, since it would
