@@ -181,118 +181,57 @@ Going back then takes the backup.
 
 ## How sure it is
 
-The proofs are about calls that return, and take the server library's word for storing rows and
-checking tokens. They cover the rules, and not the handlers that read a call, apply a rule and save the
-result. So "refused just for" below is about a call that gets as far as the rule. It may also be refused
-for its token, a bad name or body, a file's type or size, the 1 GiB limit or a full disk.
+What is proved holds for every input, and what is only tested holds for the cases that were tried. The
+proofs are about calls that return, and take the server library's word for storing rows and checking
+tokens. `stet prove --list-claims` lists them all, and `stet test --scripts` runs the tests.
 
-### Proved
+### The promises in SPEC.md
 
-Fitting (src/slots.stet, src/requests.stet):
-- A file fits a slot exactly when its size is within the slot's limits, it has one of the slot's types,
-  and its name has one of the keywords, by the rule and the two exceptions above. A new file may be
-  guessed in just those slots.
-- The check on a new request's keywords refuses it exactly when one has no letter or number.
-- Both leave some jobs to tests: ignoring case, accents, punctuation and invisible characters, telling
-  which characters are letters or numbers, and telling a type from a file's bytes.
+- **One file fills at most one slot.** This is proved. So is that no slot has more files than it asks
+  for, and that a file is in a slot that it doesn't fit only while it's confirmed there by override.
+- **A confirmed placement never shifts.** It's proved that no route moves or removes a confirmed file,
+  unless staff withdraw the confirmation or delete the whole request.
+- **A request is reported as fillable whenever it can be filled.** It's proved that `fillable` is true
+  exactly when some arrangement that keeps the confirmed files in place satisfies every slot.
+- **Guests never see another guest's files.** It's proved that a route can look inside a request only for
+  staff or its own guest, and that another request makes no difference to what a guest gets from a
+  report, download, upload or removal. No route can give a request a file that wasn't uploaded to it,
+  which is proved so long as src/file_contents.stet offers no way to mark a file again. That a token
+  finds the right guest, and that each handler passes on the real caller and sends nothing else, are only
+  tested. The proofs say nothing of timing, or of the library's file storage and quotas.
+- **Matching fills as much as it can.** It's proved to place as many files as the confirmed ones allow.
+  Which slot it guesses is only tested. So is its preference for complete slots, and with counts above 1
+  another arrangement may complete more.
+- **The report says exactly what is missing.** It's proved to show each file once, where it's placed,
+  and to list just the slots that are short, with the number of files that they lack. `or_slots` and the
+  summary's text are only tested.
+- **Files fit slots by type, size and keywords.** It's proved that a file fits exactly when it meets the
+  slot's rules, with the two exceptions for keywords above. Ignoring case, accents and punctuation, and
+  telling a type from a file's bytes, are only tested.
+- **Staff download the files under tidy names.** It's proved that a download picks the contents that
+  were stored under that number. The names and the commands above are only tested.
+- **The data is stored.** This is only tested, with crashes, power failures, a full disk and a request
+  that an earlier version saved.
 
-Names (src/file_names.stet):
-- No name that a file is stored under, or that the report gives as its `name`, has a mark that changes
-  the direction of text. That such marks are dropped and not refused, and that tidy names have none, are
-  only tested.
+### The other rules in NOTES.md
 
-Matching (src/checklist.stet, src/matching.stet):
-- A file is in at most one slot, and no slot has more files than it asks for. A file is in a slot that
-  it doesn't fit only while it's confirmed there by override, and a rejected file is in none.
-- Matching always finishes, and places as many of the unrejected files as the confirmed ones allow.
-  Another arrangement may still complete more slots.
-- A request is fillable exactly when some arrangement that keeps the confirmed files in place satisfies
-  every slot. It's complete exactly when confirmed files alone do.
+These are proved:
+- A rejected file fills no slot. Nothing that a guest does changes a count, a confirmation or a rejection.
+- A new count keeps every file, confirmation and rejection, and changes nothing else about the slots. It
+  can't go below the slot's confirmed files.
+- Short of deleting the request, a change removes at most one file. A file's number is never used again.
 - After any change, no guess is in a slot without keywords while a slot with keywords that it fits has
-  room. A request that an earlier version saved follows this from its next change.
+  room.
+- A new request has no count of 0, and no keyword without a letter or a number. Telling which characters
+  those are is only tested.
+- No name that a file is stored under has a mark that changes the direction of text. That such marks are
+  dropped and not refused, and that tidy names have none, are only tested.
 
-Changing a request's files (src/checklist.stet, src/uploads.stet):
-- An upload is refused just for being a copy or the 501st file. Otherwise it's added with its true size.
-  A copy's refusal carries the request's own file with the same contents. Its wording is only tested.
-- A removal is refused just for a file that's missing or confirmed, or if a guest asks, rejected. A
-  removed file is gone, and no other is.
-- A confirmation is refused just for a file that's missing, rejected, confirmed elsewhere or doesn't
-  fit, or for a slot that asks for no files or is full of confirmed ones. Only a slot that has a
-  confirmed file is refused as the latter. An override excuses not fitting, unless the file is empty or
-  there's no such slot. Repeating a confirmation changes nothing.
-- Only confirming a file makes it confirmed, and it stays in its slot until that's withdrawn.
-- A rejection is refused just for a file that's missing or confirmed. Only rejecting a file makes it
-  rejected. That lasts, with its reason, until it's replaced or lifted, or the file is removed.
-- Withdrawing a confirmation or lifting a rejection is refused just for a missing file, and otherwise
-  ends it.
-- A refused change leaves the request as it was. No change alters which slots a file fits.
-- No two files of a request share a number, and a number is never used again.
+The server also checks every change as it runs, against the named rules in src/state.stet. One of them,
+that a guest changes only their own request, is checked in this way and isn't proved of every route. A
+change that breaks a rule gets 500 and saves nothing.
 
-Changing a count (src/checklist.stet):
-- A count is refused just if there's no such slot, the slots would ask for more than 500 files, or more
-  files than that count are confirmed in the slot. Setting the count that a slot has changes nothing.
-- Otherwise the slot gets that count, and nothing else about any slot changes. Every file is kept, only
-  guesses and leftovers move, and as many files are placed as the new counts allow.
-- Where guesses have to leave the slot, the highest-numbered go first. That's proved just of the step
-  which takes them out. That no more leave than have to, and where they end up, are only tested.
-
-Every route, staff's included, and any that's added later (src/state.stet, src/changes.stet):
-- A new request has no files, no count of 0, and no keyword without a letter or a number.
-- A request's title never changes, and nor do its slots, apart from one count at a time. A new count
-  adds no file, and keeps every file, confirmation and rejection.
-- Short of deleting the request, a change removes at most one file, which isn't confirmed. It then adds
-  none.
-- A change withdraws at most one confirmation, and lifts at most one rejection. If it does either, it
-  confirms, adds and removes nothing. A confirmed file is never rejected.
-- Nothing that a guest does changes a count, or makes, alters or ends a confirmation or a rejection.
-- Only staff add or delete a request, or change a token. Deleting a request ends its token.
-- Every stored request has as many files placed as it can, so `fillable` is exact for all of them.
-- Just one route each runs the code that makes a checklist, adds or removes a file, sets a count, or
-  makes or ends a confirmation or a rejection. Only src/requests.stet can delete a request. That just
-  `DELETE /requests/:id` does so is only tested.
-
-What's reported (src/report.stet, src/uploads.stet):
-- The report shows each file exactly once, in its own slot, among the leftovers or among the rejected,
-  in order of number, with its true name, type, size, status, `overridden` and `reason`.
-- The report and the staff's list have the true `fillable` and `complete`, and the list has the true
-  `to_review`.
-- The gaps are just the slots that the report shows short, once each, with the number of files that
-  they lack. There are none exactly when it's fillable.
-- A download picks the contents that were stored under that number.
-
-Privacy (src/access.stet, src/privacy.stet, src/state.stet):
-- Only a token from `STAFF_TOKENS` signs someone in as staff. Anyone else who signs in is the guest
-  of a request that was found by its token's hash. That the hash is of the caller's own token, and that
-  a good token is accepted, are only tested.
-- A route can look inside a stored request only for staff or for that request's guest.
-- Another request, whatever it holds, makes no difference to what a guest gets from a report, download,
-  upload or removal, and none of those changes it. This trusts each handler to pass on the real caller,
-  and says nothing of timing, or of the library's file storage and quotas.
-- No route, staff's included, gives a request a file that wasn't uploaded to it. A route that could
-  fails the proofs. One that copies or moves a stored file, even one that an earlier version saved, is
-  also refused as the server runs. Two guests may each upload the same bytes. An upload marks its file
-  with the request in its path, and this trusts src/file_contents.stet to give no way to mark it again.
-
-### Checked as the server runs
-
-Every change is checked for these: a guest changes only their own request, and a request gains only
-files that are marked as uploaded to it. The rules under "Every route", apart from the last two, are
-checked then as well. A change that breaks one gets 500 and saves nothing, and src/state.tests breaks
-each on purpose.
-
-### Only tested
-
-- That no call panics, that each handler passes on what it was sent and saves the result, and the
-  statuses, JSON and text that it sends back. Generated histories go through the real server beside a
-  brute-force model.
-- That no reply of any route, byte for byte, tells one guest about another's files, and that a guest
-  can't use the routes for staff.
-- That the token which is handed out works, and that a replaced one doesn't.
-- That accepted files, confirmations, overrides, rejections, liftings, removals and new counts survive
-  crashes, power failures and a full disk, and that a request which was saved before overrides opens as
-  it was.
-- Which slot is guessed, the preference for complete slots, `or_slots`, tidy names and the limits on
-  sizes. slow/reject_all.sh, which the gate doesn't run, rejects every file of the largest request.
-- That rejecting a file leaves the same guesses and gaps as removing it would.
-- That the commands above for downloading end with status 0 only when every file has come whole.
-  test/download.sh runs them as they're written here, against damaged and missing files.
+The handlers are only tested: that they pass on what they were sent, save the result, don't panic, and
+reply with the right status, JSON and text. Generated histories go through the real server beside a
+brute-force model for that. That a guest's token works until it's replaced, and the limits on sizes, are
+only tested too.
